@@ -1,0 +1,107 @@
+// The description of a network, and the check that a list of readings belongs to it.
+
+// The name of everything beyond the network. A meter at the network's edge has it as one end.
+pub const outside: Str = "outside"
+
+pub type Percent = Decimal(4) where 0 <= it <= 100
+
+// A good instrument is never further from the truth than `units` plus `percent` of its reading.
+pub data Tolerance { units: Size = 0, percent: Percent = 0 }
+
+// A meter's or a store's name, and what it read. None means that the reading is missing.
+pub type Reading = (Str, Int?)
+
+pub type Problem =
+  | name_in_use(Text)
+  | unknown_zone(Text)
+  | meter_goes_nowhere(Text)
+  | nothing_to_read(Text)
+  | read_twice(Text)
+
+Problem is Shown {
+  fn text(self) -> Text {
+    match self {
+      :name_in_use(name) => "the name \"{name}\" is already in use"
+      :unknown_zone(name) => "there's no junction or store named \"{name}\""
+      :meter_goes_nowhere(name) => "the meter \"{name}\" has the same zone at both ends"
+      :nothing_to_read(name) => "there's no meter or store named \"{name}\""
+      :read_twice(name) => "there's more than one reading for \"{name}\""
+    }
+  }
+}
+
+// Zones are known by their position in Network.zones.
+internal data Meter { name: Text, from: Size, to: Size, tolerance: Tolerance }
+internal data Store { zone: Size, tolerance: Tolerance }
+
+type Part = junction(zone: Size) | store(zone: Size, index: Size) | meter(index: Size)
+
+// Zones, which are junctions and stores, and the meters between them. Zone 0 is the outside.
+pub type Network {
+  internal readonly zones: List<Text>,
+  internal readonly stores: List<Store>,
+  internal readonly meters: List<Meter>,
+  parts: Map<Text, Part>,
+}
+
+// One interval's readings, in the order of the network's meters and stores.
+pub data Readings { amounts: List<Int?>, levels: List<Int?> }
+
+pub fn Network.new() -> Network {
+  var parts = Map<Text, Part>()
+  parts[outside] = :junction(0)
+  Network { zones: [outside], stores: [], meters: [], parts }
+}
+
+// Adds a zone that holds nothing, so that what enters it should leave in the same interval.
+pub fn Network.add_junction(edit self, name: Str) fails Problem {
+  @add_name(name, :junction(@zones.size))
+  @zones.push(name)
+}
+
+// Adds a zone that holds a stock. The tolerance is that of the gauge that reads its level.
+pub fn Network.add_store(edit self, name: Str, tolerance: Tolerance) fails Problem {
+  @add_name(name, :store(@zones.size, @stores.size))
+  @stores.push(Store { zone: @zones.size, tolerance })
+  @zones.push(name)
+}
+
+// Adds a meter between two zones, or between a zone and the outside. It reads a negative amount
+// when the flow runs backward.
+pub fn Network.add_meter(edit self, name: Str, from: Str, to: Str, tolerance: Tolerance)
+    fails Problem {
+  meter = Meter { name, from: @zone_named(from), to: @zone_named(to), tolerance }
+  if meter.from == meter.to { fail :meter_goes_nowhere(name) }
+  @add_name(name, :meter(@meters.size))
+  @meters.push(meter)
+}
+
+fn Network.add_name(edit self, name: Str, part: Part) fails Problem {
+  if @parts.has(name) { fail :name_in_use(name) }
+  @parts[name] = part
+}
+
+fn Network.zone_named(self, name: Str) -> Size fails Problem {
+  match @parts.get(name) {
+    some(:junction(zone)) | some(:store(zone, _)) => zone
+    else => fail :unknown_zone(name)
+  }
+}
+
+// Puts named readings in the network's order. Whatever isn't named is missing.
+pub fn arrange(network: Network, named: [Reading]) -> Readings fails Problem {
+  var amounts = List<Int?>.filled(network.meters.size, none)
+  var levels = List<Int?>.filled(network.stores.size, none)
+  var seen = Set<Str>()
+  for (name, value) in named {
+    if seen.has(name) { fail :read_twice(name) }
+    seen.add(name)
+    match network.parts.get(name) {
+      some(:meter(index)) => amounts[index] = value
+      some(:store(_, index)) => levels[index] = value
+      else => fail :nothing_to_read(name)
+    }
+  }
+
+  Readings { amounts, levels }
+}

@@ -1,0 +1,95 @@
+// The accounts of a stretch of intervals, and the balances that follow from them.
+
+import ./network { Network }
+
+// Zones that were balanced as one, and for how many intervals each of them was. A zone whose
+// meters were all read is a pool by itself.
+internal type Pool = Map<Size, Int>
+
+// The total that was measured passing from one account to another. One with no meter is the stock
+// that a store held as it passed from one account to the next.
+internal data Transfer { meter: Size?, from: Size, to: Size, amount: i128, tolerance: i128 }
+
+// Each pool has an account, which is its position. Account 0 has no zones. It stands for the
+// outside, and for every zone while that couldn't be balanced.
+internal data Books { intervals: Int, pools: List<Pool>, transfers: List<Transfer> }
+
+pub data Balance {
+  entered: i128 = 0,
+  left: i128 = 0,
+  // How much the stock in stores grew.
+  stored: i128 = 0,
+  // The largest imbalance, either way, that good instruments could show.
+  tolerance: i128 = 0,
+}
+
+// What went missing. It's negative if more came out than went in.
+pub fn Balance.imbalance(self) -> i128 { @entered - @left - @stored }
+
+// The balance of one zone, or of several for the intervals in which they were pooled.
+pub data PoolBalance { zones: List<Text>, intervals: Int, balance: Balance }
+
+// A zone that's in no balance for some intervals, so that a leak then would have gone unseen.
+pub data Gap { zone: Text, intervals: Int }
+
+pub data Balances { intervals: Int, whole: Balance, pools: List<PoolBalance>, gaps: List<Gap> }
+
+internal fn Books.balances(self, network: Network) -> Balances {
+  var pools = List<PoolBalance>()
+  for account, balance in @account_balances() {
+    if account == 0 { continue }
+    pool = @pools[account]
+    zones = pool.keys().sorted().map(zone => network.zones[zone])
+    intervals = pool.values().max() else panic("a pool has a zone")
+    pools.push(PoolBalance { zones, intervals, balance })
+  }
+
+  pools.sort_by(pool => pool.zones)
+  Balances { intervals: @intervals, whole: @whole_balance(), pools, gaps: @gaps(network) }
+}
+
+internal fn Books.account_balances(self) -> List<Balance> {
+  var balances = List.filled(@pools.size, Balance {})
+  for transfer in @transfers {
+    balances[transfer.from].send(transfer)
+    balances[transfer.to].receive(transfer)
+  }
+
+  balances
+}
+
+// Counts only what crosses the network's edge, so no meter inside it adds to the tolerance.
+fn Books.whole_balance(self) -> Balance {
+  var whole = Balance {}
+  for transfer in @transfers {
+    if transfer.from == 0 { whole.receive(transfer) }
+    if transfer.to == 0 { whole.send(transfer) }
+  }
+
+  whole
+}
+
+internal fn Books.gaps(self, network: Network) -> List<Gap> {
+  var unbalanced = List.filled(network.zones.size, @intervals)
+  for pool in @pools {
+    for zone, intervals in pool { unbalanced[zone] -= intervals }
+  }
+
+  var gaps = List<Gap>()
+  for zone in 1..network.zones.size {
+    intervals = unbalanced[zone]
+    if intervals > 0 { gaps.push(Gap { zone: network.zones[zone], intervals }) }
+  }
+
+  gaps
+}
+
+fn Balance.receive(edit self, transfer: Transfer) {
+  if transfer.meter is none { @stored -= transfer.amount } else { @entered += transfer.amount }
+  @tolerance += transfer.tolerance
+}
+
+fn Balance.send(edit self, transfer: Transfer) {
+  if transfer.meter is none { @stored += transfer.amount } else { @left += transfer.amount }
+  @tolerance += transfer.tolerance
+}

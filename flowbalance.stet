@@ -3,7 +3,9 @@
 
 pub module
 
-import ./src/network
+import ./src/books
+import ./src/ledger { Ledger }
+import ./src/network { arrange, arrange_levels }
 
 pub const outside: Str = network.outside
 
@@ -12,3 +14,26 @@ pub type Percent = network.Percent
 pub type Problem = network.Problem
 pub type Reading = network.Reading
 pub type Tolerance = network.Tolerance
+
+pub type Balance = books.Balance
+pub type Balances = books.Balances
+pub type Gap = books.Gap
+pub type PoolBalance = books.PoolBalance
+
+pub type Monitor { network: Network, ledger: Ledger }
+
+// Starts watching a network, given its stores' levels before the first interval. A store with no
+// opening level is balanced from its first reading on.
+pub fn Monitor.new(take watched: Network, opening_levels: [Reading] = []) -> Monitor fails Problem {
+  ledger = Ledger(arrange_levels(watched, opening_levels))
+  Monitor { network: watched, ledger }
+}
+
+// Records one interval: the amount that passed each meter during it, and each store's level at its
+// end. A reading that's none, or isn't in the list, is missing.
+pub fn Monitor.record(edit self, readings: [Reading]) fails Problem {
+  @ledger.record(@network, arrange(@network, readings))
+}
+
+// The running balances over all the intervals that were recorded.
+pub fn Monitor.balances(self) -> Balances { @ledger.books(@network).balances(@network) }

@@ -4,15 +4,15 @@ import ./network { Network }
 
 // Zones that were balanced as one, and for how many intervals each of them was. A zone whose
 // meters were all read is a pool by itself.
-internal type Pool = Map<Size, Int>
+pub type Pool = Map<Size, Int>
 
 // The total that was measured passing from one account to another. One with no meter is the stock
 // that a store held as it passed from one account to the next.
-internal data Transfer { meter: Size?, from: Size, to: Size, amount: i128, tolerance: i128 }
+pub data Transfer { meter: Size?, from: Size, to: Size, amount: i128, tolerance: i128 }
 
 // Each pool has an account, which is its position. Account 0 has no zones. It stands for the
 // outside, and for every zone while that couldn't be balanced.
-internal data Books { intervals: Int, pools: List<Pool>, transfers: List<Transfer> }
+pub data Books { intervals: Int, pools: List<Pool>, transfers: List<Transfer> }
 
 pub data Balance {
   entered: i128 = 0,
@@ -34,7 +34,7 @@ pub data Gap { zone: Text, intervals: Int }
 
 pub data Balances { intervals: Int, whole: Balance, pools: List<PoolBalance>, gaps: List<Gap> }
 
-internal fn Books.balances(self, network: Network) -> Balances {
+pub fn Books.balances(self, network: Network) -> Balances {
   var pools = List<PoolBalance>()
   for account, balance in @account_balances() {
     if account == 0 { continue }
@@ -48,7 +48,7 @@ internal fn Books.balances(self, network: Network) -> Balances {
   Balances { intervals: @intervals, whole: @whole_balance(), pools, gaps: @gaps(network) }
 }
 
-internal fn Books.account_balances(self) -> List<Balance> {
+pub fn Books.account_balances(self) -> List<Balance> {
   var balances = List.filled(@pools.size, Balance {})
   for transfer in @transfers {
     balances[transfer.from].send(transfer)
@@ -69,7 +69,7 @@ fn Books.whole_balance(self) -> Balance {
   whole
 }
 
-internal fn Books.gaps(self, network: Network) -> List<Gap> {
+pub fn Books.gaps(self, network: Network) -> List<Gap> {
   var unbalanced = List.filled(network.zones.size, @intervals)
   for pool in @pools {
     for zone, intervals in pool { unbalanced[zone] -= intervals }

@@ -17,6 +17,7 @@ pub type Problem =
   | meter_goes_nowhere(Text)
   | nothing_to_read(Text)
   | read_twice(Text)
+  | not_a_store(Text)
 
 Problem is Shown {
   fn text(self) -> Text {
@@ -26,6 +27,7 @@ Problem is Shown {
       :meter_goes_nowhere(name) => "the meter \"{name}\" has the same zone at both ends"
       :nothing_to_read(name) => "there's no meter or store named \"{name}\""
       :read_twice(name) => "there's more than one reading for \"{name}\""
+      :not_a_store(name) => "\"{name}\" is a meter, so it has no level"
     }
   }
 }
@@ -104,4 +106,13 @@ pub fn arrange(network: Network, named: [Reading]) -> Readings fails Problem {
   }
 
   Readings { amounts, levels }
+}
+
+// The same, for a list that should only have stores' levels.
+pub fn arrange_levels(network: Network, named: [Reading]) -> List<Int?> fails Problem {
+  for (name, _) in named {
+    if network.parts.get(name) is some(:meter(_)) { fail :not_a_store(name) }
+  }
+
+  arrange(network, named).levels
 }

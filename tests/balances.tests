@@ -1,0 +1,88 @@
+import flowbalance { Gap, Monitor, Tolerance }
+import ./samples { chain, tank_and_town }
+
+const exact = Tolerance {}
+
+// Each pool's zones and imbalance, as in "a=1 b+c=0".
+fn imbalances(monitor: Monitor) -> Text {
+  monitor.balances().pools
+    .map(pool => "{pool.zones.join("+")}={pool.balance.imbalance()}")
+    .join(" ")
+}
+
+test "imbalances accumulate in each zone" {
+  var monitor = Monitor(chain(exact))
+  expect imbalances(monitor) == ""
+  monitor.record([("in", 100), ("ab", 99), ("bc", 90), ("out", 92)])
+  monitor.record([("in", 50), ("ab", 50), ("bc", 45), ("out", 45)])
+  expect imbalances(monitor) == "a=1 b=14 c=-2"
+  expect monitor.balances().whole.imbalance() == 13
+}
+
+test "zones are pooled only while the meter between them is silent" {
+  var monitor = Monitor(chain(exact))
+  monitor.record([("in", 100), ("ab", 99), ("bc", 99), ("out", 99)])
+  monitor.record([("in", 100), ("ab", none), ("bc", 93), ("out", 93)])
+  monitor.record([("in", 100), ("out", 96)])
+  monitor.record([("in", 100), ("ab", 99), ("bc", 99), ("out", 99)])
+  expect imbalances(monitor) == "a=2 a+b=7 a+b+c=4 b=0 c=0"
+  expect monitor.balances().whole.imbalance() == 13
+  expect monitor.balances().gaps == []
+}
+
+test "a reading of zero isn't a missing one" {
+  var monitor = Monitor(chain(exact))
+  monitor.record([("in", 100), ("ab", 0), ("bc", 100), ("out", 100)])
+  expect imbalances(monitor) == "a=100 b=-100 c=0"
+}
+
+test "a silent meter at the edge leaves a gap, and the rest is still balanced" {
+  var monitor = Monitor(chain(exact))
+  monitor.record([("ab", 100), ("bc", 95), ("out", 95)])
+  expect imbalances(monitor) == "b=5 c=0"
+  expect monitor.balances().whole.imbalance() == 5
+  expect monitor.balances().gaps == [Gap { zone: "a", intervals: 1 }]
+}
+
+test "what a store keeps isn't missing, and its gauge's tolerance counts just twice" {
+  var monitor = Monitor(tank_and_town(exact, Tolerance { units: 10 }), [("tank", 500)])
+  for hour in 1..=20 {
+    monitor.record([("fill", 100), ("draw", 70), ("use", 70), ("tank", 500 + 29 * hour)])
+  }
+
+  expect imbalances(monitor) == "tank=20 town=0"
+  expect monitor.balances().pools[0].balance.tolerance == 20
+}
+
+test "a store with no opening level is balanced from its first reading on" {
+  var monitor = Monitor(tank_and_town(exact, exact))
+  monitor.record([("fill", 100), ("draw", 70), ("use", 70), ("tank", 500)])
+  monitor.record([("fill", 100), ("draw", 70), ("use", 70), ("tank", 527)])
+  expect imbalances(monitor) == "tank=3 town=0"
+  expect monitor.balances().gaps == [Gap { zone: "tank", intervals: 1 }]
+}
+
+test "a meter has no opening level" {
+  expect Monitor(tank_and_town(exact, exact), [("fill", 0)]) fails :not_a_store("fill")
+}
+
+test "a percentage is rounded up once, and not for each reading" {
+  var monitor = Monitor(chain(Tolerance { percent: 1.5 }))
+  for _ in 0..101 { monitor.record([("in", -2), ("out", -2)]) }
+  expect monitor.balances().whole.tolerance == 8  // Each meter has 1.5% of 202, which is 3.03.
+}
+
+test "totals stay exact beyond the range of a reading" {
+  var monitor = Monitor(chain(Tolerance { percent: 100 }))
+  for _ in 0..3 {
+    monitor.record([("in", Int.max_value()), ("out", Int.min_value())])
+  }
+
+  expect imbalances(monitor) == "a+b+c=55340232221128654845"
+}
+
+test "an interval that's refused isn't recorded" {
+  var monitor = Monitor(chain(exact))
+  expect monitor.record([("in", 100), ("out", 90), ("uot", 90)]) fails :nothing_to_read("uot")
+  expect monitor.balances().intervals == 0 and imbalances(monitor) == ""
+}

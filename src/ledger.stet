@@ -1,4 +1,7 @@
 // Accumulates readings into accounts, pooling zones while the reading between them is missing.
+//
+// A meter's reading lies between two zones in one interval. A store's level lies between two
+// intervals of one zone, so a missing level pools those intervals in just the same way.
 
 import graph { UnionFind }
 import ./books { Books, Pool, Transfer }
@@ -6,62 +9,77 @@ import ./network { Network, Readings, Tolerance }
 
 const million = 1_000_000
 
-// The way from one account to another, through a meter or else as a store's stock.
-data Route { meter: Size?, from: Size, to: Size }
+// A pool that has a store with no level waits for that store's next level. Then it's settled into
+// the account for its zones.
+type Place = settled(account: Size) | waiting(index: Size)
+
+const outside = Place.settled(0)
+
+// The way from one place to another, through a meter or else as a store's stock.
+data Route { meter: Size?, from: Place, to: Place }
 
 // The tolerance is kept in millionths, so that small readings don't each have it rounded up.
 data Tally { amount: i128 = 0, millionths: i128 = 0 }
 
-// A store's last level, and the account that the store was in then.
-data Stock { account: Size, level: Int? }
+// Routes with a waiting end are held apart, since each interval has to move them.
+data Tallies { settled: Map<Route, Tally> = Map(), held: Map<Route, Tally> = Map() }
+
+// A store's last level, and the place that the store was in then.
+data Stock { place: Place, level: Int? }
 
 // Its size depends on how many different pools there have been, and not on how many intervals.
 pub type Ledger {
-  intervals: Int,
-  pools: List<Pool>,
-  account_of: Map<List<Size>, Size>,
-  tallies: Map<Route, Tally>,
+  intervals: Int = 0,
+  pools: List<Pool> = [Map()],
+  account_of: Map<List<Size>, Size> = Map(),
+  waiting: List<Pool> = [],
+  tallies: Tallies = Tallies {},
   stocks: List<Stock>,
 }
 
 // Opens a ledger on the stores' levels before its first interval.
 pub fn Ledger.new(levels: [Int?]) -> Ledger {
-  stocks = levels.map(level => Stock { account: 0, level })
-  Ledger { intervals: 0, pools: [Map()], account_of: Map(), tallies: Map(), stocks }
+  Ledger { stocks: levels.map(level => Stock { place: outside, level }) }
 }
 
 pub fn Ledger.record(edit self, network: Network, readings: Readings) {
-  accounts = @assign_accounts(pool_labels(network, readings, @stocks))
+  places = @assign_places(network, readings)
+  moves = places[network.zones.size..]
+  @tallies.move_held(moves)
+
   for index, meter in network.meters {
     amount = readings.amounts[index] else continue
-    route = Route { meter: index, from: accounts[meter.from], to: accounts[meter.to] }
-    post(edit @tallies, route, Tally.of(amount, meter.tolerance))
+    route = Route { meter: index, from: places[meter.from], to: places[meter.to] }
+    @tallies.post(route, Tally.of(amount, meter.tolerance))
   }
 
   for index, store in network.stores {
-    stock = Stock { account: accounts[store.zone], level: readings.levels[index] }
+    stock = Stock { place: places[store.zone], level: readings.levels[index] }
     opening = replace(edit @stocks[index], stock)
     level = opening.level else continue
-    route = Route { meter: none, from: opening.account, to: stock.account }
-    post(edit @tallies, route, Tally.of(level, store.tolerance))
+    route = Route { meter: none, from: opening.place.moved(moves), to: stock.place }
+    @tallies.post(route, Tally.of(level, store.tolerance))
   }
 
   @intervals += 1
 }
 
-// The accounts as they would be if the ledger were closed now.
+// The accounts as they would be if the ledger were closed now. Pools that are still waiting can't
+// be balanced, so they count as the outside.
 pub fn Ledger.books(self, network: Network) -> Books {
+  moves = List.filled(@waiting.size, outside)
   var tallies = copy @tallies
+  tallies.move_held(moves)
   for index, stock in @stocks {
     level = stock.level else continue
-    route = Route { meter: none, from: stock.account, to: 0 }
-    post(edit tallies, route, Tally.of(level, network.stores[index].tolerance))
+    route = Route { meter: none, from: stock.place.moved(moves), to: outside }
+    tallies.post(route, Tally.of(level, network.stores[index].tolerance))
   }
 
-  transfers = tallies.map((route, tally) => Transfer {
+  transfers = tallies.settled.map((route, tally) => Transfer {
     meter: route.meter,
-    from: route.from,
-    to: route.to,
+    from: route.from.account(),
+    to: route.to.account(),
     amount: tally.amount,
     tolerance: (tally.millionths + million - 1) / million,
   })
@@ -69,53 +87,97 @@ pub fn Ledger.books(self, network: Network) -> Books {
   Books { intervals: @intervals, pools: @pools, transfers }
 }
 
-// Labels each zone with the first zone of its pool. A missing reading joins its two sides, so that
-// whatever it would have said cancels out. Those labeled 0 are joined to the outside.
-fn pool_labels(network: Network, readings: Readings, stocks: [Stock]) -> List<Size> {
-  var sets = UnionFind()
-  for index, meter in network.meters {
-    if readings.amounts[index] is none { _ = sets.union(meter.from, meter.to) }
+// Forms this interval's pools. Returns the place of each zone, and after those, the new place of
+// each pool that was waiting.
+fn Ledger.assign_places(edit self, network: Network, readings: Readings) -> List<Place> {
+  zone_count = network.zones.size
+  labels = pool_labels(zone_count + @waiting.size, missing_links(network, readings, @stocks))
+
+  var pools = List<Pool>.filled(labels.size, Map())
+  for zone in 1..zone_count { pools[labels[zone]].increment(zone) }
+  for index, pool in @waiting { add_intervals(edit pools[labels[zone_count + index]], pool) }
+
+  var must_wait = List.filled(labels.size, false)
+  for index, store in network.stores {
+    if readings.levels[index] is none { must_wait[labels[store.zone]] = true }
   }
 
-  for index, store in network.stores {
-    if stocks[index].level is none or readings.levels[index] is none {
-      _ = sets.union(store.zone, 0)
+  // Label 0 is skipped, since those zones are joined to the outside.
+  var places = List.filled(labels.size, outside)
+  @waiting.clear()
+  for label in 1..labels.size {
+    if must_wait[label] {
+      places[label] = :waiting(@waiting.size)
+      @waiting.push(pools[label])
+    } else if not pools[label].is_empty() {
+      places[label] = :settled(@settle(pools[label]))
     }
   }
 
-  sets.labels(network.zones.size)
+  labels.map(label => places[label])
 }
 
-// Counts this interval in each pool's account, and returns each zone's account.
-fn Ledger.assign_accounts(edit self, labels: [Size]) -> List<Size> {
-  var pools = List<Pool>.filled(labels.size, Map())
-  for zone, label in labels {
-    if label != 0 { pools[label].increment(zone) }
+// The two sides of each reading that's missing, with the waiting pools numbered after the zones.
+fn missing_links(network: Network, readings: Readings, stocks: [Stock]) -> List<(Size, Size)> {
+  var links = List<(Size, Size)>()
+  for index, meter in network.meters {
+    if readings.amounts[index] is none { links.push((meter.from, meter.to)) }
   }
 
-  var accounts = List<Size>.filled(labels.size, 0)
-  for label, pool in pools {
-    if not pool.is_empty() { accounts[label] = @settle(pool) }
+  for index, stock in stocks {
+    if stock.level is not none { continue }
+    before = if stock.place is :waiting(pool) { network.zones.size + pool } else { 0 }
+    links.push((before, network.stores[index].zone))
   }
 
-  labels.map(label => accounts[label])
+  links
+}
+
+// Labels each number with the smallest one that it's linked to, directly or through others. With
+// both sides of a missing reading in one pool, whatever it would have said cancels out.
+fn pool_labels(count: Size, links: [(Size, Size)]) -> List<Size> {
+  var sets = UnionFind()
+  for (a, b) in links { _ = sets.union(a, b) }
+  sets.labels(count)
 }
 
 // Adds a pool's intervals to the account for its zones, and returns that account.
 fn Ledger.settle(edit self, pool: Pool) -> Size {
   account = @account_of.get_or_insert(pool.keys().sorted(), @pools.size)
   if account == @pools.size { @pools.push(Map()) }
-  for zone, intervals in pool { @pools[account].get_or_insert(zone, 0) += intervals }
+  add_intervals(edit @pools[account], pool)
   account
 }
 
-// What stays within an account isn't kept. That's why a gauge's errors don't pile up: only the
-// first and last of a store's levels count.
-fn post(edit tallies: Map<Route, Tally>, route: Route, tally: Tally) {
+fn add_intervals(edit total: Pool, pool: Pool) {
+  for zone, intervals in pool { total.get_or_insert(zone, 0) += intervals }
+}
+
+// `moves` has the new place of each pool that was waiting.
+fn Place.moved(self, moves: [Place]) -> Place {
+  if self is :waiting(index) { moves[index] } else { self }
+}
+
+fn Place.account(self) -> Size {
+  :settled(account) = self else panic("routes with a waiting end are held apart")
+  account
+}
+
+// What stays within a place isn't kept. That's why a gauge's errors don't pile up: only the first
+// and last of a store's levels count.
+fn Tallies.post(edit self, route: Route, tally: Tally) {
   if route.from == route.to { return }
-  edit total = tallies.get_or_insert(route, Tally {})
+  is_held = route.from is :waiting(_) or route.to is :waiting(_)
+  edit routes = if is_held { @held } else { @settled }
+  edit total = routes.get_or_insert(route, Tally {})
   total.amount += tally.amount
   total.millionths += tally.millionths
+}
+
+fn Tallies.move_held(edit self, moves: [Place]) {
+  for route, tally in replace(edit @held, Map()) {
+    @post(Route { ..route, from: route.from.moved(moves), to: route.to.moved(moves) }, tally)
+  }
 }
 
 fn Tally.of(reading: Int, tolerance: Tolerance) -> Tally {

@@ -62,6 +62,24 @@ test "a store with no opening level is balanced from its first reading on" {
   expect monitor.balances().gaps == [Gap { zone: "tank", intervals: 1 }]
 }
 
+test "a store whose level is missing is balanced once its level is read again" {
+  var monitor = Monitor(tank_and_town(exact, exact), [("tank", 500)])
+  for _ in 0..6 { monitor.record([("fill", 100), ("draw", 70), ("use", 69)]) }
+  expect imbalances(monitor) == "town=6"
+  expect monitor.balances().gaps == [Gap { zone: "tank", intervals: 6 }]
+
+  monitor.record([("fill", 100), ("draw", 70), ("use", 69), ("tank", 700)])
+  expect imbalances(monitor) == "tank=10 town=7"
+  expect monitor.balances().gaps == []
+}
+
+test "a zone that's pooled with a store waits for the store's level too" {
+  var monitor = Monitor(tank_and_town(exact, exact), [("tank", 500)])
+  monitor.record([("fill", 100), ("use", 69)])
+  monitor.record([("fill", 100), ("draw", 70), ("use", 68), ("tank", 550)])
+  expect imbalances(monitor) == "tank+town=11 town=2"
+}
+
 test "a meter has no opening level" {
   expect Monitor(tank_and_town(exact, exact), [("fill", 0)]) fails :not_a_store("fill")
 }

@@ -1,0 +1,32 @@
+type Node = Int where 0 <= it < 6
+
+data Puzzle { excess: [i8; 6], links: List<(Node, Node, u8)>, openings: List<(Node, Node)> }
+
+// How much more a group of nodes has than can leave it, or none if any amount can.
+fn Puzzle.overflow(self, is_inside: [Bool]) -> Int? {
+  if @openings.any(((from, to)) => is_inside[from] and not is_inside[to]) { return none }
+  held = List.filled_by(6, node => if is_inside[node] { Int(@excess[node]) } else { 0 }).sum()
+  held - @links.sum(((a, b, room)) => if is_inside[a] != is_inside[b] { Int(room) / 8 } else { 0 })
+}
+
+test "what's stuck is the overflow of the worst of all groups of nodes" (puzzle: Puzzle) {
+  var flow = Flow(puzzle.excess.map(excess => i128(excess)))
+  for (a, b, room) in puzzle.links { flow.connect(a, b, room / 8) }
+  flow.drain()
+  for (from, to) in puzzle.openings { flow.open(from, to) }
+  flow.drain()
+
+  groups = List.filled_by(64, bits => List.filled_by(6, node => ((bits >> node) & 1) == 1))
+  worst = groups.filter_map(group => puzzle.overflow(group)).max() else panic("one is empty")
+  expect flow.stuck() == worst
+  expect puzzle.overflow(flow.stuck_region()) is some(amount) and (amount > 0) == (worst > 0)
+}
+
+test "an amount is moved back to make room for another" {
+  var flow = Flow([5, 5, -5, -5])
+  flow.connect(0, 3, 5)
+  flow.connect(0, 2, 5)
+  flow.open(1, 2)
+  flow.drain()
+  expect flow.stuck() == 0
+}

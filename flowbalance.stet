@@ -4,8 +4,10 @@
 pub module
 
 import ./src/books
+import ./src/diagnosis
 import ./src/ledger { Ledger }
 import ./src/network { arrange, arrange_levels }
+import ./src/suspects
 
 pub const outside: Str = network.outside
 
@@ -19,6 +21,10 @@ pub type Balance = books.Balance
 pub type Balances = books.Balances
 pub type Gap = books.Gap
 pub type PoolBalance = books.PoolBalance
+
+pub type Cause = suspects.Cause
+pub type Diagnosis = diagnosis.Diagnosis
+pub type Finding = diagnosis.Finding
 
 pub type Monitor { network: Network, ledger: Ledger }
 
@@ -37,3 +43,6 @@ pub fn Monitor.record(edit self, readings: [Reading]) fails Problem {
 
 // The running balances over all the intervals that were recorded.
 pub fn Monitor.balances(self) -> Balances { @ledger.books(@network).balances(@network) }
+
+// Says what's wrong, if the readings can't be put down to the instruments' tolerances.
+pub fn Monitor.diagnose(self) -> Diagnosis { diagnosis.diagnose(@network, @ledger.books(@network)) }

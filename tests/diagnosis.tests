@@ -1,0 +1,85 @@
+import flowbalance { Cause, Gap, Monitor, Network, Tolerance, outside }
+import ./samples { chain, tank_and_town }
+
+const exact = Tolerance {}
+const within_5 = Tolerance { units: 5 }
+
+// The causes in each finding.
+fn causes(monitor: Monitor) -> List<List<Cause>> {
+  monitor.diagnose().findings.map(finding => finding.causes)
+}
+
+fn chain_after(first: Int?, ab: Int?, bc: Int?, last: Int?) -> Monitor {
+  var monitor = Monitor(chain(within_5))
+  monitor.record([("in", first), ("ab", ab), ("bc", bc), ("out", last)])
+  monitor
+}
+
+test "a loss that the tolerances just cover isn't reported, and one more unit is" {
+  expect causes(chain_after(105, 105, 95, 95)) == []
+  expect causes(chain_after(106, 106, 95, 95)) == [[:leak("b")]]
+}
+
+test "a loss that turns up in the next zone is a meter, and not a leak" {
+  expect causes(chain_after(100, 100, 60, 100)) == [[:meter_reads_low("bc")]]
+  expect causes(chain_after(100, 140, 100, 100)) == [[:meter_reads_high("ab")]]
+}
+
+test "a leak beside the edge comes with the meter that would look the same" {
+  expect causes(chain_after(100, 60, 60, 60)) == [[:leak("a"), :meter_reads_high("in")]]
+}
+
+test "a zone that gains has an inflow" {
+  expect causes(chain_after(60, 60, 100, 100)) == [[:unmetered_inflow("b")]]
+}
+
+test "a silent meter isn't blamed, and a leak beside it could be on either side" {
+  expect causes(chain_after(100, none, 100, 100)) == []
+  expect causes(chain_after(100, none, 60, 60))
+    == [[:leak("a"), :leak("b"), :meter_reads_high("in")]]
+}
+
+test "with no readings there are no findings, but there are gaps" {
+  diagnosis = chain_after(none, none, none, none).diagnose()
+  expect diagnosis.findings == []
+  expect diagnosis.gaps == ["a", "b", "c"].map(zone => Gap { zone, intervals: 1 })
+}
+
+test "an empty network has nothing wrong" {
+  var monitor = Monitor(Network())
+  expect causes(monitor) == []
+  monitor.record([])
+  expect causes(monitor) == []
+}
+
+test "a slow leak from a store outgrows its gauge's tolerance" {
+  var monitor = Monitor(tank_and_town(exact, Tolerance { units: 10 }), [("tank", 500)])
+  for hour in 1..=21 {
+    expect causes(monitor) == []
+    monitor.record([("fill", 70), ("draw", 70), ("use", 70), ("tank", 500 - hour)])
+  }
+
+  expect causes(monitor) == [[:leak("tank"), :meter_reads_high("fill"), :gauge_drifts_down("tank")]]
+}
+
+test "a closed loop needs no meter to the outside" {
+  var network = Network()
+  network.add_store("depot", exact)
+  network.add_junction("line")
+  network.add_meter("sent", "depot", "line", exact)
+  network.add_meter("returned", "line", "depot", exact)
+  var monitor = Monitor(network, [("depot", 50)])
+  monitor.record([("sent", 20), ("returned", 19), ("depot", 49)])
+  expect causes(monitor) == [[:leak("line")]]
+}
+
+test "a small fault isn't hidden by a large one" {
+  found = causes(chain_after(1000, 100, 100, 70))
+  expect found == [[:leak("a"), :meter_reads_high("in")], [:leak("c"), :meter_reads_low("out")]]
+}
+
+test "two leaks side by side could each be the meter between them" {
+  [first, second] = causes(chain_after(200, 100, 50, 50)) else panic("there are two findings")
+  expect first == [:leak("a"), :meter_reads_high("in"), :meter_reads_low("ab")]
+  expect second == [:leak("b"), :meter_reads_high("ab")]
+}

@@ -1,6 +1,6 @@
 // Random networks in which the truth is known, so that tests can judge what a monitor says.
 
-import flowbalance { Monitor, Network, Percent, Reading, Tolerance, outside }
+import flowbalance { Cause, Monitor, Network, Percent, Reading, Tolerance, outside }
 import random { Rng }
 
 pub data Pipe { from: Size, to: Size, tolerance: Tolerance }
@@ -81,4 +81,106 @@ pub fn World.arbitrary_interval(self, edit rng: Rng, silence: F64) -> Interval {
     amounts: @pipes.map(_ => if rng.chance(silence) { none } else { rng.below(2000) - 500 }),
     levels: @gauges.map(_ => if rng.chance(silence) { none } else { rng.below(2000) }),
   }
+}
+
+// A fault, and how much it amounts to in each interval.
+pub data Fault { cause: Cause, sizes: List<Int> }
+
+// A fault that starts at some point, and varies from then on.
+pub fn World.random_fault(self, edit rng: Rng, intervals: Size) -> Fault {
+  zone = 1 + rng.below(@gauges.size - 1)
+  meter = meter_name(rng.below(@pipes.size))
+  name = zone_name(zone)
+  var causes: List<Cause> = [
+    :leak(name),
+    :unmetered_inflow(name),
+    :meter_reads_high(meter),
+    :meter_reads_low(meter),
+  ]
+
+  if @gauges[zone] is not none {
+    causes.extend([:gauge_drifts_down(name), :gauge_drifts_up(name)])
+  }
+
+  start = rng.below(intervals)
+  largest = [10, 100, 1000][rng.below(3)]
+  sizes = List.filled_by(intervals, at => if at < start { 0 } else { rng.below(largest) })
+  Fault { cause: causes[rng.below(causes.size)], sizes }
+}
+
+// Returns a monitor that has watched the world. Apart from the faults, everything adds up and every
+// instrument is within its tolerance, though most of them stay at the very edge of it.
+pub fn World.watch(self, edit rng: Rng, intervals: Size, silence: F64, faults: [Fault]) -> Monitor {
+  meter_leans = @pipes.map(_ => rng.below(3) - 1)
+  gauge_leans = @gauges.map(_ => rng.below(3) - 1)
+  var levels = @gauges.map(_ => 0), drifts = @gauges.map(_ => 0)
+  opening = @read_levels(edit rng, levels, gauge_leans, silence)
+  var monitor = @monitor(Interval { amounts: [], levels: opening })
+  for at in 0..intervals {
+    var needs = List<Int>()
+    for zone, gauge in @gauges {
+      name = zone_name(zone)
+      level = if gauge is none { 0 } else { rng.below(2000) }
+      needs.push(level - levels[zone] + net(faults, at, :leak(name), :unmetered_inflow(name)))
+      levels[zone] = level
+      drifts[zone] += net(faults, at, :gauge_drifts_up(name), :gauge_drifts_down(name))
+    }
+
+    var amounts = List<Int?>()
+    for pipe, amount in @flows_that_supply(edit rng, needs) {
+      name = meter_name(pipe)
+      shown = amount + net(faults, at, :meter_reads_high(name), :meter_reads_low(name))
+      amounts.push(measure(edit rng, shown, @pipes[pipe].tolerance, meter_leans[pipe], silence))
+    }
+
+    shown = List.filled_by(levels.size, zone => levels[zone] + drifts[zone])
+    closing = @read_levels(edit rng, shown, gauge_leans, silence)
+    @record(edit monitor, Interval { amounts, levels: closing })
+  }
+
+  monitor
+}
+
+fn net(faults: [Fault], at: Size, plus: Cause, minus: Cause) -> Int {
+  faults.sum(fault => (Int(fault.cause == plus) - Int(fault.cause == minus)) * fault.sizes[at])
+}
+
+// Picks any flows for the extra pipes, and has the tree make up what each zone still needs.
+fn World.flows_that_supply(self, edit rng: Rng, take needs: List<Int>) -> List<Int> {
+  var flows = List.filled(@pipes.size, 0)
+  for index, pipe in reverse @pipes {
+    zone = index + 1
+    flows[index] = if zone >= needs.size {
+      rng.below(1000)
+    } else if pipe.to == zone {
+      needs[zone]
+    } else {
+      -needs[zone]
+    }
+
+    needs[pipe.from] += flows[index]
+    needs[pipe.to] -= flows[index]
+  }
+
+  flows
+}
+
+fn World.read_levels(self, edit rng: Rng, levels: [Int], leans: [Int], silence: F64) -> List<Int?> {
+  List.filled_by(levels.size, zone => {
+    measure(edit rng, levels[zone], try @gauges[zone], leans[zone], silence)
+  })
+}
+
+// A lean of 1 or -1 errs as far as the tolerance allows. With 0, the direction is random.
+fn measure(edit rng: Rng, truth: Int, tolerance: Tolerance, lean: Int, silence: F64) -> Int? {
+  if rng.chance(silence) { return none }
+  step = if lean == 0 { rng.below(3) - 1 } else { lean }
+  var reading = truth
+  while step != 0 and is_within(reading + step, truth, tolerance) { reading += step }
+  reading
+}
+
+fn is_within(reading: Int, truth: Int, tolerance: Tolerance) -> Bool {
+  allowed = (tolerance.percent * reading.abs()).to_int(:down) / 100 + tolerance.units
+  (reading - truth).abs() <= allowed
 }

@@ -1,4 +1,5 @@
-// Moves amounts from nodes that have too much to nodes that have too little, by Dinic's method.
+// Moves amounts from nodes that have too much to nodes that have too little, by Dinic's method. If
+// it all can be moved, that's done at the least cost.
 //
 // The graph library's flows can't be used here. Their capacities are 32 bits, and they can't go on
 // from an earlier answer after an arc is added.
@@ -8,30 +9,53 @@ pub const unlimited: i128 = 1 << 120
 
 // Arcs come in pairs, and moving an amount along one makes as much room on the other. `next` is the
 // next arc that leaves the same node.
-type Arc { to: Size, room: i128, next: Size? }
+type Arc { to: Size, room: i128, cost: Int, next: Size? }
+
+// A path's cost, and then its number of arcs.
+type Distance = (Int, Int)
 
 // A node with a negative excess can take in that much.
-pub type Flow { excess: List<i128>, arcs: List<Arc>, first_arcs: List<Size?> }
+pub type Flow {
+  excess: List<i128>,
+  arcs: List<Arc>,
+  first_arcs: List<Size?>,
+  pub readonly spent: i128,
+}
 
 pub fn Flow.new(take excess: List<i128>) -> Flow {
   first_arcs = List<Size?>.filled(excess.size, none)
-  Flow { excess, arcs: [], first_arcs }
+  Flow { excess, arcs: [], first_arcs, spent: 0 }
 }
 
 // Allows up to `room` to move between two nodes, either way.
 pub fn Flow.connect(edit self, a: Size, b: Size, room: i128) {
-  @add_arc(a, b, room)
-  @add_arc(b, a, room)
+  @add_arc(a, b, room, 0)
+  @add_arc(b, a, room, 0)
 }
 
 // Allows any amount to move one way.
 pub fn Flow.open(edit self, from: Size, to: Size) {
-  @add_arc(from, to, unlimited)
-  @add_arc(to, from, 0)
+  @add_arc(from, to, unlimited, 0)
+  @add_arc(to, from, 0, 0)
 }
 
-fn Flow.add_arc(edit self, from: Size, to: Size, room: i128) {
-  @arcs.push(Arc { to, room, next: @first_arcs[from] })
+// Allows up to `room` to move one way, at a cost of 1 for each unit. Once something has been spent,
+// no more arcs may be added, since what has moved might no longer have gone the cheapest way.
+pub fn Flow.open_with_toll(edit self, from: Size, to: Size, room: i128) {
+  @add_arc(from, to, room, 1)
+  @add_arc(to, from, 0, -1)
+}
+
+// Moves an amount without using any arc.
+pub fn Flow.shift(edit self, from: Size, to: Size, amount: i128) {
+  @excess[from] -= amount
+  @excess[to] += amount
+}
+
+fn Flow.add_arc(edit self, from: Size, to: Size, room: i128, cost: Int) {
+  require @spent == 0
+
+  @arcs.push(Arc { to, room, cost, next: @first_arcs[from] })
   @first_arcs[from] = @arcs.size - 1
 }
 
@@ -72,36 +96,47 @@ fn Flow.sources(self) -> List<Size> {
   sources
 }
 
-// How far each node is from the nearest start, along arcs that have room.
-fn Flow.distances(self, starts: [Size]) -> List<Int?> {
-  var distances = List<Int?>.filled(@excess.size, none), queue = Deque<(Size, Int)>()
+// How far each node is from the nearest start, along arcs that have room. Costs can be negative, so
+// a node is visited again whenever a shorter way to it is found.
+fn Flow.distances(self, starts: [Size]) -> List<Distance?> {
+  var distances = List<Distance?>.filled(@excess.size, none), queue = Deque<(Size, Distance)>()
   for start in starts {
-    distances[start] = 0
-    queue.push_back((start, 0))
+    distances[start] = (0, 0)
+    queue.push_back((start, (0, 0)))
   }
 
   while queue.pop_front() is some((node, distance)) {
+    if distances[node] != distance { continue }
     var next = @first_arcs[node]
     while next is some(index) {
       arc = @arcs[index]
       next = arc.next
-      if arc.room == 0 or distances[arc.to] is not none { continue }
-      distances[arc.to] = distance + 1
-      queue.push_back((arc.to, distance + 1))
+      onward = arc.extend(distance)
+      if arc.room == 0 or (distances[arc.to] is some(known) and known <= onward) { continue }
+      distances[arc.to] = onward
+      queue.push_back((arc.to, onward))
     }
   }
 
   distances
 }
 
+fn Arc.extend(self, distance: Distance) -> Distance { (distance.0 + @cost, distance.1 + 1) }
+
 // The arcs from a source to a node that can take something in. `untried` has each node's first arc
 // that isn't yet known to lead nowhere.
-fn Flow.shortest_path(self, source: Size, distances: [Int?], edit untried: [Size?]) -> List<Size>? {
+fn Flow.shortest_path(
+  self,
+  source: Size,
+  distances: [Distance?],
+  edit untried: [Size?],
+) -> List<Size>? {
   var path = List<Size>(), node = source
   while @excess[node] >= 0 {
     if untried[node] is some(index) {
       arc = @arcs[index]
-      if arc.room > 0 and distances[arc.to] == distances[node].map(distance => distance + 1) {
+      if arc.room > 0
+          and distances[arc.to] == distances[node].map(distance => arc.extend(distance)) {
         path.push(index)
         node = arc.to
       } else {
@@ -124,8 +159,8 @@ fn Flow.move_along(edit self, source: Size, path: [Size]) {
   for arc in path {
     @arcs[arc].room -= amount
     @arcs[opposite(arc)].room += amount
+    @spent += amount * @arcs[arc].cost
   }
 
-  @excess[source] -= amount
-  @excess[sink] += amount
+  @shift(source, sink, amount)
 }

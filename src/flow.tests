@@ -30,3 +30,47 @@ test "an amount is moved back to make room for another" {
   flow.drain()
   expect flow.stuck() == 0
 }
+
+test "a toll is paid only for what has no free way" {
+  var flow = Flow([10, 0, 0, -10])
+  flow.open_with_toll(0, 3, 100)
+  flow.connect(0, 1, 7)
+  flow.connect(1, 2, 6)
+  flow.connect(2, 3, 7)
+  flow.drain()
+  expect flow.stuck() == 0 and flow.spent == 4
+}
+
+type Small = Int where 0 <= it <= 3
+
+// The least that three tolls can carry, if the free links are to move all the rest.
+fn least_toll(excess: [i128], links: [(Small, Small, Small)], tolls: [(Small, Small)]) -> Int? {
+  List
+    .filled_by(64, bits => [bits % 4, bits / 4 % 4, bits / 16])
+    .filter_map(amounts => {
+      var flow = Flow(copy excess)
+      for (a, b, room) in links { flow.connect(a, b, room) }
+      for index, (from, to) in tolls { flow.shift(from, to, amounts[index]) }
+      flow.drain()
+      if flow.stuck() == 0 { amounts.sum() } else { none }
+    })
+    .min()
+}
+
+test "no way of using the tolls is cheaper" (
+  moves: [(Small, Small, Small); 3],
+  links: [(Small, Small, Small); 3],
+  tolls: [(Small, Small); 3],
+) {
+  var flow = Flow([0, 0, 0, 0])
+  for (from, to, amount) in moves { flow.shift(from, to, amount) }
+  least = least_toll(flow.excess, links, tolls)
+  for (a, b, room) in links { flow.connect(a, b, room) }
+  for (from, to) in tolls { flow.open_with_toll(from, to, 3) }
+  flow.drain()
+  expect if least is some(toll) {
+    flow.stuck() == 0 and flow.spent == toll
+  } else {
+    flow.stuck() > 0
+  }
+}

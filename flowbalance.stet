@@ -5,6 +5,7 @@ pub module
 
 import ./src/books
 import ./src/diagnosis
+import ./src/estimate
 import ./src/ledger { Ledger }
 import ./src/network { arrange, arrange_levels }
 import ./src/suspects
@@ -24,6 +25,8 @@ pub type PoolBalance = books.PoolBalance
 
 pub type Cause = suspects.Cause
 pub type Diagnosis = diagnosis.Diagnosis
+pub type Estimate = estimate.Estimate
+pub type Explanation = diagnosis.Explanation
 pub type Finding = diagnosis.Finding
 
 pub type Monitor { network: Network, ledger: Ledger }

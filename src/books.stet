@@ -48,7 +48,11 @@ pub fn Books.balances(self, network: Network) -> Balances {
   Balances { intervals: @intervals, whole: @whole_balance(), pools, gaps: @gaps(network) }
 }
 
-pub fn Books.account_balances(self) -> List<Balance> {
+pub fn Books.imbalances(self) -> List<i128> {
+  @account_balances().map(balance => balance.imbalance())
+}
+
+fn Books.account_balances(self) -> List<Balance> {
   var balances = List.filled(@pools.size, Balance {})
   for transfer in @transfers {
     balances[transfer.from].send(transfer)

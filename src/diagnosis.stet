@@ -1,12 +1,19 @@
 // Finds a small set of faults that accounts for the books, and what else each of them could be.
 
 import ./books { Books, Gap }
+import ./estimate { Estimate, Estimator }
 import ./evidence { Evidence }
 import ./network { Network }
 import ./suspects { Cause, Suspect, suspects }
 
+pub data Explanation { cause: Cause, size: Estimate }
+
+Explanation is Shown {
+  fn text(self) -> Text { "{@cause}, of {@size}" }
+}
+
 // One thing that's wrong, and every cause that could explain it.
-pub data Finding { causes: List<Cause> }
+pub data Finding { explanations: List<Explanation> }
 
 // No findings means that the readings are within tolerance. It says nothing about the gaps.
 pub data Diagnosis { findings: List<Finding>, gaps: List<Gap> }
@@ -18,12 +25,19 @@ pub fn diagnose(network: Network, books: Books) -> Diagnosis {
 
   // Each fault is looked at again with the others allowed for, to find all that could replace it.
   findings = List.filled_by(blamed.size, index => {
-    rest = evidence.allowing(all_but(blamed, index))
+    others = all_but(blamed, index)
+    rest = evidence.allowing(others)
     fitting = rest.leads(all).filter(suspect => rest.allowing([suspect]).is_explained())
-    Finding { causes: fitting.flat_map(suspect => suspect.causes) }
+    estimator = Estimator(books, others)
+    Finding { explanations: fitting.flat_map(suspect => explanations(suspect, estimator)) }
   })
 
   Diagnosis { findings, gaps: books.gaps(network) }
+}
+
+fn explanations(suspect: Suspect, estimator: Estimator) -> List<Explanation> {
+  size = estimator.size(suspect.pattern)
+  suspect.causes.map(cause => Explanation { cause, size })
 }
 
 // Returns suspects that explain all the evidence between them, none of which could be left out. If

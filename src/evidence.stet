@@ -19,7 +19,7 @@ type Check { side: Side, flow: Flow }
 pub type Evidence { checks: List<Check> }
 
 pub fn Evidence.of(books: Books) -> Evidence {
-  imbalances = books.account_balances().map(balance => balance.imbalance())
+  imbalances = books.imbalances()
   var checks = List<Check>()
   for side in Side.all {
     var excess = imbalances.map(imbalance => if side is :loss { imbalance } else { -imbalance })

@@ -6,7 +6,12 @@ const within_5 = Tolerance { units: 5 }
 
 // The causes in each finding.
 fn causes(monitor: Monitor) -> List<List<Cause>> {
-  monitor.diagnose().findings.map(finding => finding.causes)
+  monitor.diagnose().findings.map(finding => finding.explanations.map(each => each.cause))
+}
+
+// The size of each finding's first explanation.
+fn sizes(monitor: Monitor) -> List<Text> {
+  monitor.diagnose().findings.map(finding => "{finding.explanations[0].size}")
 }
 
 fn chain_after(first: Int?, ab: Int?, bc: Int?, last: Int?) -> Monitor {
@@ -82,4 +87,28 @@ test "two leaks side by side could each be the meter between them" {
   [first, second] = causes(chain_after(200, 100, 50, 50)) else panic("there are two findings")
   expect first == [:leak("a"), :meter_reads_high("in"), :meter_reads_low("ab")]
   expect second == [:leak("b"), :meter_reads_high("ab")]
+}
+
+test "a size has the range that the tolerances allow" {
+  expect sizes(chain_after(100, 100, 60, 60)) == ["about 40 (30 to 50)"]
+  expect sizes(chain_after(1000, 100, 100, 70)) == ["about 900 (890 to 910)", "about 30 (20 to 40)"]
+}
+
+test "meters further away narrow a size" {
+  expect sizes(chain_after(108, 100, 60, 54)) == ["about 47 (44 to 50)"]
+}
+
+test "exact meters give an exact size, summed over the pools that a zone was in" {
+  var monitor = Monitor(chain(exact))
+  monitor.record([("in", 100), ("ab", 100), ("bc", 99), ("out", 99)])
+  monitor.record([("in", 100), ("bc", 98), ("out", 98)])
+  monitor.record([("in", 100), ("ab", 100), ("out", 96)])
+  expect causes(monitor) == [[:leak("b")]] and sizes(monitor) == ["exactly 7"]
+}
+
+test "a size has no upper end if another fault could cancel it out" {
+  var monitor = Monitor(chain(exact))
+  monitor.record([("in", 100), ("ab", 100), ("bc", 70), ("out", 70)])
+  monitor.record([("in", 100), ("bc", 120), ("out", 120)])
+  expect sizes(monitor).has("at least 30")
 }

@@ -18,12 +18,22 @@ test "good instruments on a tight network are never reported" (seed: Int) {
   for silence in [0.0, 0.1, 0.4] { expect run_trial(edit rng, 0, silence).findings == [] }
 }
 
-test "a single fault gives at most one finding, which has the real cause" (seed: Int) {
+test "a single fault gives at most one finding, which has the real cause and size" (seed: Int) {
   var rng = random.new(seed)
   for silence in [0.0, 0.1, 0.4] {
     trial = run_trial(edit rng, 1, silence)
     expect trial.findings.size <= 1
-    for finding in trial.findings { expect finding.causes.has(trial.faults[0].cause) }
+    finding = trial.findings.first() else continue
+    fault = trial.faults[0]
+    [right] = finding.explanations.filter(each => each.cause == fault.cause)
+      else panic("the real cause should be listed once")
+
+    // Silence can hide a part of the fault, which the size then leaves out.
+    real_size = fault.sizes.sum()
+    expect 0 < right.size.at_least <= min(right.size.likely, real_size)
+    if silence == 0.0 {
+      expect right.size.at_most is some(most) and real_size <= most
+    }
   }
 }
 
@@ -37,6 +47,7 @@ test "a fault that's larger than all the tolerances is reported" (seed: Int) {
 test "with several faults, every finding has a cause" (seed: Int) {
   var rng = random.new(seed)
   for silence in [0.0, 0.1, 0.4] {
-    expect run_trial(edit rng, 4, silence).findings.all(finding => not finding.causes.is_empty())
+    expect run_trial(edit rng, 4, silence).findings
+      .all(finding => not finding.explanations.is_empty())
   }
 }

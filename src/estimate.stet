@@ -1,0 +1,79 @@
+// Works out how large a fault would have to be, and how large it could be.
+
+import ./books { Books }
+import ./flow { Flow }
+import ./suspects { Pattern, Suspect }
+
+// A total over a finding's intervals, in the readings' unit. If the explanation is right and the
+// other instruments are within tolerance, the real size is in this range.
+pub data Estimate {
+  // The middle of the range, or `at_least` if the range has no upper end.
+  likely: i128,
+  at_least: i128,
+  // This is none if another fault could be cancelling out any amount of this one.
+  at_most: i128?,
+}
+
+Estimate is Shown {
+  fn text(self) -> Text {
+    match @at_most {
+      none => "at least {@at_least}"
+      some(most) if most == @at_least => "exactly {most}"
+      some(most) => "about {@likely} ({@at_least} to {most})"
+    }
+  }
+}
+
+// The imbalance that's left for one fault to explain. `ceiling` is more than all the imbalances and
+// tolerances together, so only a fault that's being cancelled out can reach it.
+pub type Estimator { flow: Flow, ceiling: i128 }
+
+pub fn Estimator.new(books: Books, other_faults: [Suspect]) -> Estimator {
+  imbalances = books.imbalances()
+  ceiling = 1
+    + imbalances.sum(imbalance => imbalance.abs())
+    + books.transfers.sum(transfer => transfer.tolerance)
+
+  var flow = Flow(imbalances)
+  for transfer in books.transfers { flow.connect(transfer.from, transfer.to, transfer.tolerance) }
+  for fault in other_faults {
+    for (from, to) in fault.pattern { flow.open(from, to) }
+  }
+
+  flow.drain()
+  Estimator { flow, ceiling }
+}
+
+// The size of a fault whose pattern explains all that's left.
+pub fn Estimator.size(self, pattern: Pattern) -> Estimate {
+  at_least = @least(pattern)
+  most = @most(pattern)
+  if most >= @ceiling {
+    return Estimate { likely: at_least, at_least, at_most: none }
+  }
+
+  Estimate { likely: (at_least + most) / 2, at_least, at_most: most }
+}
+
+fn Estimator.least(self, pattern: Pattern) -> i128 {
+  var flow = copy @flow
+  for (from, to) in pattern { flow.open_with_toll(from, to, @ceiling) }
+  cost_to_balance(flow)
+}
+
+// Supposes that the fault is far too large, and finds how little of it has to be taken back.
+fn Estimator.most(self, pattern: Pattern) -> i128 {
+  var flow = copy @flow
+  for (from, to) in pattern {
+    flow.shift(from, to, @ceiling)
+    flow.open_with_toll(to, from, @ceiling)
+  }
+
+  @ceiling * pattern.size - cost_to_balance(flow)
+}
+
+fn cost_to_balance(take flow: Flow) -> i128 {
+  flow.drain()
+  if flow.stuck() > 0 { panic("only a fault that fits is given a size") }
+  flow.spent
+}

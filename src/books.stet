@@ -48,6 +48,11 @@ pub fn Books.balances(self, network: Network) -> Balances {
   Balances { intervals: @intervals, whole: @whole_balance(), pools, gaps: @gaps(network) }
 }
 
+pub fn Books.with_half_the_tolerance(self) -> Books {
+  transfers = @transfers.map(transfer => Transfer { ..transfer, tolerance: transfer.tolerance / 2 })
+  Books { ..self, transfers }
+}
+
 pub fn Books.imbalances(self) -> List<i128> {
   @account_balances().map(balance => balance.imbalance())
 }

@@ -13,31 +13,55 @@ Explanation is Shown {
 }
 
 // One thing that's wrong, and every cause that could explain it.
-pub data Finding { explanations: List<Explanation> }
+pub data Finding {
+  // Groups of explanations, with the most probable first. The readings give no reason to prefer one
+  // explanation to another in its group. There's at least one group, and none is empty.
+  ranking: List<List<Explanation>>,
+}
 
-// No findings means that the readings are within tolerance. It says nothing about the gaps.
+// The findings have the largest first. Having none means that the readings are within tolerance,
+// which says nothing about the gaps.
 pub data Diagnosis { findings: List<Finding>, gaps: List<Gap> }
+
+// A suspect that fits. Its strain is how much would still be unexplained if every tolerance were
+// halved, so it's higher if it needs other instruments to be near their limits.
+data Verdict { causes: List<Cause>, size: Estimate, strain: i128 }
 
 pub fn diagnose(network: Network, books: Books) -> Diagnosis {
   evidence = Evidence.of(books)
   all = suspects(network, books)
   blamed = choose_faults(evidence, all)
+  var findings =
+    List.filled_by(blamed.size, index => { examine(books, evidence, all, all_but(blamed, index)) })
 
-  // Each fault is looked at again with the others allowed for, to find all that could replace it.
-  findings = List.filled_by(blamed.size, index => {
-    others = all_but(blamed, index)
-    rest = evidence.allowing(others)
-    fitting = rest.leads(all).filter(suspect => rest.allowing([suspect]).is_explained())
-    estimator = Estimator(books, others)
-    Finding { explanations: fitting.flat_map(suspect => explanations(suspect, estimator)) }
-  })
-
+  findings.sort_by(finding => -finding.ranking[0][0].size.likely)
   Diagnosis { findings, gaps: books.gaps(network) }
 }
 
-fn explanations(suspect: Suspect, estimator: Estimator) -> List<Explanation> {
-  size = estimator.size(suspect.pattern)
-  suspect.causes.map(cause => Explanation { cause, size })
+// Finds every suspect that could explain what the other faults leave.
+fn examine(books: Books, evidence: Evidence, all: [Suspect], other_faults: [Suspect]) -> Finding {
+  rest = evidence.allowing(other_faults)
+  fitting = rest.leads(all).filter(suspect => rest.allowing([suspect]).is_explained())
+  estimator = Estimator(books, other_faults)
+  strict = Evidence.of(books.with_half_the_tolerance()).allowing(other_faults)
+  verdicts = fitting.map(suspect => Verdict {
+    causes: suspect.causes,
+    size: estimator.size(suspect.pattern),
+    strain: strict.allowing([suspect]).unexplained(),
+  })
+
+  Finding { ranking: rank(verdicts) }
+}
+
+fn rank(verdicts: [Verdict]) -> List<List<Explanation>> {
+  verdicts
+    .sorted_by(verdict => verdict.strain)
+    .group_by(verdict => verdict.strain)
+    .map((_, tied) => tied.flat_map(verdict => verdict.explanations()))
+}
+
+fn Verdict.explanations(self) -> List<Explanation> {
+  @causes.map(cause => Explanation { cause, size: @size })
 }
 
 // Returns suspects that explain all the evidence between them, none of which could be left out. If

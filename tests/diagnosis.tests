@@ -1,4 +1,4 @@
-import flowbalance { Cause, Gap, Monitor, Network, Tolerance, outside }
+import flowbalance { Cause, Finding, Gap, Monitor, Network, Tolerance, outside }
 import ./samples { chain, tank_and_town }
 
 const exact = Tolerance {}
@@ -6,12 +6,16 @@ const within_5 = Tolerance { units: 5 }
 
 // The causes in each finding.
 fn causes(monitor: Monitor) -> List<List<Cause>> {
-  monitor.diagnose().findings.map(finding => finding.explanations.map(each => each.cause))
+  monitor.diagnose().findings.map(finding => ranked_causes(finding).join([]))
+}
+
+fn ranked_causes(finding: Finding) -> List<List<Cause>> {
+  finding.ranking.map(group => group.map(explanation => explanation.cause))
 }
 
 // The size of each finding's first explanation.
 fn sizes(monitor: Monitor) -> List<Text> {
-  monitor.diagnose().findings.map(finding => "{finding.explanations[0].size}")
+  monitor.diagnose().findings.map(finding => "{finding.ranking[0][0].size}")
 }
 
 fn chain_after(first: Int?, ab: Int?, bc: Int?, last: Int?) -> Monitor {
@@ -111,4 +115,37 @@ test "a size has no upper end if another fault could cancel it out" {
   monitor.record([("in", 100), ("ab", 100), ("bc", 70), ("out", 70)])
   monitor.record([("in", 100), ("bc", 120), ("out", 120)])
   expect sizes(monitor).has("at least 30")
+}
+
+// The meter between a and b is ten times as loose as the others.
+fn loose_middle_after(ab: Int) -> Finding {
+  var network = Network()
+  for name in ["a", "b"] { network.add_junction(name) }
+  network.add_meter("in", outside, "a", within_5)
+  network.add_meter("ab", "a", "b", Tolerance { units: 50 })
+  network.add_meter("out", "b", outside, within_5)
+  var monitor = Monitor(network)
+  monitor.record([("in", 1000), ("ab", ab), ("out", 960)])
+  [finding] = monitor.diagnose().findings else panic("there's one finding")
+  finding
+}
+
+test "an explanation that needs another meter to be near its limit ranks lower" {
+  in_a: List<Cause> = [:leak("a"), :meter_reads_high("in")]
+  in_b: List<Cause> = [:leak("b"), :meter_reads_low("out")]
+  expect ranked_causes(loose_middle_after(960)) == [in_a, in_b]
+  expect ranked_causes(loose_middle_after(1000)) == [in_b, in_a]
+  expect ranked_causes(loose_middle_after(985)) == [in_a + in_b]
+}
+
+test "a loose meter hides neither a loss nor its size from the precise ones around it" {
+  expect "{loose_middle_after(980).ranking[0][0]}" == "a leak in a, of about 40 (30 to 50)"
+}
+
+test "a leak that began while a meter was silent is equally likely on either side" {
+  var monitor = Monitor(chain(within_5))
+  monitor.record([("in", 101), ("ab", 100), ("bc", 99), ("out", 100)])
+  monitor.record([("in", 100), ("ab", 100), ("out", 60)])
+  expect monitor.diagnose().findings.map(ranked_causes)
+    == [[[:leak("b"), :leak("c"), :meter_reads_low("out")]]]
 }

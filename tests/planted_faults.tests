@@ -25,7 +25,7 @@ test "a single fault gives at most one finding, which has the real cause and siz
     expect trial.findings.size <= 1
     finding = trial.findings.first() else continue
     fault = trial.faults[0]
-    [right] = finding.explanations.filter(each => each.cause == fault.cause)
+    [right] = finding.ranking.join([]).filter(each => each.cause == fault.cause)
       else panic("the real cause should be listed once")
 
     // Silence can hide a part of the fault, which the size then leaves out.
@@ -48,6 +48,6 @@ test "with several faults, every finding has a cause" (seed: Int) {
   var rng = random.new(seed)
   for silence in [0.0, 0.1, 0.4] {
     expect run_trial(edit rng, 4, silence).findings
-      .all(finding => not finding.explanations.is_empty())
+      .all(finding => not finding.ranking[0].is_empty())
   }
 }

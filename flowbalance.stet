@@ -6,7 +6,7 @@ pub module
 import ./src/books
 import ./src/diagnosis
 import ./src/estimate
-import ./src/ledger { Ledger }
+import ./src/history { History }
 import ./src/network { arrange, arrange_levels }
 import ./src/suspects
 
@@ -29,23 +29,25 @@ pub type Estimate = estimate.Estimate
 pub type Explanation = diagnosis.Explanation
 pub type Finding = diagnosis.Finding
 
-pub type Monitor { network: Network, ledger: Ledger }
+pub type Monitor { network: Network, history: History }
 
 // Starts watching a network, given its stores' levels before the first interval. A store with no
 // opening level is balanced from its first reading on.
 pub fn Monitor.new(take watched: Network, opening_levels: [Reading] = []) -> Monitor fails Problem {
-  ledger = Ledger(arrange_levels(watched, opening_levels))
-  Monitor { network: watched, ledger }
+  history = History(arrange_levels(watched, opening_levels))
+  Monitor { network: watched, history }
 }
 
 // Records one interval: the amount that passed each meter during it, and each store's level at its
 // end. A reading that's none, or isn't in the list, is missing.
 pub fn Monitor.record(edit self, readings: [Reading]) fails Problem {
-  @ledger.record(@network, arrange(@network, readings))
+  @history.record(@network, arrange(@network, readings))
 }
 
 // The running balances over all the intervals that were recorded.
-pub fn Monitor.balances(self) -> Balances { @ledger.books(@network).balances(@network) }
+pub fn Monitor.balances(self) -> Balances { @history.books(@network).balances(@network) }
 
 // Says what's wrong, if the readings can't be put down to the instruments' tolerances.
-pub fn Monitor.diagnose(self) -> Diagnosis { diagnosis.diagnose(@network, @ledger.books(@network)) }
+pub fn Monitor.diagnose(self) -> Diagnosis {
+  diagnosis.diagnose(@network, @history.windows(@network))
+}

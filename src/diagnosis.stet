@@ -14,6 +14,8 @@ Explanation is Shown {
 
 // One thing that's wrong, and every cause that could explain it.
 pub data Finding {
+  // The sizes are totals over this many of the latest intervals, in which the fault shows best.
+  intervals: Int,
   // Groups of explanations, with the most probable first. The readings give no reason to prefer one
   // explanation to another in its group. There's at least one group, and none is empty.
   ranking: List<List<Explanation>>,
@@ -27,30 +29,38 @@ pub data Diagnosis { findings: List<Finding>, gaps: List<Gap> }
 // halved, so it's higher if it needs other instruments to be near their limits.
 data Verdict { causes: List<Cause>, size: Estimate, strain: i128 }
 
-pub fn diagnose(network: Network, books: Books) -> Diagnosis {
-  evidence = Evidence.of(books)
-  all = suspects(network, books)
+// The windows have the shortest first, and the last covers every interval.
+pub fn diagnose(network: Network, windows: [Books]) -> Diagnosis {
+  evidence = Evidence.of(windows)
+  all = suspects(network, windows)
   blamed = choose_faults(evidence, all)
-  var findings =
-    List.filled_by(blamed.size, index => { examine(books, evidence, all, all_but(blamed, index)) })
+  var findings = List.filled_by(blamed.size, index => {
+    examine(windows, evidence, all, all_but(blamed, index))
+  })
 
   findings.sort_by(finding => -finding.ranking[0][0].size.likely)
-  Diagnosis { findings, gaps: books.gaps(network) }
+  Diagnosis { findings, gaps: windows[windows.size - 1].gaps(network) }
 }
 
 // Finds every suspect that could explain what the other faults leave.
-fn examine(books: Books, evidence: Evidence, all: [Suspect], other_faults: [Suspect]) -> Finding {
+fn examine(
+  windows: [Books],
+  evidence: Evidence,
+  all: [Suspect],
+  other_faults: [Suspect],
+) -> Finding {
   rest = evidence.allowing(other_faults)
   fitting = rest.leads(all).filter(suspect => rest.allowing([suspect]).is_explained())
-  estimator = Estimator(books, other_faults)
-  strict = Evidence.of(books.with_half_the_tolerance()).allowing(other_faults)
+  window = rest.clearest_window()
+  estimator = Estimator(windows[window], other_faults.map(fault => fault.patterns[window]))
+  strict = Evidence.strict(windows, window).allowing(other_faults)
   verdicts = fitting.map(suspect => Verdict {
     causes: suspect.causes,
-    size: estimator.size(suspect.pattern),
+    size: estimator.size(suspect.patterns[window]),
     strain: strict.allowing([suspect]).unexplained(),
   })
 
-  Finding { ranking: rank(verdicts) }
+  Finding { intervals: windows[window].intervals, ranking: rank(verdicts) }
 }
 
 fn rank(verdicts: [Verdict]) -> List<List<Explanation>> {

@@ -2,7 +2,7 @@
 
 import ./books { Books }
 import ./flow { Flow }
-import ./suspects { Pattern, Suspect }
+import ./suspects { Pattern }
 
 // A total over a finding's intervals, in the readings' unit. If the explanation is right and the
 // other instruments are within tolerance, the real size is in this range.
@@ -28,7 +28,7 @@ Estimate is Shown {
 // tolerances together, so only a fault that's being cancelled out can reach it.
 pub type Estimator { flow: Flow, ceiling: i128 }
 
-pub fn Estimator.new(books: Books, other_faults: [Suspect]) -> Estimator {
+pub fn Estimator.new(books: Books, other_faults: [Pattern]) -> Estimator {
   imbalances = books.imbalances()
   ceiling = 1
     + imbalances.sum(imbalance => imbalance.abs())
@@ -36,8 +36,8 @@ pub fn Estimator.new(books: Books, other_faults: [Suspect]) -> Estimator {
 
   var flow = Flow(imbalances)
   for transfer in books.transfers { flow.connect(transfer.from, transfer.to, transfer.tolerance) }
-  for fault in other_faults {
-    for (from, to) in fault.pattern { flow.open(from, to) }
+  for pattern in other_faults {
+    for (from, to) in pattern { flow.open(from, to) }
   }
 
   flow.drain()

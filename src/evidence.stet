@@ -13,23 +13,32 @@ import ./suspects { Pattern, Suspect }
 // Losses and gains are checked separately. For gains, every sign and direction is reversed.
 type Side = loss | gain
 
-type Check { side: Side, flow: Flow }
+type Check { window: Size, side: Side, flow: Flow }
 
 // The checks that have failed. Allowing for a suspect can only help, so the others aren't kept.
 pub type Evidence { checks: List<Check> }
 
-pub fn Evidence.of(books: Books) -> Evidence {
-  imbalances = books.imbalances()
+pub fn Evidence.of(windows: [Books]) -> Evidence {
   var checks = List<Check>()
-  for side in Side.all {
+  for window, books in windows { checks.append(checks_of(books, window)) }
+  still_failing(checks)
+}
+
+// The evidence that one window would give if the instruments were twice as good as they're said
+// to be.
+pub fn Evidence.strict(windows: [Books], window: Size) -> Evidence {
+  still_failing(checks_of(windows[window].with_half_the_tolerance(), window))
+}
+
+fn checks_of(books: Books, window: Size) -> List<Check> {
+  imbalances = books.imbalances()
+  Side.all.map(side => {
     var excess = imbalances.map(imbalance => if side is :loss { imbalance } else { -imbalance })
     excess[0] = -unlimited
     var flow = Flow(excess)
     for transfer in books.transfers { flow.connect(transfer.from, transfer.to, transfer.tolerance) }
-    checks.push(Check { side, flow })
-  }
-
-  still_failing(checks)
+    Check { window, side, flow }
+  })
 }
 
 // The evidence that's left if these suspects are at fault, each by as much as helps.
@@ -37,7 +46,7 @@ pub fn Evidence.allowing(self, suspects: [Suspect]) -> Evidence {
   var checks = copy @checks
   for edit check in checks {
     for suspect in suspects {
-      for (from, to) in check.side.turned(suspect.pattern) { check.flow.open(from, to) }
+      for (from, to) in check.pattern_of(suspect) { check.flow.open(from, to) }
     }
   }
 
@@ -56,15 +65,25 @@ pub fn Evidence.unexplained(self) -> i128 { @checks.sum(check => check.flow.stuc
 
 // The suspects that could relieve the worst imbalance. No other can explain the evidence by itself.
 pub fn Evidence.leads(self, suspects: [Suspect]) -> List<Suspect> {
-  worst = @checks.max_by(check => check.flow.stuck()) else return []
+  worst = @worst()
   is_stuck = worst.flow.stuck_region()
   suspects.filter(suspect => {
-    worst.side.turned(suspect.pattern).any(((from, to)) => is_stuck[from] and not is_stuck[to])
+    worst.pattern_of(suspect).any(((from, to)) => is_stuck[from] and not is_stuck[to])
   })
 }
 
-fn Side.turned(self, pattern: Pattern) -> Pattern {
-  match self {
+// The window in which the most is unexplained. If several tie, it's the first.
+pub fn Evidence.clearest_window(self) -> Size { @worst().window }
+
+fn Evidence.worst(self) -> read Check {
+  require not @is_explained()
+
+  @checks.max_by(check => check.flow.stuck()) else panic("a check has failed")
+}
+
+fn Check.pattern_of(self, suspect: Suspect) -> Pattern {
+  pattern = suspect.patterns[@window]
+  match @side {
     :loss => pattern
     :gain => pattern.map(((from, to)) => (to, from))
   }

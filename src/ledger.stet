@@ -29,7 +29,7 @@ data Stock { place: Place, level: Int? }
 
 // Its size depends on how many different pools there have been, and not on how many intervals.
 pub type Ledger {
-  intervals: Int = 0,
+  pub readonly intervals: Int = 0,
   pools: List<Pool> = [Map()],
   account_of: Map<List<Size>, Size> = Map(),
   waiting: List<Pool> = [],

@@ -33,20 +33,29 @@ Cause is Shown {
 // a leak or a fault may come and go.
 pub type Pattern = List<(Size, Size)>
 
-// All the causes that leave one pattern. No readings could tell them apart, so they're judged as
-// one.
-pub data Suspect { causes: List<Cause>, pattern: Pattern }
+// All the causes that leave the same pattern as each other in every window. No readings could tell
+// them apart, so they're judged as one.
+pub data Suspect { causes: List<Cause>, patterns: List<Pattern> }
 
 data Trace { cause: Cause, pattern: Pattern }
 
-pub fn suspects(network: Network, books: Books) -> List<Suspect> { group(traces(network, books)) }
+pub fn suspects(network: Network, windows: [Books]) -> List<Suspect> {
+  require not windows.is_empty()
 
-fn group(traces: [Trace]) -> List<Suspect> {
-  traces
-    .group_by(trace => trace.pattern)
-    .map((pattern, alike) => Suspect { causes: alike.map(trace => trace.cause), pattern })
+  by_window = windows.map(books => traces(network, books))
+  merge_alike(List.filled_by(by_window[0].size, index => Suspect {
+    causes: [by_window[0][index].cause],
+    patterns: by_window.map(window => window[index].pattern),
+  }))
 }
 
+fn merge_alike(all: [Suspect]) -> List<Suspect> {
+  all
+    .group_by(suspect => suspect.patterns)
+    .map((patterns, alike) => Suspect { causes: alike.flat_map(each => each.causes), patterns })
+}
+
+// Every cause, in an order that depends only on the network.
 fn traces(network: Network, books: Books) -> List<Trace> {
   var escapes = List<Pattern>.filled(network.zones.size, [])
   for account, pool in books.pools {

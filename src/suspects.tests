@@ -13,7 +13,7 @@ fn lookalikes(cause: Cause, history: [List<Int?>]) -> List<Cause> {
 
   var ledger = Ledger([0])
   for amounts in history { ledger.record(network, Readings { amounts, levels: [0] }) }
-  all = suspects(network, ledger.books(network))
+  all = suspects(network, [ledger.books(network)])
   [suspect] = all.filter(each => each.causes.has(cause)) else panic("a cause has one suspect")
   suspect.causes
 }

@@ -149,3 +149,27 @@ test "a leak that began while a meter was silent is equally likely on either sid
   expect monitor.diagnose().findings.map(ranked_causes)
     == [[[:leak("b"), :leak("c"), :meter_reads_low("out")]]]
 }
+
+test "a long run of good readings doesn't hide a new leak, or blur its size" {
+  var monitor = Monitor(chain(within_5))
+  for _ in 0..1000 {
+    monitor.record([("in", 100), ("ab", 103), ("bc", 98), ("out", 100)])
+  }
+
+  expect causes(monitor) == []
+
+  monitor.record([("in", 100), ("ab", 100), ("bc", 70), ("out", 70)])
+  expect causes(monitor) == [[:leak("b")]] and sizes(monitor) == ["about 30 (20 to 40)"]
+  expect monitor.diagnose().findings[0].intervals == 1
+}
+
+test "a slow leak and a sudden one are each found in the window that suits them" {
+  var monitor = Monitor(tank_and_town(within_5, Tolerance { units: 100 }), [("tank", 5000)])
+  for hour in 1..=99 {
+    monitor.record([("fill", 70), ("draw", 70), ("use", 70), ("tank", 5000 - 20 * hour)])
+  }
+
+  monitor.record([("fill", 70), ("draw", 70), ("use", 120), ("tank", 3000)])
+  found = monitor.diagnose().findings.map(each => (each.ranking[0][0].cause, each.intervals))
+  expect found == [(:leak("tank"), 100), (:unmetered_inflow("town"), 1)]
+}

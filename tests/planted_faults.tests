@@ -29,7 +29,7 @@ test "a single fault gives at most one finding, which has the real cause and siz
       else panic("the real cause should be listed once")
 
     // Silence can hide a part of the fault, which the size then leaves out.
-    real_size = fault.sizes.sum()
+    real_size = fault.sizes.last_items(finding.intervals).sum()
     expect 0 < right.size.at_least <= min(right.size.likely, real_size)
     if silence == 0.0 {
       expect right.size.at_most is some(most) and real_size <= most

@@ -1,0 +1,42 @@
+// Keeps ledgers over windows of several lengths, which all end with the latest interval.
+//
+// Tolerances accumulate along with imbalances. With one ledger, a year of good readings would
+// leave enough slack to hide a new leak for weeks. Short windows show that leak at once, while long
+// ones show a slow leak that a store's gauge hides from day to day.
+
+import ./books { Books }
+import ./ledger { Ledger }
+import ./network { Network, Readings }
+
+// The ledgers have the oldest first. That one covers every interval, and `levels` are the latest.
+pub type History { ledgers: List<Ledger>, levels: List<Int?> } where not ledgers.is_empty()
+
+pub fn History.new(take levels: List<Int?>) -> History {
+  History { ledgers: [Ledger(levels)], levels }
+}
+
+pub fn History.record(edit self, network: Network, readings: Readings) {
+  recorded = @ledgers[0].intervals
+  if recorded > 0 { @ledgers.push(Ledger(@levels)) }
+  if @ledgers.find_where(ledger => is_due_to_close(recorded, ledger.intervals)) is some(index) {
+    _ = @ledgers.remove(index)
+  }
+
+  for edit ledger in @ledgers { ledger.record(network, readings) }
+  @levels = readings.levels
+}
+
+// A ledger that was opened after an odd multiple of 2^k intervals is kept for 2^(k+1) more. That
+// leaves one for each k, and closes at most one at a time.
+fn is_due_to_close(recorded: Int, age: Int) -> Bool {
+  start = recorded - age
+  start > 0 and age == 2 * (start & -start)
+}
+
+// The books of every interval that was recorded.
+pub fn History.books(self, network: Network) -> Books { @ledgers[0].books(network) }
+
+// The books of each window, with the shortest first.
+pub fn History.windows(self, network: Network) -> List<Books> {
+  @ledgers.map(ledger => ledger.books(network)).reversed()
+}

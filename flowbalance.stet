@@ -44,7 +44,10 @@ pub fn Monitor.record(edit self, readings: [Reading]) fails Problem {
   @history.record(@network, arrange(@network, readings))
 }
 
-// The running balances over all the intervals that were recorded.
+// Forgets every interval, as after a repair. The stores' latest levels become their opening ones.
+pub fn Monitor.restart(edit self) { @history.restart() }
+
+// The running balances over every interval since the monitor was started or restarted.
 pub fn Monitor.balances(self) -> Balances { @history.books(@network).balances(@network) }
 
 // Says what's wrong, if the readings can't be put down to the instruments' tolerances.

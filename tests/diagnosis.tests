@@ -173,3 +173,14 @@ test "a slow leak and a sudden one are each found in the window that suits them"
   found = monitor.diagnose().findings.map(each => (each.ranking[0][0].cause, each.intervals))
   expect found == [(:leak("tank"), 100), (:unmetered_inflow("town"), 1)]
 }
+
+test "a restart forgets a leak that was repaired, and keeps the store's level" {
+  var monitor = Monitor(tank_and_town(exact, exact), [("tank", 500)])
+  monitor.record([("fill", 100), ("draw", 70), ("use", 60), ("tank", 530)])
+  expect sizes(monitor) == ["exactly 10"]
+
+  monitor.restart()
+  expect causes(monitor) == [] and monitor.balances().intervals == 0
+  monitor.record([("fill", 100), ("draw", 70), ("use", 70), ("tank", 557)])
+  expect sizes(monitor) == ["exactly 3"] and monitor.diagnose().gaps == []
+}

@@ -1,0 +1,75 @@
+// Times the package on a square grid of zones, with 20 leaks, and with 1% of the readings missing.
+// Its arguments are the grid's width and the number of intervals.
+
+import flowbalance { Monitor, Network, Reading, Tolerance, outside }
+import random
+
+const leak_count = 20
+const leak_size = 400
+
+data Pipe { name: Text, from: Text, to: Text, amount: Int }
+
+fn zone_name(row: Int, column: Int) -> Text { "zone {row},{column}" }
+
+// Water runs along each row and down each column. A leak is fed by the pipes to its left.
+fn grid(width: Int, leaks: [(Int, Int)]) -> List<Pipe> {
+  var pipes = List<Pipe>()
+  for line in 0..width {
+    for step in 0..=width {
+      leaked = leak_size * leaks.count(((row, column)) => row == line and column >= step)
+      pipes.push(Pipe {
+        name: "across {line},{step}",
+        from: if step == 0 { outside } else { zone_name(line, step - 1) },
+        to: if step == width { outside } else { zone_name(line, step) },
+        amount: 1000 + leaked,
+      })
+
+      pipes.push(Pipe {
+        name: "down {line},{step}",
+        from: if step == 0 { outside } else { zone_name(step - 1, line) },
+        to: if step == width { outside } else { zone_name(step, line) },
+        amount: 1000,
+      })
+    }
+  }
+
+  pipes
+}
+
+fn main() -> u8 {
+  [width, intervals] = Env.args().filter_map(arg => arg.to_int()).filter(n => n > 0) else {
+    Log.line("usage: bench WIDTH INTERVALS")
+    return 2
+  }
+
+  var rng = random.new(1)
+  leaks = List.filled_by(leak_count, _ => (rng.below(width), rng.below(width)))
+  pipes = grid(width, leaks)
+  var network = Network()
+  for zone in 0..width * width { network.add_junction(zone_name(zone / width, zone % width)) }
+  for pipe in pipes {
+    network.add_meter(pipe.name, pipe.from, pipe.to, Tolerance { percent: 2 })
+  }
+
+  var monitor = Monitor(network)
+  started = Clock.monotonic()
+  for _ in 0..intervals {
+    var readings = List<Reading>()
+    for pipe in pipes {
+      if not rng.chance(0.01) { readings.push((pipe.name, pipe.amount + rng.below(31) - 15)) }
+    }
+
+    monitor.record(readings)
+  }
+
+  recorded = Clock.monotonic()
+  findings = monitor.diagnose().findings
+  Console.print("{width * width} zones, {pipes.size} meters and {intervals} intervals")
+  Console.print("recording: {(recorded - started) / intervals} for each interval")
+  Console.print("diagnosing: {Clock.monotonic() - recorded}")
+
+  best = findings.flat_map(finding => finding.ranking[0].map(explanation => explanation.cause))
+  placed = leaks.count(((row, column)) => best.has(:leak(zone_name(row, column))))
+  Console.print("{findings.size} findings, which rank {placed} of the {leak_count} leaks first")
+  0
+}

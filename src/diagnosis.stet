@@ -50,10 +50,10 @@ fn examine(
   other_faults: [Suspect],
 ) -> Finding {
   rest = evidence.allowing(other_faults)
-  fitting = rest.leads(all).filter(suspect => rest.allowing([suspect]).is_explained())
+  fitting = rest.leads(all).filter(suspect => rest.is_explained_by([suspect]))
   window = rest.clearest_window()
   estimator = Estimator(windows[window], other_faults.map(fault => fault.patterns[window]))
-  strict = Evidence.strict(windows, window).allowing(other_faults)
+  strict = Evidence.strict(windows, window, other_faults)
   verdicts = fitting.map(suspect => Verdict {
     causes: suspect.causes,
     size: estimator.size(suspect.patterns[window]),
@@ -79,19 +79,30 @@ fn Verdict.explanations(self) -> List<Explanation> {
 fn choose_faults(evidence: Evidence, all: [Suspect]) -> List<Suspect> {
   var blamed = List<Suspect>(), rest = evidence
   while not rest.is_explained() {
-    leads = rest.leads(all)
-    best = leads.min_by(suspect => rest.allowing([suspect]).unexplained())
-      else panic("a leak or an inflow can relieve any account")
+    best = best_lead(rest, all)
     rest = rest.allowing([best])
     blamed.push(best)
   }
 
   for index in reverse 0..blamed.size {
     others = all_but(blamed, index)
-    if evidence.allowing(others).is_explained() { blamed = others }
+    if evidence.is_explained_by(others) { blamed = others }
   }
 
   blamed
+}
+
+// The suspect that explains the most in the clearest window. The other windows only break a tie.
+fn best_lead(evidence: Evidence, all: [Suspect]) -> Suspect {
+  clearest = evidence.in_window(evidence.clearest_window())
+  finalists = explaining_most(clearest, evidence.leads(all))
+  if finalists.size == 1 { finalists[0] } else { explaining_most(evidence, finalists)[0] }
+}
+
+fn explaining_most(evidence: Evidence, leads: [Suspect]) -> List<Suspect> {
+  by_remainder = leads.group_by(suspect => evidence.allowing([suspect]).unexplained())
+  least = by_remainder.keys().min() else panic("a leak or an inflow can relieve any account")
+  by_remainder.get(least) else panic("that's one of its keys")
 }
 
 fn all_but(blamed: [Suspect], index: Size) -> List<Suspect> {

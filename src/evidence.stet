@@ -21,13 +21,13 @@ pub type Evidence { checks: List<Check> }
 pub fn Evidence.of(windows: [Books]) -> Evidence {
   var checks = List<Check>()
   for window, books in windows { checks.append(checks_of(books, window)) }
-  still_failing(checks)
+  still_failing(checks, [])
 }
 
-// The evidence that one window would give if the instruments were twice as good as they're said
-// to be.
-pub fn Evidence.strict(windows: [Books], window: Size) -> Evidence {
-  still_failing(checks_of(windows[window].with_half_the_tolerance(), window))
+// The evidence that one window would give, apart from some known faults, if the instruments were
+// twice as good as they're said to be.
+pub fn Evidence.strict(windows: [Books], window: Size, faults: [Suspect]) -> Evidence {
+  still_failing(checks_of(windows[window].with_half_the_tolerance(), window), faults)
 }
 
 fn checks_of(books: Books, window: Size) -> List<Check> {
@@ -42,21 +42,28 @@ fn checks_of(books: Books, window: Size) -> List<Check> {
 }
 
 // The evidence that's left if these suspects are at fault, each by as much as helps.
-pub fn Evidence.allowing(self, suspects: [Suspect]) -> Evidence {
-  var checks = copy @checks
+pub fn Evidence.allowing(self, faults: [Suspect]) -> Evidence { still_failing(@checks, faults) }
+
+fn still_failing(take checks: List<Check>, faults: [Suspect]) -> Evidence {
   for edit check in checks {
-    for suspect in suspects {
-      for (from, to) in check.pattern_of(suspect) { check.flow.open(from, to) }
+    for fault in faults {
+      for (from, to) in check.pattern_of(fault) { check.flow.open(from, to) }
     }
+
+    check.flow.drain()
   }
 
-  still_failing(checks)
-}
-
-fn still_failing(take checks: List<Check>) -> Evidence {
-  for edit check in checks { check.flow.drain() }
   checks.retain(check => check.flow.stuck() > 0)
   Evidence { checks }
+}
+
+pub fn Evidence.in_window(self, window: Size) -> Evidence {
+  Evidence { checks: @checks.filter(check => check.window == window) }
+}
+
+// Most suspects fail in a short window, which saves trying the long ones.
+pub fn Evidence.is_explained_by(self, faults: [Suspect]) -> Bool {
+  @checks.all(check => still_failing([check], faults).is_explained())
 }
 
 pub fn Evidence.is_explained(self) -> Bool { @checks.is_empty() }

@@ -11,20 +11,28 @@ pub const unlimited: i128 = 1 << 120
 // next arc that leaves the same node.
 type Arc { to: Size, room: i128, cost: Int, next: Size? }
 
-// A path's cost, and then its number of arcs.
-type Distance = (Int, Int)
-
-// A node with a negative excess can take in that much.
+// A source is a node with a positive excess. A sink has a negative one, and can take in that much.
 pub type Flow {
   excess: List<i128>,
   arcs: List<Arc>,
   first_arcs: List<Size?>,
+  // No arc that has room drops by more than its cost. So a path whose every arc drops by just its
+  // cost is a cheapest one.
+  heights: List<Int>,
   pub readonly spent: i128,
 }
 
+const unreached = -1
+
+// A search finds sinks, or can only go on by paying more, or has no way out at all.
+type Ending = sinks | toll | trapped
+
+data Search { depths: List<Int>, ending: Ending }
+
 pub fn Flow.new(take excess: List<i128>) -> Flow {
   first_arcs = List<Size?>.filled(excess.size, none)
-  Flow { excess, arcs: [], first_arcs, spent: 0 }
+  heights = List.filled(excess.size, 0)
+  Flow { excess, arcs: [], first_arcs, heights, spent: 0 }
 }
 
 // Allows up to `room` to move between two nodes, either way.
@@ -39,8 +47,8 @@ pub fn Flow.open(edit self, from: Size, to: Size) {
   @add_arc(to, from, 0, 0)
 }
 
-// Allows up to `room` to move one way, at a cost of 1 for each unit. Once something has been spent,
-// no more arcs may be added, since what has moved might no longer have gone the cheapest way.
+// Allows up to `room` to move one way, at a cost of 1 for each unit. After a `drain` with tolls, no
+// more arcs may be added, since what has moved might no longer have gone the cheapest way.
 pub fn Flow.open_with_toll(edit self, from: Size, to: Size, room: i128) {
   @add_arc(from, to, room, 1)
   @add_arc(to, from, 0, -1)
@@ -53,7 +61,7 @@ pub fn Flow.shift(edit self, from: Size, to: Size, amount: i128) {
 }
 
 fn Flow.add_arc(edit self, from: Size, to: Size, room: i128, cost: Int) {
-  require @spent == 0
+  require room == 0 or @heights[from] - @heights[to] <= cost
 
   @arcs.push(Arc { to, room, cost, next: @first_arcs[from] })
   @first_arcs[from] = @arcs.size - 1
@@ -64,27 +72,26 @@ fn opposite(arc: Size) -> Size { arc ^ 1 }
 // Moves as much of the excess as can be moved.
 pub fn Flow.drain(edit self) {
   loop {
-    distances = @distances(@sources())
-    var untried = copy @first_arcs, has_moved = false
-    for source in @sources() {
-      while @excess[source] > 0 and @shortest_path(source, distances, edit untried) is some(path) {
-        @move_along(source, path)
-        has_moved = true
+    sources = @sources()
+    Search { depths, ending } = @search(sources)
+    match ending {
+      :sinks => @move_to_sinks(sources, depths)
+      :toll => for node, depth in depths {
+        if depth != unreached { @heights[node] += 1 }
       }
+      :trapped => return
     }
-
-    if not has_moved { return }
   }
 }
 
 // The excess that hasn't been moved.
 pub fn Flow.stuck(self) -> i128 { @excess.sum(excess => max(excess, 0)) }
 
-// After `drain`, marks a group of nodes that has more excess than its arcs can carry away. It's the
-// group around the node with the most, and is empty if nothing is stuck.
+// After a `drain` with no tolls, marks a group of nodes that has more excess than its arcs can
+// carry away. It's the group around the node with the most, and is empty if nothing is stuck.
 pub fn Flow.stuck_region(self) -> List<Bool> {
   worst = @sources().max_by(node => @excess[node]) else return List.filled(@excess.size, false)
-  @distances([worst]).map(distance => distance is not none)
+  @search([worst]).depths.map(depth => depth != unreached)
 }
 
 fn Flow.sources(self) -> List<Size> {
@@ -96,47 +103,57 @@ fn Flow.sources(self) -> List<Size> {
   sources
 }
 
-// How far each node is from the nearest start, along arcs that have room. Costs can be negative, so
-// a node is visited again whenever a shorter way to it is found.
-fn Flow.distances(self, starts: [Size]) -> List<Distance?> {
-  var distances = List<Distance?>.filled(@excess.size, none), queue = Deque<(Size, Distance)>()
-  for start in starts {
-    distances[start] = (0, 0)
-    queue.push_back((start, (0, 0)))
-  }
+// Searches breadth first. It stops once it has done twice the work that it took to find a sink, so
+// that a small change to a large network costs little.
+fn Flow.search(self, starts: [Size]) -> Search {
+  var depths = List.filled(@excess.size, unreached), queue = copy starts
+  for start in starts { depths[start] = 0 }
 
-  while queue.pop_front() is some((node, distance)) {
-    if distances[node] != distance { continue }
+  var done = 0, limit: Size? = none, beyond_tolls = List<Size>()
+  while queue.get(done) is some(node) and done != limit {
+    done += 1
     var next = @first_arcs[node]
     while next is some(index) {
       arc = @arcs[index]
       next = arc.next
-      onward = arc.extend(distance)
-      if arc.room == 0 or (distances[arc.to] is some(known) and known <= onward) { continue }
-      distances[arc.to] = onward
-      queue.push_back((arc.to, onward))
+      if arc.room == 0 or depths[arc.to] != unreached { continue }
+      if not @is_cheapest(node, arc) {
+        beyond_tolls.push(arc.to)
+        continue
+      }
+
+      depths[arc.to] = depths[node] + 1
+      queue.push(arc.to)
+      if limit is none and @excess[arc.to] < 0 { limit = 2 * queue.size }
     }
   }
 
-  distances
+  if limit is not none { return Search { depths, ending: :sinks } }
+  has_way_out = beyond_tolls.any(node => depths[node] == unreached)
+  Search { depths, ending: if has_way_out { :toll } else { :trapped } }
 }
 
-fn Arc.extend(self, distance: Distance) -> Distance { (distance.0 + @cost, distance.1 + 1) }
+fn Flow.is_cheapest(self, from: Size, arc: Arc) -> Bool {
+  @heights[from] - @heights[arc.to] == arc.cost
+}
 
-// The arcs from a source to a node that can take something in. `untried` has each node's first arc
-// that isn't yet known to lead nowhere.
-fn Flow.shortest_path(
-  self,
-  source: Size,
-  distances: [Distance?],
-  edit untried: [Size?],
-) -> List<Size>? {
+fn Flow.move_to_sinks(edit self, sources: [Size], depths: [Int]) {
+  var untried = copy @first_arcs
+  for source in sources {
+    while @excess[source] > 0 and @shortest_path(source, depths, edit untried) is some(path) {
+      @move_along(source, path)
+    }
+  }
+}
+
+// The arcs from a source to a sink. `untried` has each node's first arc that isn't yet known to
+// lead nowhere.
+fn Flow.shortest_path(self, source: Size, depths: [Int], edit untried: [Size?]) -> List<Size>? {
   var path = List<Size>(), node = source
   while @excess[node] >= 0 {
     if untried[node] is some(index) {
       arc = @arcs[index]
-      if arc.room > 0
-          and distances[arc.to] == distances[node].map(distance => arc.extend(distance)) {
+      if arc.room > 0 and depths[arc.to] == depths[node] + 1 and @is_cheapest(node, arc) {
         path.push(index)
         node = arc.to
       } else {

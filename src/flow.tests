@@ -74,3 +74,11 @@ test "no way of using the tolls is cheaper" (
     flow.stuck() > 0
   }
 }
+
+test "tolls that lead only to what's already reached don't keep a drain going" {
+  var flow = Flow([-6, 0, 6, 0])
+  for _ in 0..3 { flow.connect(1, 2, 2) }
+  for (from, to) in [(2, 2), (2, 1), (0, 3)] { flow.open_with_toll(from, to, 3) }
+  flow.drain()
+  expect flow.stuck() == 6
+}

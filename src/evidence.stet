@@ -42,7 +42,9 @@ fn checks_of(books: Books, window: Size) -> List<Check> {
 }
 
 // The evidence that's left if these suspects are at fault, each by as much as helps.
-pub fn Evidence.allowing(self, faults: [Suspect]) -> Evidence { still_failing(@checks, faults) }
+pub fn Evidence.allowing(self, faults: [Suspect]) -> Evidence {
+  still_failing(copy @checks, faults)
+}
 
 fn still_failing(take checks: List<Check>, faults: [Suspect]) -> Evidence {
   for edit check in checks {

@@ -48,7 +48,12 @@ pub fn Monitor.record(edit self, readings: [Reading]) fails Problem {
 pub fn Monitor.restart(edit self) { @history.restart() }
 
 // The running balances over every interval since the monitor was started or restarted.
-pub fn Monitor.balances(self) -> Balances { @history.books(@network).balances(@network) }
+pub fn Monitor.balances(self) -> Balances {
+  // The zones' imbalances add up exactly to that of the whole network.
+  claim result.pools.sum(pool => books.missing(pool.balance)) == books.missing(result.whole)
+
+  @history.books(@network).balances(@network)
+}
 
 // Says what's wrong, if the readings can't be put down to the instruments' tolerances.
 pub fn Monitor.diagnose(self) -> Diagnosis {

@@ -13,6 +13,7 @@ pub data Transfer { meter: Size?, from: Size, to: Size, amount: i128, tolerance:
 // Each pool has an account, which is its position. Account 0 has no zones. It stands for the
 // outside, and for every zone while that couldn't be balanced.
 pub data Books { intervals: Int, pools: List<Pool>, transfers: List<Transfer> }
+  where not pools.is_empty()
 
 pub data Balance {
   entered: i128 = 0,
@@ -24,7 +25,14 @@ pub data Balance {
 }
 
 // What went missing. It's negative if more came out than went in.
-pub fn Balance.imbalance(self) -> i128 { @entered - @left - @stored }
+pub fn Balance.imbalance(self) -> i128 {
+  claim result == missing(self)
+
+  @entered - @left - @stored
+}
+
+// The same, in arithmetic that can't overflow.
+pub spec fn missing(balance: Balance) -> Int { balance.entered - (balance.left + balance.stored) }
 
 // The balance of one zone, or of several for the intervals in which they were pooled.
 pub data PoolBalance { zones: List<Text>, intervals: Int, balance: Balance }
@@ -35,8 +43,14 @@ pub data Gap { zone: Text, intervals: Int }
 pub data Balances { intervals: Int, whole: Balance, pools: List<PoolBalance>, gaps: List<Gap> }
 
 pub fn Books.balances(self, network: Network) -> Balances {
+  claim result.pools.sum(pool => missing(pool.balance)) == missing(result.whole)
+
   var pools = List<PoolBalance>()
-  for account, balance in @account_balances() {
+  balances = @account_balances()
+  for account, balance in balances {
+    invariant pools.sum(pool => missing(pool.balance))
+      == balances[..account].sum(missing) - if account > 0 { missing(balances[0]) } else { 0 }
+
     if account == 0 { continue }
     pool = @pools[account]
     zones = pool.keys().sorted().map(zone => network.zones[zone])
@@ -58,6 +72,10 @@ pub fn Books.imbalances(self) -> List<i128> {
 }
 
 fn Books.account_balances(self) -> List<Balance> {
+  claim result.size == @pools.size
+  claim result.sum(missing) == 0
+  claim missing(result[0]) == -net_inflow(@transfers)
+
   var balances = List.filled(@pools.size, Balance {})
   for transfer in @transfers {
     balances[transfer.from].send(transfer)
@@ -69,6 +87,8 @@ fn Books.account_balances(self) -> List<Balance> {
 
 // Counts only what crosses the network's edge, so no meter inside it adds to the tolerance.
 fn Books.whole_balance(self) -> Balance {
+  claim missing(result) == net_inflow(@transfers)
+
   var whole = Balance {}
   for transfer in @transfers {
     if transfer.from == 0 { whole.receive(transfer) }
@@ -76,6 +96,11 @@ fn Books.whole_balance(self) -> Balance {
   }
 
   whole
+}
+
+// What came from the outside, less what went there.
+spec fn net_inflow(transfers: [Transfer]) -> Int {
+  transfers.sum(each => (Int(each.from == 0) - Int(each.to == 0)) * each.amount)
 }
 
 pub fn Books.gaps(self, network: Network) -> List<Gap> {

@@ -90,6 +90,31 @@ pub fn Ledger.books(self, network: Network) -> Books {
 // Forms this interval's pools. Returns the place of each zone, and after those, the new place of
 // each pool that was waiting.
 fn Ledger.assign_places(edit self, network: Network, readings: Readings) -> List<Place> {
+  require readings.amounts.size == network.meters.size
+  require readings.levels.size == network.stores.size, @stocks.size == network.stores.size
+  require every stock in @stocks {
+    if stock.place is :waiting(index) { index < @waiting.size }
+  }
+
+  // No balance needs a reading that's missing. A silent meter has both its ends in one place,
+  claim every index, meter in network.meters {
+    if readings.amounts[index] is none { result[meter.from] == result[meter.to] }
+  }
+
+  // a store with no closing level isn't settled,
+  claim every index, store in network.stores {
+    if readings.levels[index] is none {
+      result[store.zone] is :waiting(_) or result[store.zone] == outside
+    }
+  }
+
+  // and one with no opening level stays with the pool that it was in.
+  claim every index, stock in @stocks {
+    if stock.level is none {
+      result[network.stores[index].zone] == result[stock.place.number(network.zones.size)]
+    }
+  }
+
   zone_count = network.zones.size
   labels = pool_labels(zone_count + @waiting.size, missing_links(network, readings, @stocks))
 
@@ -99,6 +124,10 @@ fn Ledger.assign_places(edit self, network: Network, readings: Readings) -> List
 
   var must_wait = List.filled(labels.size, false)
   for index, store in network.stores {
+    invariant every i in 0..index {
+      if readings.levels[i] is none { must_wait[labels[network.stores[i].zone]] }
+    }
+
     if readings.levels[index] is none { must_wait[labels[store.zone]] = true }
   }
 
@@ -106,6 +135,10 @@ fn Ledger.assign_places(edit self, network: Network, readings: Readings) -> List
   var places = List.filled(labels.size, outside)
   @waiting.clear()
   for label in 1..labels.size {
+    invariant every i, place in places {
+      if must_wait[i] or i >= label { place is :waiting(_) or place == outside }
+    }
+
     if must_wait[label] {
       places[label] = :waiting(@waiting.size)
       @waiting.push(pools[label])
@@ -119,6 +152,18 @@ fn Ledger.assign_places(edit self, network: Network, readings: Readings) -> List
 
 // The two sides of each reading that's missing, with the waiting pools numbered after the zones.
 fn missing_links(network: Network, readings: Readings, stocks: [Stock]) -> List<(Size, Size)> {
+  require readings.amounts.size == network.meters.size, stocks.size == network.stores.size
+
+  claim every index, meter in network.meters {
+    if readings.amounts[index] is none { result.has((meter.from, meter.to)) }
+  }
+
+  claim every index, stock in stocks {
+    if stock.level is none {
+      result.has((stock.place.number(network.zones.size), network.stores[index].zone))
+    }
+  }
+
   var links = List<(Size, Size)>()
   for index, meter in network.meters {
     if readings.amounts[index] is none { links.push((meter.from, meter.to)) }
@@ -126,8 +171,7 @@ fn missing_links(network: Network, readings: Readings, stocks: [Stock]) -> List<
 
   for index, stock in stocks {
     if stock.level is not none { continue }
-    before = if stock.place is :waiting(pool) { network.zones.size + pool } else { 0 }
-    links.push((before, network.stores[index].zone))
+    links.push((stock.place.number(network.zones.size), network.stores[index].zone))
   }
 
   links
@@ -136,8 +180,20 @@ fn missing_links(network: Network, readings: Readings, stocks: [Stock]) -> List<
 // Labels each number with the smallest one that it's linked to, directly or through others. With
 // both sides of a missing reading in one pool, whatever it would have said cancels out.
 fn pool_labels(count: Size, links: [(Size, Size)]) -> List<Size> {
+  claim result.size == count
+  claim every link in links {
+    if link.0 < count and link.1 < count { result[link.0] == result[link.1] }
+  }
+
   var sets = UnionFind()
-  for (a, b) in links { _ = sets.union(a, b) }
+  for at, (a, b) in links {
+    invariant every link in links[..at] {
+      sets.smallest_in_set(link.0) == sets.smallest_in_set(link.1)
+    }
+
+    _ = sets.union(a, b)
+  }
+
   sets.labels(count)
 }
 
@@ -151,6 +207,11 @@ fn Ledger.settle(edit self, pool: Pool) -> Size {
 
 fn add_intervals(edit total: Pool, pool: Pool) {
   for zone, intervals in pool { total.get_or_insert(zone, 0) += intervals }
+}
+
+// The number, among those that are linked, of the place that a store with no level was in.
+fn Place.number(self, zone_count: Size) -> Size {
+  if self is :waiting(index) { zone_count + index } else { 0 }
 }
 
 // `moves` has the new place of each pool that was waiting.

@@ -45,6 +45,12 @@ pub type Network {
   internal readonly meters: List<Meter>,
   parts: Map<Text, Part>,
 }
+  claim @zones.size > 0
+  claim every meter in @meters { meter.from < @zones.size and meter.to < @zones.size }
+  claim every store in @stores { store.zone < @zones.size }
+  claim every _, part in @parts {
+    if part is :junction(zone) | :store(zone, _) { zone < @zones.size }
+  }
 
 // One interval's readings, in the order of the network's meters and stores.
 pub data Readings { amounts: List<Int?>, levels: List<Int?> }
@@ -57,13 +63,13 @@ pub fn Network.new() -> Network {
 
 // Adds a zone that holds nothing, so that what enters it should leave in the same interval.
 pub fn Network.add_junction(edit self, name: Str) fails Problem {
-  @add_name(name, :junction(@zones.size))
+  add_name(edit @parts, name, :junction(@zones.size))
   @zones.push(name)
 }
 
 // Adds a zone that holds a stock. The tolerance is that of the gauge that reads its level.
 pub fn Network.add_store(edit self, name: Str, tolerance: Tolerance) fails Problem {
-  @add_name(name, :store(@zones.size, @stores.size))
+  add_name(edit @parts, name, :store(@zones.size, @stores.size))
   @stores.push(Store { zone: @zones.size, tolerance })
   @zones.push(name)
 }
@@ -74,13 +80,13 @@ pub fn Network.add_meter(edit self, name: Str, from: Str, to: Str, tolerance: To
     fails Problem {
   meter = Meter { name, from: @zone_named(from), to: @zone_named(to), tolerance }
   if meter.from == meter.to { fail :meter_goes_nowhere(name) }
-  @add_name(name, :meter(@meters.size))
+  add_name(edit @parts, name, :meter(@meters.size))
   @meters.push(meter)
 }
 
-fn Network.add_name(edit self, name: Str, part: Part) fails Problem {
-  if @parts.has(name) { fail :name_in_use(name) }
-  @parts[name] = part
+fn add_name(edit parts: Map<Text, Part>, name: Str, part: Part) fails Problem {
+  if parts.has(name) { fail :name_in_use(name) }
+  parts[name] = part
 }
 
 fn Network.zone_named(self, name: Str) -> Size fails Problem {

@@ -31,6 +31,10 @@ data Verdict { causes: List<Cause>, size: Estimate, strain: i128 }
 
 // The windows have the shortest first, and the last covers every interval.
 pub fn diagnose(network: Network, windows: [Books]) -> Diagnosis {
+  claim every finding in result.findings {
+    every group in finding.ranking { keeps_together(group, suspects(network, windows)) }
+  }
+
   evidence = Evidence.of(windows)
   all = suspects(network, windows)
   blamed = choose_faults(evidence, all)
@@ -49,6 +53,8 @@ fn examine(
   all: [Suspect],
   other_faults: [Suspect],
 ) -> Finding {
+  claim every group in result.ranking { keeps_together(group, all) }
+
   rest = evidence.allowing(other_faults)
   fitting = rest.leads(all).filter(suspect => rest.is_explained_by([suspect]))
   window = rest.clearest_window()
@@ -64,14 +70,32 @@ fn examine(
 }
 
 fn rank(verdicts: [Verdict]) -> List<List<Explanation>> {
-  verdicts
-    .sorted_by(verdict => verdict.strain)
-    .group_by(verdict => verdict.strain)
-    .map((_, tied) => tied.flat_map(verdict => verdict.explanations()))
+  claim every group in result {
+    every explanation in group {
+      any verdict in verdicts {
+        verdict.causes.has(explanation.cause) and lists_all(group, verdict.causes)
+      }
+    }
+  }
+
+  strains = Set.of(verdicts.map(verdict => verdict.strain)).keys().sorted()
+  strains.map(strain => explanations_with(strain, verdicts))
 }
 
-fn Verdict.explanations(self) -> List<Explanation> {
-  @causes.map(cause => Explanation { cause, size: @size })
+fn explanations_with(strain: i128, verdicts: [Verdict]) -> List<Explanation> {
+  claim every verdict in verdicts {
+    if verdict.strain == strain { lists_all(result, verdict.causes) }
+  }
+
+  claim every explanation in result {
+    any verdict in verdicts {
+      verdict.strain == strain and verdict.causes.has(explanation.cause)
+    }
+  }
+
+  verdicts
+    .filter(verdict => verdict.strain == strain)
+    .flat_map(verdict => verdict.causes.map(cause => Explanation { cause, size: verdict.size }))
 }
 
 // Returns suspects that explain all the evidence between them, none of which could be left out. If
@@ -107,4 +131,19 @@ fn explaining_most(evidence: Evidence, leads: [Suspect]) -> List<Suspect> {
 
 fn all_but(blamed: [Suspect], index: Size) -> List<Suspect> {
   blamed[..index] + blamed[index + 1..]
+}
+
+// Each explanation in the group is there with all the other causes of its suspect.
+spec fn keeps_together(group: [Explanation], all: [Suspect]) -> Bool {
+  every explanation in group {
+    any suspect in all {
+      suspect.causes.has(explanation.cause) and lists_all(group, suspect.causes)
+    }
+  }
+}
+
+spec fn lists_all(group: [Explanation], causes: [Cause]) -> Bool {
+  every cause in causes {
+    any explanation in group { explanation.cause == cause }
+  }
 }

@@ -50,6 +50,27 @@ pub fn suspects(network: Network, windows: [Books]) -> List<Suspect> {
 }
 
 fn merge_alike(all: [Suspect]) -> List<Suspect> {
+  // No cause is dropped, and none is parted from the others that leave its patterns.
+  claim every single in all {
+    any merged in result { merged.patterns == single.patterns }
+  }
+
+  claim every merged in result {
+    every single in all {
+      if single.patterns == merged.patterns {
+        every cause in single.causes { merged.causes.has(cause) }
+      }
+    }
+  }
+
+  claim every merged in result {
+    every cause in merged.causes {
+      any single in all {
+        single.patterns == merged.patterns and single.causes.has(cause)
+      }
+    }
+  }
+
   all
     .group_by(suspect => suspect.patterns)
     .map((patterns, alike) => Suspect { causes: alike.flat_map(each => each.causes), patterns })

@@ -1,16 +1,17 @@
 // Plants faults in random networks, and checks the diagnosis against the truth.
 
-import flowbalance { Finding }
+import flowbalance { Cause, Finding }
 import random { Rng }
-import ./world { Fault, random_world }
+import ./world { Fault, World, meter_name, random_world, zone_name }
 
-data Trial { faults: List<Fault>, findings: List<Finding> }
+data Trial { world: World, faults: List<Fault>, findings: List<Finding> }
 
 fn run_trial(edit rng: Rng, fault_count: Size, silence: F64) -> Trial {
   world = random_world(edit rng, 1 + rng.below(6))
   intervals = 1 + rng.below(12)
   faults = List.filled_by(fault_count, _ => world.random_fault(edit rng, intervals))
-  Trial { faults, findings: world.watch(edit rng, intervals, silence, faults).diagnose().findings }
+  findings = world.watch(edit rng, intervals, silence, faults).diagnose().findings
+  Trial { world, faults, findings }
 }
 
 test "good instruments on a tight network are never reported" (seed: Int) {
@@ -49,5 +50,39 @@ test "with several faults, every finding has a cause" (seed: Int) {
   for silence in [0.0, 0.1, 0.4] {
     expect run_trial(edit rng, 4, silence).findings
       .all(finding => not finding.ranking[0].is_empty())
+  }
+}
+
+// The zones between which each cause lets more pass than the readings show. Two causes with the
+// same zones can give the very same readings.
+fn unseen_flows(world: World) -> Map<Cause, (Size, Size)> {
+  var flows = Map<Cause, (Size, Size)>()
+  for index, pipe in world.pipes {
+    flows[:meter_reads_low(meter_name(index))] = (pipe.from, pipe.to)
+    flows[:meter_reads_high(meter_name(index))] = (pipe.to, pipe.from)
+  }
+
+  for zone in 1..world.gauges.size {
+    flows[:leak(zone_name(zone))] = (zone, 0)
+    flows[:unmetered_inflow(zone_name(zone))] = (0, zone)
+    if world.gauges[zone] is none { continue }
+    flows[:gauge_drifts_down(zone_name(zone))] = (zone, 0)
+    flows[:gauge_drifts_up(zone_name(zone))] = (0, zone)
+  }
+
+  flows
+}
+
+test "causes that can give the same readings are always in one group" (seed: Int) {
+  var rng = random.new(seed)
+  for silence in [0.0, 0.1, 0.4] {
+    trial = run_trial(edit rng, 1 + rng.below(3), silence)
+    flows = unseen_flows(trial.world)
+    for group in trial.findings.flat_map(finding => finding.ranking) {
+      causes = group.map(explanation => explanation.cause)
+      for cause in causes {
+        expect flows.all((other, flow) => flows.get(cause) != flow or causes.has(other))
+      }
+    }
   }
 }

@@ -41,6 +41,8 @@ pub fn Monitor.new(take watched: Network, opening_levels: [Reading] = []) -> Mon
 // Records one interval: the amount that passed each meter during it, and each store's level at its
 // end. A reading that's none, or isn't in the list, is missing.
 pub fn Monitor.record(edit self, readings: [Reading]) fails Problem {
+  claim if fails { identical(self, old self) }
+
   @history.record(@network, arrange(@network, readings))
 }
 

@@ -11,5 +11,18 @@
 2. A missing reading is never treated as zero.
 3. Explanations that my meters can't tell apart are always reported together.
 4. If nothing leaks and every meter is within its tolerance, nothing is reported.
-5. If just one thing is wrong and it's reported, the real cause is among the explanations, and its real size is in the range that's given.
+5. If just one thing is wrong, always in the same direction, and it's reported, then the real cause is among the explanations. The part of it that silence didn't hide has a size in the range that's given.
 6. Readings that are refused change nothing.
+
+## Other rules that a user would notice
+- Zones and meters share one set of names, in which "outside" is taken. A meter can't have the same zone at both ends.
+- A percentage is from 0 to 100, with up to four places. It's added up exactly, and rounded up once for each meter and pair of pools.
+- A store with no opening level is balanced from its first reading on. A meter can't be given an opening level.
+- Pools are listed in the order of their zones' names. Findings have the largest first.
+- A pool's `intervals` is the most that any one of its zones spent in it.
+- "High" and "low" go by a meter's own direction, so one that overstates a backward flow reads low.
+- A gauge that's always off by the same amount is never reported.
+- An instrument that errs both ways may be two findings, or none if its errors have cancelled out in every window.
+- A size's `likely` is the middle of its range. `at_most` is none if another fault could be cancelling this one out, and then `likely` is `at_least`.
+- A fault that has ended is reported until the tolerances since then cover it, or until `restart()`.
+- A restart drops the intervals of a store that's still waiting for its level.

@@ -35,3 +35,7 @@ test "a misspelled or repeated name is refused" {
   expect arrange(yard(), [("gate", 1)]) fails :nothing_to_read("gate")
   expect arrange(yard(), [("in", none), ("in", 1)]) fails :read_twice("in")
 }
+
+test "a problem's message names what was wrong" {
+  expect "{Problem.nothing_to_read("blet")}" == `there's no meter or store named "blet"`
+}

@@ -184,3 +184,14 @@ test "a restart forgets a leak that was repaired, and keeps the store's level" {
   monitor.record([("fill", 100), ("draw", 70), ("use", 70), ("tank", 557)])
   expect sizes(monitor) == ["exactly 3"] and monitor.diagnose().gaps == []
 }
+
+test "the largest readings are diagnosed exactly" {
+  var monitor = Monitor(chain(exact))
+  most = Int.max_value()
+  least = Int.min_value()
+  for _ in 0..3 {
+    monitor.record([("in", most), ("ab", most), ("bc", least), ("out", least)])
+  }
+
+  expect causes(monitor) == [[:leak("b")]] and sizes(monitor) == ["exactly 55340232221128654845"]
+}

@@ -86,3 +86,19 @@ test "causes that can give the same readings are always in one group" (seed: Int
     }
   }
 }
+
+test "readings that make no sense at all are still explained" (seed: Int) {
+  var rng = random.new(seed)
+  world = random_world(edit rng, 1 + rng.below(6))
+  var monitor = world.monitor(world.arbitrary_interval(edit rng, 0.2))
+  for _ in 0..6 {
+    world.record(edit monitor, world.arbitrary_interval(edit rng, 0.2))
+  }
+
+  findings = monitor.diagnose().findings
+  expect findings.all(finding => finding.ranking.all(group => group.size > 0))
+  expect findings.map(finding => -finding.ranking[0][0].size.likely).is_sorted()
+  for pool in monitor.balances().pools {
+    if pool.balance.imbalance().abs() > pool.balance.tolerance { expect findings.size > 0 }
+  }
+}

@@ -1,4 +1,4 @@
-import flowbalance { Gap, Monitor, Tolerance }
+import flowbalance { Balance, Gap, Monitor, Tolerance }
 import ./samples { chain, tank_and_town }
 
 const exact = Tolerance {}
@@ -78,6 +78,32 @@ test "a zone that's pooled with a store waits for the store's level too" {
   monitor.record([("fill", 100), ("use", 69)])
   monitor.record([("fill", 100), ("draw", 70), ("use", 68), ("tank", 550)])
   expect imbalances(monitor) == "tank+town=11 town=2"
+}
+
+test "a store's wait for its level adds nothing to its tolerance" {
+  network = tank_and_town(Tolerance { units: 1 }, Tolerance { units: 10 })
+  var monitor = Monitor(network, [("tank", 500)])
+  for _ in 0..3 { monitor.record([("fill", 100), ("draw", 70), ("use", 70)]) }
+  monitor.record([("fill", 100), ("draw", 70), ("use", 70), ("tank", 600)])
+  expect monitor.balances().pools[0].balance
+    == Balance { entered: 400, left: 280, stored: 100, tolerance: 4 + 4 + 10 + 10 }
+}
+
+test "a pool's intervals are the most that any one of its zones spent in it" {
+  var monitor = Monitor(tank_and_town(exact, exact), [("tank", 500)])
+  monitor.record([("fill", 100), ("use", 70)])
+  monitor.record([("fill", 100), ("draw", 70), ("use", 70), ("tank", 560)])
+  expect monitor.balances().pools.map(pool => (pool.zones, pool.intervals))
+    == [(["tank", "town"], 2), (["town"], 1)]
+}
+
+test "a restart while a store's level is missing doesn't take it for zero, or for the last one" {
+  var monitor = Monitor(tank_and_town(exact, exact), [("tank", 500)])
+  monitor.record([("fill", 100), ("draw", 70), ("use", 70)])
+  monitor.restart()
+  monitor.record([("fill", 100), ("draw", 70), ("use", 70), ("tank", 560)])
+  expect imbalances(monitor) == "town=0"
+  expect monitor.balances().gaps == [Gap { zone: "tank", intervals: 1 }]
 }
 
 test "a meter has no opening level" {

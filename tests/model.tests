@@ -1,0 +1,128 @@
+// A slow model of the balances. It keeps every reading, and uses none of the package's code.
+
+import flowbalance { Balance, Tolerance }
+import ./world { Interval, World }
+
+// A zone in one interval. Zone 0 in interval 0 stands for the outside at all times.
+pub data Cell { zone: Size, interval: Size }
+
+const outside = Cell { zone: 0, interval: 0 }
+
+// A reading, and the cells on its two sides. One with no pipe is a store's level.
+data Passage { pipe: Size?, from: Cell, to: Cell, value: Int?, tolerance: Tolerance }
+
+// The zones of a pool, in order. It's empty for the outside, and for what's pooled with that.
+pub type Account = List<Size>
+
+// All that one pipe, or else the stores, carried from one account to another.
+pub data Total { pipe: Size?, from: Account, to: Account, amount: Int, tolerance: Int }
+
+pub data Model { intervals: Size, accounts: Map<Cell, Account>, totals: List<Total> }
+
+// history[0] only gives the opening levels.
+pub fn Model.new(world: World, history: [Interval]) -> Model {
+  all = passages(world, history)
+  var accounts = Map<Cell, Account>()
+  for start in [outside] + all.flat_map(passage => [passage.from, passage.to]) {
+    if accounts.has(start) { continue }
+    pool = pool_around(start, all)
+    zones = Set.of(pool.map(member => member.zone)).keys().sorted()
+    for member in pool {
+      accounts[member] = if pool.has(outside) { [] } else { zones }
+    }
+  }
+
+  totals = all
+    .group_by(passage => (passage.pipe, accounts[passage.from], accounts[passage.to]))
+    .filter(((_, from, to), _) => from != to)
+    .map(((pipe, from, to), alike) => Total {
+      pipe,
+      from,
+      to,
+      amount: alike.sum(value_of),
+      tolerance: tolerance_of(alike),
+    })
+
+  Model { intervals: history.size - 1, accounts, totals }
+}
+
+fn passages(world: World, history: [Interval]) -> List<Passage> {
+  var all = List<Passage>()
+  for at, interval in history {
+    for pipe, amount in interval.amounts {
+      from = cell(world.pipes[pipe].from, at, history)
+      to = cell(world.pipes[pipe].to, at, history)
+      all.push(Passage { pipe, from, to, value: amount, tolerance: world.pipes[pipe].tolerance })
+    }
+
+    for zone, gauge in world.gauges {
+      tolerance = gauge else continue
+      from = cell(zone, at, history)
+      to = cell(zone, at + 1, history)
+      all.push(Passage { pipe: none, from, to, value: interval.levels[zone], tolerance })
+    }
+  }
+
+  all
+}
+
+fn cell(zone: Size, interval: Size, history: [Interval]) -> Cell {
+  if zone != 0 and 0 < interval < history.size { Cell { zone, interval } } else { outside }
+}
+
+// All the cells that can be reached without passing a reading that arrived.
+fn pool_around(start: Cell, all: [Passage]) -> Set<Cell> {
+  var pool = Set.of([start])
+  while all.first_where(p => p.value is none and pool.has(p.from) != pool.has(p.to)) is some(p) {
+    pool.extend([p.from, p.to])
+  }
+
+  pool
+}
+
+fn value_of(passage: Passage) -> Int {
+  passage.value else panic("a missing reading can't be on a pool's edge")
+}
+
+fn tolerance_of(readings: [Passage]) -> Int {
+  millionths = readings.sum(each => each.tolerance.percent.units * value_of(each).abs())
+  readings.sum(each => each.tolerance.units) + millionths.ceil_div(1_000_000)
+}
+
+pub fn Model.account(self, zone: Size, interval: Size) -> Account {
+  if zone == 0 { [] } else { @accounts[Cell { zone, interval }] }
+}
+
+// Every account but the outside's.
+pub fn Model.pools(self) -> List<Account> {
+  Set.of(@accounts.values()).keys().filter(account => not account.is_empty())
+}
+
+pub fn Model.intervals_in(self, account: Account, zone: Size) -> Int {
+  @accounts.count((cell, its) => cell.zone == zone and its == account)
+}
+
+// What went missing in some accounts together.
+pub fn Model.net_inflow(self, group: [Account]) -> Int {
+  @totals.sum(total => (Int(group.has(total.to)) - Int(group.has(total.from))) * total.amount)
+}
+
+// The balance of some accounts together, from the readings around them.
+pub fn Model.balance(self, group: [Account]) -> Balance {
+  inward = @totals.filter(total => group.has(total.to) and not group.has(total.from))
+  outward = @totals.filter(total => group.has(total.from) and not group.has(total.to))
+  Balance {
+    entered: metered(inward),
+    left: metered(outward),
+    stored: stocked(outward) - stocked(inward),
+    tolerance: (inward + outward).sum(total => total.tolerance),
+  }
+}
+
+fn metered(totals: [Total]) -> Int {
+  totals.filter(total => total.pipe is not none).sum(total => total.amount)
+}
+
+fn stocked(totals: [Total]) -> Int {
+  totals.filter(total => total.pipe is none).sum(total => total.amount)
+}

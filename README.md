@@ -58,8 +58,10 @@ demo/main.stet is a longer program, with four days in the life of a town's water
 `diagnose()` has a finding for each thing that's wrong, and none if the tolerances can account for the readings.
 - A finding's `ranking` has every cause that fits: a leak, an unmetered inflow, a meter that reads high or low, or a gauge that drifts. One ranks lower if it needs other instruments to be out by more than half their tolerance.
 - Causes that the readings can't tell apart share a group, so show the whole group.
-- Each has a `size`, with `likely`, `at_least` and `at_most`. It's a total over the finding's `intervals`, which are the latest ones, and leaves out any in which silence hid the fault. Both short and long windows are tried, so a long good run doesn't hide a new leak.
+- Each has a `size`, with `likely`, `at_least` and `at_most`. It's a total over the finding's `intervals`, which are the latest ones, and leaves out any in which silence hid the fault.
 - With several faults, each finding assumes one of the explanations in each of the others. The set of faults is chosen greedily, so it may not be the real one.
+
+Several windows are tried, so that a long good run doesn't hide a new leak. Each ends with the latest interval. One covers them all, and for each power of two, one starts after the last odd multiple of it that's less than the number of intervals. So after 10 intervals, the windows have the last 1, 2, 4, 6 and 10. None is more than three times as long as the one before.
 
 After a repair, `restart()` forgets the past and keeps the stores' levels.
 

@@ -163,6 +163,41 @@ test "a long run of good readings doesn't hide a new leak, or blur its size" {
   expect monitor.diagnose().findings[0].intervals == 1
 }
 
+test "a cause that fits the clearest window isn't listed if another window rules it out" {
+  var monitor = chain_after(1000, none, 100, 100)
+  monitor.record([("in", 100), ("ab", 100), ("bc", 100), ("out", 100)])
+  expect causes(monitor) == [[:leak("a"), :meter_reads_high("in"), :leak("b")]]
+
+  // Over all three intervals, the tolerances around b would cover this.
+  monitor.record([("in", 100), ("ab", 100), ("bc", 85), ("out", 85)])
+  expect causes(monitor) == [[:leak("b")]] and monitor.diagnose().findings[0].intervals == 3
+}
+
+test "a leak that only a middle window shows is reported" {
+  var monitor = Monitor(chain(within_5))
+  for lost in [0, 0, 0, 0, 0, 0, 0, 0, 25, 0] {
+    monitor.record([("in", 100), ("ab", 100), ("bc", 100 - lost), ("out", 100 - lost)])
+  }
+
+  expect causes(monitor) == [[:leak("b")]] and monitor.diagnose().findings[0].intervals == 2
+}
+
+// This doesn't depend on where the windows start, but only on there being enough of them.
+test "a loss is reported while it's three times the tolerances since it began" {
+  for earlier in 0..=40 {
+    var monitor = Monitor(chain(within_5))
+    for _ in 0..earlier {
+      monitor.record([("in", 9), ("ab", 9), ("bc", 9), ("out", 9)])
+    }
+
+    monitor.record([("in", 609), ("ab", 609), ("bc", 9), ("out", 9)])
+    for _ in 0..20 {
+      expect causes(monitor) == [[:leak("b")]]
+      monitor.record([("in", 9), ("ab", 9), ("bc", 9), ("out", 9)])
+    }
+  }
+}
+
 test "a slow leak and a sudden one are each found in the window that suits them" {
   var monitor = Monitor(tank_and_town(within_5, Tolerance { units: 100 }), [("tank", 5000)])
   for hour in 1..=99 {

@@ -126,3 +126,29 @@ fn metered(totals: [Total]) -> Int {
 fn stocked(totals: [Total]) -> Int {
   totals.filter(total => total.pipe is none).sum(total => total.amount)
 }
+
+// The accounts between which an unseen flow from one zone to another would show in an interval.
+// It's none if silence has put the two in one account.
+pub fn Model.passage(self, flow: (Size, Size), interval: Size) -> (Account, Account)? {
+  (from, to) = (@account(flow.0, interval), @account(flow.1, interval))
+  if from == to { none } else { (from, to) }
+}
+
+// The same for every interval.
+pub fn Model.pattern(self, flow: (Size, Size)) -> Set<(Account, Account)> {
+  Set.of(List.filled_by(@intervals, at => @passage(flow, at + 1)).filter_map(each => each))
+}
+
+// A model of each window that README.md describes, with the shortest first.
+pub fn windows(world: World, history: [Interval]) -> List<Model> {
+  recorded = history.size - 1
+  var starts = Set.of([0]), step = 1
+  while step < recorded {
+    var start = step
+    while start + 2 * step < recorded { start += 2 * step }
+    starts.add(start)
+    step *= 2
+  }
+
+  starts.keys().sorted().reversed().map(start => Model(world, history[start..]))
+}

@@ -1,8 +1,8 @@
 // Plants faults in random networks, and checks the diagnosis against the truth.
 
-import flowbalance { Cause, Finding }
+import flowbalance { Finding }
 import random { Rng }
-import ./world { Fault, World, meter_name, random_world, zone_name }
+import ./world { Fault, World, random_world }
 
 data Trial { world: World, faults: List<Fault>, findings: List<Finding> }
 
@@ -10,7 +10,8 @@ fn run_trial(edit rng: Rng, fault_count: Size, silence: F64) -> Trial {
   world = random_world(edit rng, 1 + rng.below(6))
   intervals = 1 + rng.below(12)
   faults = List.filled_by(fault_count, _ => world.random_fault(edit rng, intervals))
-  findings = world.watch(edit rng, intervals, silence, faults).diagnose().findings
+  history = world.history(edit rng, intervals, silence, faults)
+  findings = world.watch(history).diagnose().findings
   Trial { world, faults, findings }
 }
 
@@ -42,7 +43,7 @@ test "a fault that's larger than all the tolerances is reported" (seed: Int) {
   var rng = random.new(seed)
   world = random_world(edit rng, 1 + rng.below(6))
   fault = Fault { ..world.random_fault(edit rng, 3), sizes: [0, 100_000, 0] }
-  expect world.watch(edit rng, 3, 0.0, [fault]).diagnose().findings.size == 1
+  expect world.watch(world.history(edit rng, 3, 0.0, [fault])).diagnose().findings.size == 1
 }
 
 test "with several faults, every finding has a cause" (seed: Int) {
@@ -53,31 +54,11 @@ test "with several faults, every finding has a cause" (seed: Int) {
   }
 }
 
-// The zones between which each cause lets more pass than the readings show. Two causes with the
-// same zones can give the very same readings.
-fn unseen_flows(world: World) -> Map<Cause, (Size, Size)> {
-  var flows = Map<Cause, (Size, Size)>()
-  for index, pipe in world.pipes {
-    flows[:meter_reads_low(meter_name(index))] = (pipe.from, pipe.to)
-    flows[:meter_reads_high(meter_name(index))] = (pipe.to, pipe.from)
-  }
-
-  for zone in 1..world.gauges.size {
-    flows[:leak(zone_name(zone))] = (zone, 0)
-    flows[:unmetered_inflow(zone_name(zone))] = (0, zone)
-    if world.gauges[zone] is none { continue }
-    flows[:gauge_drifts_down(zone_name(zone))] = (zone, 0)
-    flows[:gauge_drifts_up(zone_name(zone))] = (0, zone)
-  }
-
-  flows
-}
-
 test "causes that can give the same readings are always in one group" (seed: Int) {
   var rng = random.new(seed)
   for silence in [0.0, 0.1, 0.4] {
     trial = run_trial(edit rng, 1 + rng.below(3), silence)
-    flows = unseen_flows(trial.world)
+    flows = trial.world.unseen_flows()
     for group in trial.findings.flat_map(finding => finding.ranking) {
       causes = group.map(explanation => explanation.cause)
       for cause in causes {

@@ -65,6 +65,13 @@ pub fn World.record(self, edit monitor: Monitor, interval: Interval) {
   monitor.record(readings.map(((name, value)) => (name[..], value)))
 }
 
+// A monitor that opened on the levels in history[0], and has recorded the rest.
+pub fn World.watch(self, history: [Interval]) -> Monitor {
+  var monitor = @monitor(history[0])
+  for interval in history[1..] { @record(edit monitor, interval) }
+  monitor
+}
+
 fn World.named(self, interval: Interval) -> List<(Text, Int?)> {
   var readings = List<(Text, Int?)>()
   for pipe, amount in interval.amounts { readings.push((meter_name(pipe), amount)) }
@@ -81,6 +88,26 @@ pub fn World.arbitrary_interval(self, edit rng: Rng, silence: F64) -> Interval {
     amounts: @pipes.map(_ => if rng.chance(silence) { none } else { rng.below(2000) - 500 }),
     levels: @gauges.map(_ => if rng.chance(silence) { none } else { rng.below(2000) }),
   }
+}
+
+// The zones between which each cause lets more pass than the readings show. Two causes with the
+// same zones can give the very same readings.
+pub fn World.unseen_flows(self) -> Map<Cause, (Size, Size)> {
+  var flows = Map<Cause, (Size, Size)>()
+  for index, pipe in @pipes {
+    flows[:meter_reads_low(meter_name(index))] = (pipe.from, pipe.to)
+    flows[:meter_reads_high(meter_name(index))] = (pipe.to, pipe.from)
+  }
+
+  for zone in 1..@gauges.size {
+    flows[:leak(zone_name(zone))] = (zone, 0)
+    flows[:unmetered_inflow(zone_name(zone))] = (0, zone)
+    if @gauges[zone] is none { continue }
+    flows[:gauge_drifts_down(zone_name(zone))] = (zone, 0)
+    flows[:gauge_drifts_up(zone_name(zone))] = (0, zone)
+  }
+
+  flows
 }
 
 // A fault, and how much it amounts to in each interval.
@@ -108,14 +135,20 @@ pub fn World.random_fault(self, edit rng: Rng, intervals: Size) -> Fault {
   Fault { cause: causes[rng.below(causes.size)], sizes }
 }
 
-// Returns a monitor that has watched the world. Apart from the faults, everything adds up and every
-// instrument is within its tolerance, though most of them stay at the very edge of it.
-pub fn World.watch(self, edit rng: Rng, intervals: Size, silence: F64, faults: [Fault]) -> Monitor {
+// The opening levels, and then each interval's readings. Apart from the faults, everything adds up
+// and every instrument is within its tolerance, though most of them stay at the very edge of it.
+pub fn World.history(
+  self,
+  edit rng: Rng,
+  intervals: Size,
+  silence: F64,
+  faults: [Fault],
+) -> List<Interval> {
   meter_leans = @pipes.map(_ => rng.below(3) - 1)
   gauge_leans = @gauges.map(_ => rng.below(3) - 1)
   var levels = @gauges.map(_ => 0), drifts = @gauges.map(_ => 0)
   opening = @read_levels(edit rng, levels, gauge_leans, silence)
-  var monitor = @monitor(Interval { amounts: [], levels: opening })
+  var history: List<Interval> = [Interval { amounts: [], levels: opening }]
   for at in 0..intervals {
     var needs = List<Int>()
     for zone, gauge in @gauges {
@@ -135,10 +168,10 @@ pub fn World.watch(self, edit rng: Rng, intervals: Size, silence: F64, faults: [
 
     shown = List.filled_by(levels.size, zone => levels[zone] + drifts[zone])
     closing = @read_levels(edit rng, shown, gauge_leans, silence)
-    @record(edit monitor, Interval { amounts, levels: closing })
+    history.push(Interval { amounts, levels: closing })
   }
 
-  monitor
+  history
 }
 
 fn net(faults: [Fault], at: Size, plus: Cause, minus: Cause) -> Int {

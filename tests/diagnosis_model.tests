@@ -1,0 +1,124 @@
+// Compares the diagnosis with a slow model, which has no flows. It tries every group of accounts in
+// every window, and asks whether the readings around the group add up.
+
+import flowbalance { Cause, Finding }
+import random { Rng }
+import ./model { Account, Model, windows }
+import ./world { Interval, World, random_world }
+
+// A group of accounts that lost or gained more than its tolerance, and the causes that could have
+// done that.
+data Breach { window: Size, is_loss: Bool, excess: Int, culprits: Set<Cause> }
+
+// Each tolerance is divided by `strictness`.
+fn breaches_in(world: World, model: Model, window: Size, strictness: Int) -> List<Breach> {
+  patterns = world.unseen_flows().map((cause, flow) => (cause, model.pattern(flow)))
+  var breaches = List<Breach>()
+  for group in subsets(model.pools()) {
+    missing = model.net_inflow(group)
+    around = model.totals.filter(total => group.has(total.from) != group.has(total.to))
+    excess = missing.abs() - around.sum(total => total.tolerance / strictness)
+    if excess <= 0 { continue }
+    is_loss = missing > 0
+    culprits = patterns.filter(((_, pattern)) => {
+      pattern.any(((from, to)) => group.has(from) == is_loss and group.has(to) != is_loss)
+    })
+
+    breaches.push(Breach {
+      window,
+      is_loss,
+      excess,
+      culprits: Set.of(culprits.map(each => each.0)),
+    })
+  }
+
+  breaches
+}
+
+fn subsets(accounts: [Account]) -> List<List<Account>> {
+  var all: List<List<Account>> = [[]]
+  for account in accounts { all += all.map(group => group + [account]) }
+  all
+}
+
+fn unexplained_by(causes: [Cause], breaches: [Breach]) -> List<Breach> {
+  breaches.filter(breach => not causes.any(cause => breach.culprits.has(cause)))
+}
+
+fn worst(breaches: [Breach], is_loss: Bool) -> Int {
+  breaches.filter(breach => breach.is_loss == is_loss).map(breach => breach.excess).max() else 0
+}
+
+data Case { world: World, windows: List<Model>, breaches: List<Breach> }
+
+fn Case.new(world: World, history: [Interval]) -> Case {
+  models = windows(world, history)
+  var breaches = List<Breach>()
+  for window, model in models { breaches += breaches_in(world, model, window, 1) }
+  Case { world, windows: models, breaches }
+}
+
+// Whether a finding is just what the other causes leave: its window is the one with the worst
+// breach, and it has each cause that accounts for every breach, ranked by strain.
+fn Case.calls_for(self, finding: Finding, others: [Cause]) -> Bool {
+  rest = unexplained_by(others, @breaches)
+  clearest = rest.min_by(breach => (-breach.excess, breach.window)) else return false
+  model = @windows[clearest.window]
+  fitting = @world.unseen_flows().keys().filter(cause => unexplained_by([cause], rest) == [])
+  if finding.intervals != model.intervals { return false }
+  if Set.of(causes_of(finding)) != Set.of(fitting) { return false }
+
+  strict = unexplained_by(others, breaches_in(@world, model, clearest.window, 2))
+  by_strain = fitting.group_by(cause => {
+    left = unexplained_by([cause], strict)
+    worst(left, true) + worst(left, false)
+  })
+
+  causes_of(finding).size == fitting.size
+    and finding.ranking.map(group => Set.of(group.map(each => each.cause)))
+      == by_strain.keys().sorted().map(strain => Set.of(by_strain[strain]))
+}
+
+fn causes_of(finding: Finding) -> List<Cause> { finding.ranking.join([]).map(each => each.cause) }
+
+// Each finding assumes one cause from each of the others, and doesn't say which. This looks for
+// such a choice, of which `chosen` is the start.
+fn Case.bears_out(self, findings: [Finding], chosen: [Cause]) -> Bool {
+  if findings.get(chosen.size) is some(next) {
+    return causes_of(next).any(cause => @bears_out(findings, chosen + [cause]))
+  }
+
+  if unexplained_by(chosen, @breaches) != [] { return false }
+  for at, finding in findings {
+    if not @calls_for(finding, chosen[..at] + chosen[at + 1..]) { return false }
+  }
+
+  true
+}
+
+fn expect_agreement(edit rng: Rng, zones: Size, intervals: Size, silence: F64, fault_count: Size) {
+  world = random_world(edit rng, zones)
+  faults = List.filled_by(fault_count, _ => world.random_fault(edit rng, intervals))
+  history = world.history(edit rng, intervals, silence, faults)
+  findings = world.watch(history).diagnose().findings
+  case = Case(world, history)
+  expect findings.is_empty() == case.breaches.is_empty()
+  expect case.bears_out(findings, [])
+}
+
+test "a single fault's finding has just the causes that fit every window, in order" (seed: Int) {
+  var rng = random.new(seed)
+  expect_agreement(edit rng, 1 + rng.below(6), 1 + rng.below(12), 0.0, 1)
+
+  // Four zones can't make more than 15 accounts, which keeps the groups few enough to try.
+  for silence in [0.1, 0.3] {
+    expect_agreement(edit rng, 1 + rng.below(4), 1 + rng.below(12), silence, 1)
+  }
+}
+
+test "several findings account for everything, and each has just the causes that fit" (seed: Int) {
+  var rng = random.new(seed)
+  for silence in [0.0, 0.1, 0.3] {
+    expect_agreement(edit rng, 1 + rng.below(4), 1 + rng.below(8), silence, 2 + rng.below(2))
+  }
+}

@@ -23,6 +23,6 @@
 - "High" and "low" go by a meter's own direction, so one that overstates a backward flow reads low.
 - A gauge that's always off by the same amount is never reported.
 - An instrument that errs both ways may be two findings, or none if its errors have cancelled out in every window.
-- A size's `likely` is the middle of its range. `at_most` is none if another fault could be cancelling this one out, and then `likely` is `at_least`.
+- A size's `likely` is the middle of its range. `at_most` is none only if any amount of the fault could be cancelled out: by another fault, or by itself if silence has made a meter lead out of a pool and back into it. Then `likely` is `at_least`.
 - A fault that has ended is reported until the tolerances since then cover it, or until `restart()`.
 - A restart drops the intervals of a store that's still waiting for its level.

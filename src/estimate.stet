@@ -10,7 +10,8 @@ pub data Estimate {
   // The middle of the range, or `at_least` if the range has no upper end.
   likely: i128,
   at_least: i128,
-  // This is none if another fault could be cancelling out any amount of this one.
+  // This is none if any amount of the fault could be cancelled out: by another fault, or by itself
+  // if silence has made a meter lead out of a pool and back into it.
   at_most: i128?,
 }
 
@@ -25,7 +26,8 @@ Estimate is Shown {
 }
 
 // The imbalance that's left for one fault to explain. `ceiling` is more than all the imbalances and
-// tolerances together, so only a fault that's being cancelled out can reach it.
+// tolerances together, so only a fault that's being cancelled out can carry that much between one
+// pair of accounts.
 pub type Estimator { flow: Flow, ceiling: i128 }
 
 pub fn Estimator.new(books: Books, other_faults: [Pattern]) -> Estimator {
@@ -47,11 +49,7 @@ pub fn Estimator.new(books: Books, other_faults: [Pattern]) -> Estimator {
 // The size of a fault whose pattern explains all that's left.
 pub fn Estimator.size(self, pattern: Pattern) -> Estimate {
   at_least = @least(pattern)
-  most = @most(pattern)
-  if most >= @ceiling {
-    return Estimate { likely: at_least, at_least, at_most: none }
-  }
-
+  most = @most(pattern) else return Estimate { likely: at_least, at_least, at_most: none }
   Estimate { likely: (at_least + most) / 2, at_least, at_most: most }
 }
 
@@ -62,14 +60,17 @@ fn Estimator.least(self, pattern: Pattern) -> i128 {
 }
 
 // Supposes that the fault is far too large, and finds how little of it has to be taken back.
-fn Estimator.most(self, pattern: Pattern) -> i128 {
+fn Estimator.most(self, pattern: Pattern) -> i128? {
+  // The same amount may pass between several of the pattern's pairs, and counts for each.
+  too_large = @ceiling * pattern.size
   var flow = copy @flow
   for (from, to) in pattern {
-    flow.shift(from, to, @ceiling)
-    flow.open_with_toll(to, from, @ceiling)
+    flow.shift(from, to, too_large)
+    flow.open_with_toll(to, from, too_large)
   }
 
-  @ceiling * pattern.size - cost_to_balance(flow)
+  most = too_large * pattern.size - cost_to_balance(flow)
+  if most < too_large { most } else { none }
 }
 
 fn cost_to_balance(take flow: Flow) -> i128 {

@@ -117,6 +117,41 @@ test "a size has no upper end if another fault could cancel it out" {
   expect sizes(monitor).has("at least 30")
 }
 
+// outside -in-> a -ab-> b -out-> outside, where only the middle meter has a tolerance.
+fn two_stores() -> Monitor {
+  var network = Network()
+  for name in ["a", "b"] { network.add_store(name, exact) }
+  network.add_meter("in", outside, "a", exact)
+  network.add_meter("ab", "a", "b", within_5)
+  network.add_meter("out", "b", outside, exact)
+  Monitor(network, [("a", 0), ("b", 0)])
+}
+
+fn explained(monitor: Monitor) -> List<Text> {
+  monitor.diagnose().findings.flat_map(finding => finding.ranking.join([])).map(each => "{each}")
+}
+
+test "a meter's error has an upper end, though the edge was silent on each side in turn" {
+  var monitor = two_stores()
+  monitor.record([("in", 100), ("ab", 70), ("out", 100), ("a", 0), ("b", 0)])
+  monitor.record([("in", 100), ("ab", 70), ("a", 0), ("b", 0)])
+  monitor.record([("ab", 70), ("out", 100), ("a", 0), ("b", 0)])
+  expect explained(monitor) == ["meter ab reading low, of about 95 (50 to 140)"]
+}
+
+test "a size has no upper end if silence lets the fault cancel itself out" {
+  var monitor = two_stores()
+
+  // The two stores are one pool, which the meter leads out of in the second interval,
+  monitor.record([("in", 100), ("out", 100), ("b", 0)])
+  monitor.record([("in", 100), ("ab", 60), ("a", 0), ("b", 0)])
+
+  // and into in the fourth.
+  monitor.record([("in", 100), ("out", 100), ("a", 0)])
+  monitor.record([("ab", 100), ("out", 100), ("a", 0), ("b", 0)])
+  expect explained(monitor).has("meter ab reading low, of at least 30")
+}
+
 // The meter between a and b is ten times as loose as the others.
 fn loose_middle_after(ab: Int) -> Finding {
   var network = Network()

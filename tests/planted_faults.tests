@@ -2,9 +2,10 @@
 
 import flowbalance { Finding }
 import random { Rng }
-import ./world { Fault, World, random_world }
+import ./model { Model, windows }
+import ./world { Fault, Interval, World, random_world }
 
-data Trial { world: World, faults: List<Fault>, findings: List<Finding> }
+data Trial { world: World, faults: List<Fault>, history: List<Interval>, findings: List<Finding> }
 
 fn run_trial(edit rng: Rng, fault_count: Size, silence: F64) -> Trial {
   world = random_world(edit rng, 1 + rng.below(6))
@@ -12,12 +13,35 @@ fn run_trial(edit rng: Rng, fault_count: Size, silence: F64) -> Trial {
   faults = List.filled_by(fault_count, _ => world.random_fault(edit rng, intervals))
   history = world.history(edit rng, intervals, silence, faults)
   findings = world.watch(history).diagnose().findings
-  Trial { world, faults, findings }
+  Trial { world, faults, history, findings }
 }
 
 test "good instruments on a tight network are never reported" (seed: Int) {
   var rng = random.new(seed)
   for silence in [0.0, 0.1, 0.4] { expect run_trial(edit rng, 0, silence).findings == [] }
+}
+
+// How much of a fault silence didn't hide in the latest intervals.
+fn Trial.visible_size(self, fault: Fault, intervals: Size) -> Int {
+  model = Model(@world, @history.last_items(intervals + 1))
+  flow = @world.unseen_flows()[fault.cause]
+  var total = 0
+  for at, size in fault.sizes.last_items(intervals) {
+    if model.passage(flow, at + 1) is not none { total += size }
+  }
+
+  total
+}
+
+// Whether a fault could cancel itself out, by carrying an amount around a ring of accounts.
+fn Trial.runs_in_a_ring(self, fault: Fault, intervals: Size) -> Bool {
+  model = Model(@world, @history.last_items(intervals + 1))
+  var links = model.pattern(@world.unseen_flows()[fault.cause]).keys()
+  for _ in 0..links.size {
+    links = links.filter(link => links.any(next => next.0 == link.1))
+  }
+
+  not links.is_empty()
 }
 
 test "a single fault gives at most one finding, which has the real cause and size" (seed: Int) {
@@ -30,12 +54,10 @@ test "a single fault gives at most one finding, which has the real cause and siz
     [right] = finding.ranking.join([]).filter(each => each.cause == fault.cause)
       else panic("the real cause should be listed once")
 
-    // Silence can hide a part of the fault, which the size then leaves out.
-    real_size = fault.sizes.last_items(finding.intervals).sum()
-    expect 0 < right.size.at_least <= min(right.size.likely, real_size)
-    if silence == 0.0 {
-      expect right.size.at_most is some(most) and real_size <= most
-    }
+    size = trial.visible_size(fault, finding.intervals)
+    expect 0 < right.size.at_least <= min(right.size.likely, size)
+    expect (right.size.at_most is none) == trial.runs_in_a_ring(fault, finding.intervals)
+    if right.size.at_most is some(most) { expect max(right.size.likely, size) <= most }
   }
 }
 

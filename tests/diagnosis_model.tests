@@ -1,7 +1,7 @@
 // Compares the diagnosis with a slow model, which has no flows. It tries every group of accounts in
 // every window, and asks whether the readings around the group add up.
 
-import flowbalance { Cause, Finding }
+import flowbalance { Cause, Estimate, Explanation, Finding }
 import random { Rng }
 import ./model { Account, Model, windows }
 import ./world { Interval, World, random_world }
@@ -59,7 +59,7 @@ fn Case.new(world: World, history: [Interval]) -> Case {
 }
 
 // Whether a finding is just what the other causes leave: its window is the one with the worst
-// breach, and it has each cause that accounts for every breach, ranked by strain.
+// breach, and it has each cause that accounts for every breach, with its size, ranked by strain.
 fn Case.calls_for(self, finding: Finding, others: [Cause]) -> Bool {
   rest = unexplained_by(others, @breaches)
   clearest = rest.min_by(breach => (-breach.excess, breach.window)) else return false
@@ -67,6 +67,10 @@ fn Case.calls_for(self, finding: Finding, others: [Cause]) -> Bool {
   fitting = @world.unseen_flows().keys().filter(cause => unexplained_by([cause], rest) == [])
   if finding.intervals != model.intervals { return false }
   if Set.of(causes_of(finding)) != Set.of(fitting) { return false }
+
+  for explanation in finding.ranking.join([]) {
+    if not @has_tightest_range(explanation, others, clearest) { return false }
+  }
 
   strict = unexplained_by(others, breaches_in(@world, model, clearest.window, 2))
   by_strain = fitting.group_by(cause => {
@@ -77,6 +81,34 @@ fn Case.calls_for(self, finding: Finding, others: [Cause]) -> Bool {
   causes_of(finding).size == fitting.size
     and finding.ranking.map(group => Set.of(group.map(each => each.cause)))
       == by_strain.keys().sorted().map(strain => Set.of(by_strain[strain]))
+}
+
+// A fault is at least its worst breach, and at most what can be missing from any group that it
+// leads out of, unless another fault leads in. That's exact if its pairs of accounts share an end.
+// For the other patterns, planted_faults.tests checks that the range holds the truth.
+fn Case.has_tightest_range(
+  self,
+  explanation: Explanation,
+  others: [Cause],
+  clearest: Breach,
+) -> Bool {
+  model = @windows[clearest.window]
+  flows = @world.unseen_flows()
+  pairs = model.pattern(flows[explanation.cause]).keys()
+  if pairs.any(pair => pair.0 != pairs[0].0) and pairs.any(pair => pair.1 != pairs[0].1) {
+    return true
+  }
+
+  other_pairs = others.flat_map(other => model.pattern(flows[other]).keys())
+  at_most = subsets(model.pools() + [[]])
+    .filter(group => pairs.all(((from, to)) => group.has(from) and not group.has(to)))
+    .filter(group => other_pairs.all(((from, to)) => group.has(from) or not group.has(to)))
+    .map(group => i128(model.net_inflow(group)) + model.balance(group).tolerance)
+    .min()
+
+  at_least = i128(clearest.excess)
+  explanation.size
+    == Estimate { likely: (at_least + (at_most else at_least)) / 2, at_least, at_most }
 }
 
 fn causes_of(finding: Finding) -> List<Cause> { finding.ranking.join([]).map(each => each.cause) }

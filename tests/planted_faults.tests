@@ -1,6 +1,6 @@
 // Plants faults in random networks, and checks the diagnosis against the truth.
 
-import flowbalance { Finding }
+import flowbalance { Explanation, Finding }
 import random { Rng }
 import ./model { Model, windows }
 import ./world { Fault, Interval, World, random_world }
@@ -85,6 +85,25 @@ test "causes that can give the same readings are always in one group" (seed: Int
       causes = group.map(explanation => explanation.cause)
       for cause in causes {
         expect flows.all((other, flow) => flows.get(cause) != flow or causes.has(other))
+      }
+    }
+  }
+}
+
+test "causes that silence has made alike are in one group, with one size" (seed: Int) {
+  var rng = random.new(seed)
+  for silence in [0.1, 0.25, 0.4] {
+    trial = run_trial(edit rng, 1 + rng.below(3), silence)
+    models = windows(trial.world, trial.history)
+    patterns = Map.of_pairs(trial.world.unseen_flows()
+      .map((cause, flow) => { (cause, models.map(model => model.pattern(flow))) }))
+
+    for group in trial.findings.flat_map(finding => finding.ranking) {
+      for explanation in group {
+        for cause, pattern in patterns {
+          if pattern != patterns[explanation.cause] { continue }
+          expect group.has(Explanation { ..explanation, cause })
+        }
       }
     }
   }

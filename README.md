@@ -55,11 +55,12 @@ demo/main.stet is a longer program, with four days in the life of a town's water
 - A store whose level is missing is balanced once its level is read again.
 - A zone that's cut off by a silent meter at the edge, or is waiting for a level, is in no balance for those intervals, not even the whole network's. It's listed under `gaps`, since a leak there would go unseen.
 
-`diagnose()` has a finding for each thing that's wrong, and none if the tolerances can account for the readings.
+`diagnose()` has findings that between them explain what the tolerances can't. It judges totals over a few windows, described below, and not single readings.
+- **Having no findings means only that each window's totals are within the tolerances added up over that window.** Something may still be wrong: a fault that's smaller than the tolerances around it, one that silence hid or another cancelled out, or one that has ended. Say that a junction's two meters are each good to 1 unit, and it loses 50 in one interval. That's reported at once, but not after 24 more good intervals, when the tolerances add up to 50. So diagnose after each interval if you have to see every brief fault.
 - A finding's `ranking` has every cause that fits: a leak, an unmetered inflow, a meter that reads high or low, or a gauge that drifts. One ranks lower if it needs other instruments to be out by more than half their tolerance.
 - Causes that the readings can't tell apart share a group, so show the whole group.
 - Each has a `size`, with `likely`, `at_least` and `at_most`. It's a total over the finding's `intervals`, which are the latest ones, and leaves out any in which silence hid the fault.
-- With several faults, each finding assumes one of the explanations in each of the others. The set of faults is chosen greedily, so it may not be the real one.
+- With several faults, each finding assumes one of the explanations in each of the others. The set of faults is chosen greedily, so it may not be the real one, and two faults can show as one finding.
 
 Several windows are tried, so that a long good run doesn't hide a new leak. Each ends with the latest interval. One covers them all, and for each power of two, one starts after the last odd multiple of it that's less than the number of intervals. So after 10 intervals, the windows have the last 1, 2, 4, 6 and 10. None is more than three times as long as the one before.
 

@@ -57,7 +57,8 @@ pub fn Monitor.balances(self) -> Balances {
   @history.books(@network).balances(@network)
 }
 
-// Says what's wrong, if the readings can't be put down to the instruments' tolerances.
+// Says what's wrong, if the totals over some window can't be put down to the instruments'
+// tolerances.
 pub fn Monitor.diagnose(self) -> Diagnosis {
   diagnosis.diagnose(@network, @history.windows(@network))
 }

@@ -21,8 +21,9 @@ pub data Finding {
   ranking: List<List<Explanation>>,
 }
 
-// The findings have the largest first. Having none means that the readings are within tolerance,
-// which says nothing about the gaps.
+// The findings have the largest first. Having none means only that each window's totals are within
+// the tolerances added up over that window. An earlier interval may have been far out, if the
+// tolerances since then cover it, and nothing is known about the gaps.
 pub data Diagnosis { findings: List<Finding>, gaps: List<Gap> }
 
 // A suspect that fits. Its strain is how much would still be unexplained if every tolerance were

@@ -233,6 +233,21 @@ test "a loss is reported while it's three times the tolerances since it began" {
   }
 }
 
+test "a loss that has ended is no longer reported once the tolerances since then cover it" {
+  var network = Network()
+  network.add_junction("tee")
+  network.add_meter("in", outside, "tee", Tolerance { units: 1 })
+  network.add_meter("out", "tee", outside, Tolerance { units: 1 })
+  var monitor = Monitor(network)
+  monitor.record([("in", 100), ("out", 50)])
+  for _ in 0..24 {
+    expect causes(monitor) == [[:leak("tee"), :meter_reads_high("in"), :meter_reads_low("out")]]
+    monitor.record([("in", 100), ("out", 100)])
+  }
+
+  expect causes(monitor) == [] and monitor.balances().whole.imbalance() == 50
+}
+
 test "a slow leak and a sudden one are each found in the window that suits them" {
   var monitor = Monitor(tank_and_town(within_5, Tolerance { units: 100 }), [("tank", 5000)])
   for hour in 1..=99 {

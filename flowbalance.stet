@@ -7,7 +7,8 @@ import ./src/books
 import ./src/diagnosis
 import ./src/estimate
 import ./src/history { History }
-import ./src/network { arrange, arrange_levels }
+import ./src/ledger { Ledger }
+import ./src/network { are_amounts_given, are_levels_given, arrange, arrange_levels }
 import ./src/suspects
 
 pub const outside: Str = network.outside
@@ -34,6 +35,13 @@ pub type Monitor { network: Network, history: History }
 // Starts watching a network, given its stores' levels before the first interval. A store with no
 // opening level is balanced from its first reading on.
 pub fn Monitor.new(take watched: Network, opening_levels: [Reading] = []) -> Monitor fails Problem {
+  claim succeeds
+    == (watched.can_read(opening_levels)
+      and opening_levels.all(level => watched.has_store(level.0)))
+  claim if succeeds {
+    are_levels_given(result.history.levels, result.network, opening_levels)
+  }
+
   history = History(arrange_levels(watched, opening_levels))
   Monitor { network: watched, history }
 }
@@ -41,13 +49,28 @@ pub fn Monitor.new(take watched: Network, opening_levels: [Reading] = []) -> Mon
 // Records one interval: the amount that passed each meter during it, and each store's level at its
 // end. A reading that's none, or isn't in the list, is missing.
 pub fn Monitor.record(edit self, readings: [Reading]) fails Problem {
+  claim succeeds == (old @network).can_read(readings)
   claim if fails { identical(self, old self) }
+
+  // The ledgers get just the caller's readings, so one that's missing is still missing there.
+  claim before Ledger.record(_, watched, arranged) {
+    identical(watched, old @network)
+      and are_amounts_given(arranged.amounts, watched, readings)
+      and are_levels_given(arranged.levels, watched, readings)
+  }
+
+  claim if succeeds { History.record.calls.size == 1 }
+  claim if succeeds { are_levels_given(@history.levels, @network, readings) }
 
   @history.record(@network, arrange(@network, readings))
 }
 
 // Forgets every interval, as after a repair. The stores' latest levels become their opening ones.
-pub fn Monitor.restart(edit self) { @history.restart() }
+pub fn Monitor.restart(edit self) {
+  claim @history.levels == old @history.levels
+
+  @history.restart()
+}
 
 // The running balances over every interval since the monitor was started or restarted.
 pub fn Monitor.balances(self) -> Balances {

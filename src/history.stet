@@ -9,13 +9,20 @@ import ./ledger { Ledger }
 import ./network { Network, Readings }
 
 // The ledgers have the oldest first. That one covers every interval, and `levels` are the latest.
-pub type History { ledgers: List<Ledger>, levels: List<Int?> } where not ledgers.is_empty()
+pub type History { ledgers: List<Ledger>, pub readonly levels: List<Int?> }
+  where not ledgers.is_empty()
+  claim every ledger in @ledgers { ledger.levels() == @levels }
 
 pub fn History.new(take levels: List<Int?>) -> History {
+  claim result.levels == levels
+
   History { ledgers: [Ledger(levels)], levels }
 }
 
 pub fn History.record(edit self, network: Network, readings: Readings) {
+  claim Ledger.record.calls.size == @ledgers.size
+  claim @levels == readings.levels
+
   recorded = @ledgers[0].intervals
   if recorded > 0 { @ledgers.push(Ledger(@levels)) }
   if @ledgers.find_where(ledger => is_due_to_close(recorded, ledger.intervals)) is some(index) {

@@ -36,13 +36,30 @@ pub type Ledger {
   tallies: Tallies = Tallies {},
   stocks: List<Stock>,
 }
+  // A store isn't balanced while its level is missing.
+  claim every stock in @stocks {
+    if stock.level is none { stock.place is :waiting(_) or stock.place == outside }
+  }
+
+// The levels that the next interval opens on.
+pub spec fn Ledger.levels(self) -> [Int?] { @stocks.map(stock => stock.level) }
 
 // Opens a ledger on the stores' levels before its first interval.
 pub fn Ledger.new(levels: [Int?]) -> Ledger {
+  claim result.levels() == levels
+
   Ledger { stocks: levels.map(level => Stock { place: outside, level }) }
 }
 
 pub fn Ledger.record(edit self, network: Network, readings: Readings) {
+  // The pools are formed from these readings, and from the levels that the last interval left.
+  claim Ledger.assign_places.calls.size == 1
+  claim before Ledger.assign_places(ledger, watched, pooled) {
+    identical(watched, network) and pooled == readings and ledger.levels() == (old self).levels()
+  }
+
+  claim @levels() == readings.levels
+
   places = @assign_places(network, readings)
   moves = places[network.zones.size..]
   @tallies.move_held(moves)
@@ -54,6 +71,9 @@ pub fn Ledger.record(edit self, network: Network, readings: Readings) {
   }
 
   for index, store in network.stores {
+    invariant @stocks.size == network.stores.size
+    invariant every i in 0..index { @stocks[i].level == readings.levels[i] }
+
     stock = Stock { place: places[store.zone], level: readings.levels[index] }
     opening = replace(edit @stocks[index], stock)
     level = opening.level else continue
@@ -95,6 +115,8 @@ fn Ledger.assign_places(edit self, network: Network, readings: Readings) -> List
   require every stock in @stocks {
     if stock.place is :waiting(index) { index < @waiting.size }
   }
+
+  claim result[0] == outside
 
   // No balance needs a reading that's missing. A silent meter has both its ends in one place,
   claim every index, meter in network.meters {

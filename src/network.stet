@@ -52,6 +52,20 @@ pub type Network {
     if part is :junction(zone) | :store(zone, _) { zone < @zones.size }
   }
 
+  // Each name leads to the one zone or meter that has it.
+  claim every name, part in @parts {
+    match part {
+      :junction(zone) => @zones.get(zone) == name
+      :store(zone, index) => @zones.get(zone) == name and @stores.get(index)?.zone == zone
+      :meter(index) => @meters.get(index)?.name == name
+    }
+  }
+
+  claim every index, meter in @meters { @parts.get(meter.name) == :meter(index) }
+  claim every index, store in @stores {
+    store.zone < @zones.size and @parts.get(@zones[store.zone]) == :store(store.zone, index)
+  }
+
 // One interval's readings, in the order of the network's meters and stores.
 pub data Readings { amounts: List<Int?>, levels: List<Int?> }
 
@@ -98,10 +112,22 @@ fn Network.zone_named(self, name: Str) -> Size fails Problem {
 
 // Puts named readings in the network's order. Whatever isn't named is missing.
 pub fn arrange(network: Network, named: [Reading]) -> Readings fails Problem {
+  claim succeeds == network.can_read(named)
+  claim if succeeds { are_amounts_given(result.amounts, network, named) }
+  claim if succeeds { are_levels_given(result.levels, network, named) }
+
   var amounts = List<Int?>.filled(network.meters.size, none)
   var levels = List<Int?>.filled(network.stores.size, none)
   var seen = Set<Str>()
-  for (name, value) in named {
+  for at, (name, value) in named {
+    invariant network.can_read(named[..at])
+    invariant every each: Str {
+      seen.has(each) == named[..at].any(reading => reading.0 == each)
+    }
+
+    invariant are_amounts_given(amounts, network, named[..at])
+    invariant are_levels_given(levels, network, named[..at])
+
     if seen.has(name) { fail :read_twice(name) }
     seen.add(name)
     match network.parts.get(name) {
@@ -116,9 +142,46 @@ pub fn arrange(network: Network, named: [Reading]) -> Readings fails Problem {
 
 // The same, for a list that should only have stores' levels.
 pub fn arrange_levels(network: Network, named: [Reading]) -> List<Int?> fails Problem {
+  claim succeeds == (network.can_read(named) and named.all(reading => network.has_store(reading.0)))
+  claim if succeeds { are_levels_given(result, network, named) }
+
   for (name, _) in named {
     if network.parts.get(name) is some(:meter(_)) { fail :not_a_store(name) }
   }
 
   arrange(network, named).levels
+}
+
+// Every reading names a meter or a store, and no two name the same one.
+pub spec fn Network.can_read(self, named: [Reading]) -> Bool {
+  every at, reading in named {
+    (@has_meter(reading.0) or @has_store(reading.0))
+      and every earlier in 0..at { named[earlier].0 != reading.0 }
+  }
+}
+
+pub spec fn Network.has_meter(self, name: Str) -> Bool {
+  any meter in @meters { meter.name == name }
+}
+
+pub spec fn Network.has_store(self, name: Str) -> Bool {
+  any store in @stores { @zones.get(store.zone) == name }
+}
+
+pub spec fn are_amounts_given(amounts: [Int?], network: Network, named: [Reading]) -> Bool {
+  amounts.size == network.meters.size
+    and every index, meter in network.meters { is_given(amounts[index], meter.name, named) }
+}
+
+pub spec fn are_levels_given(levels: [Int?], network: Network, named: [Reading]) -> Bool {
+  levels.size == network.stores.size and every index, store in network.stores {
+    is_given(levels[index], network.zones[store.zone], named)
+  }
+}
+
+// The value is the one that came with this name, or is none if the name was left out.
+spec fn is_given(value: Int?, name: Str, named: [Reading]) -> Bool {
+  (every reading in named {
+    if reading.0 == name { reading.1 == value }
+  }) and (value is none or any reading in named { reading.0 == name })
 }

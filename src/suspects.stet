@@ -37,15 +37,20 @@ pub type Pattern = List<(Size, Size)>
 // them apart, so they're judged as one.
 pub data Suspect { causes: List<Cause>, patterns: List<Pattern> }
 
-data Trace { cause: Cause, pattern: Pattern }
+// For one window, the ways out of each zone's accounts and the ways through each meter, by name.
+data Traces { escapes: Map<Text, Pattern>, passages: Map<Text, Pattern> }
 
 pub fn suspects(network: Network, windows: [Books]) -> List<Suspect> {
   require not windows.is_empty()
 
-  by_window = windows.map(books => traces(network, books))
-  merge_alike(List.filled_by(by_window[0].size, index => Suspect {
-    causes: [by_window[0][index].cause],
-    patterns: by_window.map(window => window[index].pattern),
+  by_window = windows.map(books => Traces {
+    escapes: escapes(network, books),
+    passages: passages(network, books),
+  })
+
+  merge_alike(possible_causes(network).map(cause => Suspect {
+    causes: [cause],
+    patterns: by_window.map(traces => traces.pattern_of(cause)),
   }))
 }
 
@@ -76,43 +81,57 @@ fn merge_alike(all: [Suspect]) -> List<Suspect> {
     .map((patterns, alike) => Suspect { causes: alike.flat_map(each => each.causes), patterns })
 }
 
-// Every cause, in an order that depends only on the network.
-fn traces(network: Network, books: Books) -> List<Trace> {
-  var escapes = List<Pattern>.filled(network.zones.size, [])
-  for account, pool in books.pools {
-    for zone, _ in pool { escapes[zone].push((account, 0)) }
-  }
-
-  var passages = List<Pattern>.filled(network.meters.size, [])
-  for transfer in books.transfers {
-    if transfer.meter is some(meter) { passages[meter].push((transfer.from, transfer.to)) }
-  }
-
-  var traces = List<Trace>()
-  for zone in 1..network.zones.size {
-    name = network.zones[zone]
-    add_both_ways(edit traces, :leak(name), :unmetered_inflow(name), escapes[zone])
-  }
-
-  for index, meter in network.meters {
-    name = meter.name
-    add_both_ways(edit traces, :meter_reads_low(name), :meter_reads_high(name), passages[index])
+fn possible_causes(network: Network) -> List<Cause> {
+  var causes = List<Cause>()
+  for name in network.zones[1..] { causes.extend([:leak(name), :unmetered_inflow(name)]) }
+  for meter in network.meters {
+    causes.extend([:meter_reads_low(meter.name), :meter_reads_high(meter.name)])
   }
 
   for store in network.stores {
     name = network.zones[store.zone]
-    add_both_ways(
-      edit traces,
-      :gauge_drifts_down(name),
-      :gauge_drifts_up(name),
-      escapes[store.zone],
-    )
+    causes.extend([:gauge_drifts_down(name), :gauge_drifts_up(name)])
   }
 
-  traces
+  causes
 }
 
-fn add_both_ways(edit traces: List<Trace>, forward: Cause, backward: Cause, pattern: Pattern) {
-  traces.push(Trace { cause: forward, pattern: pattern.sorted() })
-  traces.push(Trace { cause: backward, pattern: pattern.map(((from, to)) => (to, from)).sorted() })
+fn escapes(network: Network, books: Books) -> Map<Text, Pattern> {
+  var ways = Map<Text, Pattern>()
+  for account, pool in books.pools {
+    for zone, _ in pool {
+      ways.get_or_insert(network.zones[zone], []).push((account, 0))
+    }
+  }
+
+  ways
+}
+
+fn passages(network: Network, books: Books) -> Map<Text, Pattern> {
+  var ways = Map<Text, Pattern>()
+  for transfer in books.transfers {
+    meter = transfer.meter else continue
+    ways.get_or_insert(network.meters[meter].name, []).push((transfer.from, transfer.to))
+  }
+
+  ways
+}
+
+fn Traces.pattern_of(self, cause: Cause) -> Pattern {
+  in_order(match cause {
+    :leak(zone) | :gauge_drifts_down(zone) => ways_of(zone, @escapes)
+    :unmetered_inflow(zone) | :gauge_drifts_up(zone) => backward(ways_of(zone, @escapes))
+    :meter_reads_low(meter) => ways_of(meter, @passages)
+    :meter_reads_high(meter) => backward(ways_of(meter, @passages))
+  })
+}
+
+fn ways_of(name: Str, ways: Map<Text, Pattern>) -> Pattern { ways.get(name) else [] }
+
+fn backward(pattern: Pattern) -> Pattern { pattern.map(((from, to)) => (to, from)) }
+
+fn in_order(take pattern: Pattern) -> Pattern {
+  pattern.sort()
+  pattern.dedup()
+  pattern
 }

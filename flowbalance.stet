@@ -83,5 +83,8 @@ pub fn Monitor.balances(self) -> Balances {
 // Says what's wrong, if the totals over some window can't be put down to the instruments'
 // tolerances.
 pub fn Monitor.diagnose(self) -> Diagnosis {
+  // Explanations that the meters can't tell apart are reported together.
+  claim diagnosis.keeps_lookalikes_together(result.findings, @network, @history.windows(@network))
+
   diagnosis.diagnose(@network, @history.windows(@network))
 }

@@ -3,6 +3,7 @@
 import ./books { Books, Gap }
 import ./estimate { Estimate, Estimator }
 import ./evidence { Evidence }
+import ./lookalikes { is_complete }
 import ./network { Network }
 import ./suspects { Cause, Suspect, suspects }
 
@@ -32,9 +33,7 @@ data Verdict { causes: List<Cause>, size: Estimate, strain: i128 }
 
 // The windows have the shortest first, and the last covers every interval.
 pub fn diagnose(network: Network, windows: [Books]) -> Diagnosis {
-  claim every finding in result.findings {
-    every group in finding.ranking { keeps_together(group, suspects(network, windows)) }
-  }
+  claim keeps_lookalikes_together(result.findings, network, windows)
 
   evidence = Evidence.of(windows)
   all = suspects(network, windows)
@@ -44,6 +43,16 @@ pub fn diagnose(network: Network, windows: [Books]) -> Diagnosis {
   })
 
   findings.sort_by(finding => -finding.ranking[0][0].size.likely)
+  prove every finding in findings {
+    every group in finding.ranking { keeps_together(group, all) }
+  }
+
+  prove every finding in findings {
+    every group in finding.ranking { is_complete(group.map(each => each.cause), network, windows) }
+  } by {
+    whole_suspects_are_complete(group, all, network, windows)
+  }
+
   Diagnosis { findings, gaps: windows[windows.size - 1].gaps(network) }
 }
 
@@ -134,6 +143,17 @@ fn all_but(blamed: [Suspect], index: Size) -> List<Suspect> {
   blamed[..index] + blamed[index + 1..]
 }
 
+// A group that has one cause has every other that would do the same to the balances.
+pub spec fn keeps_lookalikes_together(
+  findings: [Finding],
+  network: Network,
+  windows: [Books],
+) -> Bool {
+  every finding in findings {
+    every group in finding.ranking { is_complete(group.map(each => each.cause), network, windows) }
+  }
+}
+
 // Each explanation in the group is there with all the other causes of its suspect.
 spec fn keeps_together(group: [Explanation], all: [Suspect]) -> Bool {
   every explanation in group {
@@ -147,4 +167,16 @@ spec fn lists_all(group: [Explanation], causes: [Cause]) -> Bool {
   every cause in causes {
     any explanation in group { explanation.cause == cause }
   }
+}
+
+proof fn whole_suspects_are_complete(
+  group: [Explanation],
+  all: [Suspect],
+  network: Network,
+  windows: [Books],
+) {
+  require keeps_together(group, all)
+  require every suspect in all { is_complete(suspect.causes, network, windows) }
+
+  claim is_complete(group.map(each => each.cause), network, windows)
 }

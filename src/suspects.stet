@@ -1,7 +1,10 @@
 // Everything that could be wrong with a network, and the pattern that each would leave in the
 // books.
 
+part proofs/suspects
+
 import ./books { Books }
+import ./lookalikes { escapes_by, is_complete, is_possible, look_alike, moves, passes_by }
 import ./network { Network }
 
 // Each names a zone, a meter or a store. A meter reads high if it reports more than really passed
@@ -31,7 +34,8 @@ Cause is Shown {
 // The pairs of accounts between which more really passed than the books show, from the first to
 // the second. It's sorted, so that patterns can be compared. It doesn't say how much passed, since
 // a leak or a fault may come and go.
-pub type Pattern = List<(Size, Size)>
+pub type Pattern = List<Way>
+pub type Way = (Size, Size)
 
 // All the causes that leave the same pattern as each other in every window. No readings could tell
 // them apart, so they're judged as one.
@@ -43,15 +47,36 @@ data Traces { escapes: Map<Text, Pattern>, passages: Map<Text, Pattern> }
 pub fn suspects(network: Network, windows: [Books]) -> List<Suspect> {
   require not windows.is_empty()
 
+  claim every suspect in result { is_complete(suspect.causes, network, windows) }
+
+  singles = each_cause_alone(network, windows)
+  proof lookalikes_have_equal_patterns(singles, network, windows)
+  merge_alike(singles)
+}
+
+fn each_cause_alone(network: Network, windows: [Books]) -> List<Suspect> {
+  claim every single in result { has_true_patterns(single, network, windows) }
+  claim every cause: Cause {
+    if is_possible(cause, network) {
+      any single in result { single.causes[0] == cause }
+    }
+  }
+
   by_window = windows.map(books => Traces {
     escapes: escapes(network, books),
     passages: passages(network, books),
   })
 
-  merge_alike(possible_causes(network).map(cause => Suspect {
+  prove every at, books in windows {
+    every cause: Cause, way: Way {
+      by_window[at].show(cause, way) == moves(cause, way, network, books)
+    }
+  }
+
+  possible_causes(network).map(cause => Suspect {
     causes: [cause],
     patterns: by_window.map(traces => traces.pattern_of(cause)),
-  }))
+  })
 }
 
 fn merge_alike(all: [Suspect]) -> List<Suspect> {
@@ -82,6 +107,10 @@ fn merge_alike(all: [Suspect]) -> List<Suspect> {
 }
 
 fn possible_causes(network: Network) -> List<Cause> {
+  claim every cause: Cause {
+    if is_possible(cause, network) { result.has(cause) }
+  }
+
   var causes = List<Cause>()
   for name in network.zones[1..] { causes.extend([:leak(name), :unmetered_inflow(name)]) }
   for meter in network.meters {
@@ -97,10 +126,27 @@ fn possible_causes(network: Network) -> List<Cause> {
 }
 
 fn escapes(network: Network, books: Books) -> Map<Text, Pattern> {
+  claim every name: Text, way: Way {
+    lists(result, name, way) == escapes_by(name, way, network, books.pools)
+  }
+
   var ways = Map<Text, Pattern>()
   for account, pool in books.pools {
+    invariant every name: Text, way: Way {
+      lists(ways, name, way) == escapes_by(name, way, network, books.pools[..account])
+    }
+
+    spec earlier = ways
     for zone, _ in pool {
-      ways.get_or_insert(network.zones[zone], []).push((account, 0))
+      invariant every name: Text, way: Way {
+        spec is_done = any done, _ in pool {
+          not _rest.has(done) and network.zones.get(done) == name
+        }
+
+        lists(ways, name, way) == (lists(earlier, name, way) or (way == (account, 0) and is_done))
+      }
+
+      add_way(edit ways, network.zones[zone], (account, 0))
     }
   }
 
@@ -108,16 +154,35 @@ fn escapes(network: Network, books: Books) -> Map<Text, Pattern> {
 }
 
 fn passages(network: Network, books: Books) -> Map<Text, Pattern> {
+  claim every name: Text, way: Way {
+    lists(result, name, way) == passes_by(name, way, network, books.transfers)
+  }
+
   var ways = Map<Text, Pattern>()
-  for transfer in books.transfers {
+  for at, transfer in books.transfers {
+    invariant every name: Text, way: Way {
+      lists(ways, name, way) == passes_by(name, way, network, books.transfers[..at])
+    }
+
     meter = transfer.meter else continue
-    ways.get_or_insert(network.meters[meter].name, []).push((transfer.from, transfer.to))
+    add_way(edit ways, network.meters[meter].name, (transfer.from, transfer.to))
   }
 
   ways
 }
 
+fn add_way(edit ways: Map<Text, Pattern>, name: Str, added: Way) {
+  claim every each: Text, way: Way {
+    lists(ways, each, way) == (lists(old ways, each, way) or (each == name and way == added))
+  }
+
+  ways.get_or_insert(name, []).push(added)
+}
+
 fn Traces.pattern_of(self, cause: Cause) -> Pattern {
+  claim is_ascending(result)
+  claim every way: Way { result.has(way) == @show(cause, way) }
+
   in_order(match cause {
     :leak(zone) | :gauge_drifts_down(zone) => ways_of(zone, @escapes)
     :unmetered_inflow(zone) | :gauge_drifts_up(zone) => backward(ways_of(zone, @escapes))

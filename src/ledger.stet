@@ -133,7 +133,8 @@ fn Ledger.assign_places(edit self, network: Network, readings: Readings) -> List
   // and one with no opening level stays with the pool that it was in.
   claim every index, stock in @stocks {
     if stock.level is none {
-      result[network.stores[index].zone] == result[stock.place.number(network.zones.size)]
+      result[network.stores[index].zone]
+        == if stock.place is :waiting(pool) { result[network.zones.size + pool] } else { outside }
     }
   }
 

@@ -43,3 +43,12 @@ test "while the meter at the edge is silent, the next ones take its place" {
     :meter_reads_low("use"),
   ]
 }
+
+test "a cause's text says which way it errs" {
+  expect "{Cause.leak("town")}" == "a leak in town"
+  expect "{Cause.unmetered_inflow("town")}" == "an unmetered inflow to town"
+  expect "{Cause.meter_reads_high("use")}" == "meter use reading high"
+  expect "{Cause.meter_reads_low("use")}" == "meter use reading low"
+  expect "{Cause.gauge_drifts_down("tank")}" == "the gauge of tank drifting down"
+  expect "{Cause.gauge_drifts_up("tank")}" == "the gauge of tank drifting up"
+}

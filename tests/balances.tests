@@ -116,6 +116,14 @@ test "a percentage is rounded up once, and not for each reading" {
   expect monitor.balances().whole.tolerance == 8  // Each meter has 1.5% of 202, which is 3.03.
 }
 
+test "the smallest percentage counts, and is rounded up" {
+  for (amount, tolerance) in [(1, 2), (1_000_000, 2), (1_000_001, 4)] {
+    var monitor = Monitor(chain(Tolerance { percent: 0.0001 }))
+    monitor.record([("in", amount), ("out", amount)])
+    expect monitor.balances().whole.tolerance == tolerance
+  }
+}
+
 test "totals stay exact beyond the range of a reading" {
   var monitor = Monitor(chain(Tolerance { percent: 100 }))
   for _ in 0..3 {

@@ -1,7 +1,7 @@
 // Compares the diagnosis with a slow model, which has no flows. It tries every group of accounts in
 // every window, and asks whether the readings around the group add up.
 
-import flowbalance { Cause, Estimate, Explanation, Finding }
+import flowbalance { Cause, Diagnosis, Estimate, Explanation, Finding }
 import random { Rng }
 import ./model { Account, Model, windows }
 import ./world { Interval, World, random_world }
@@ -132,10 +132,12 @@ fn expect_agreement(edit rng: Rng, zones: Size, intervals: Size, silence: F64, f
   world = random_world(edit rng, zones)
   faults = List.filled_by(fault_count, _ => world.random_fault(edit rng, intervals))
   history = world.history(edit rng, intervals, silence, faults)
-  findings = world.watch(history).diagnose().findings
+  monitor = world.watch(history)
+  Diagnosis { findings, gaps } = monitor.diagnose()
   case = Case(world, history)
   expect findings.is_empty() == case.breaches.is_empty()
   expect case.bears_out(findings, [])
+  expect gaps == monitor.balances().gaps
 }
 
 test "a single fault's finding has just the causes that fit every window, in order" (seed: Int) {
@@ -153,4 +155,15 @@ test "several findings account for everything, and each has just the causes that
   for silence in [0.0, 0.1, 0.3] {
     expect_agreement(edit rng, 1 + rng.below(4), 1 + rng.below(8), silence, 2 + rng.below(2))
   }
+}
+
+test "after a restart, the diagnosis is that of a new monitor" (seed: Int) {
+  var rng = random.new(seed)
+  world = random_world(edit rng, 1 + rng.below(6))
+  history = world.history(edit rng, 12, 0.1, [world.random_fault(edit rng, 12)])
+  restart_at = rng.below(history.size)
+  var monitor = world.watch(history[..=restart_at])
+  monitor.restart()
+  for interval in history[restart_at + 1..] { world.record(edit monitor, interval) }
+  expect monitor.diagnose() == world.watch(history[restart_at..]).diagnose()
 }

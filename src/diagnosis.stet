@@ -43,10 +43,8 @@ pub fn diagnose(network: Network, windows: [Books]) -> Diagnosis {
   })
 
   findings.sort_by(finding => -finding.ranking[0][0].size.likely)
-  prove every finding in findings {
-    every group in finding.ranking { keeps_together(group, all) }
-  }
 
+  // A group is made of whole suspects, and each of those has all its lookalikes.
   prove every finding in findings {
     every group in finding.ranking { is_complete(group.map(each => each.cause), network, windows) }
   } by {

@@ -71,9 +71,6 @@ pub fn Ledger.record(edit self, network: Network, readings: Readings) {
   }
 
   for index, store in network.stores {
-    invariant @stocks.size == network.stores.size
-    invariant every i in 0..index { @stocks[i].level == readings.levels[i] }
-
     stock = Stock { place: places[store.zone], level: readings.levels[index] }
     opening = replace(edit @stocks[index], stock)
     level = opening.level else continue

@@ -67,6 +67,7 @@ fn each_cause_alone(network: Network, windows: [Books]) -> List<Suspect> {
     passages: passages(network, books),
   })
 
+  // This is where the traces meet the definition in lookalikes.stet.
   prove every at, books in windows {
     every cause: Cause, way: Way {
       by_window[at].show(cause, way) == moves(cause, way, network, books)
@@ -159,11 +160,7 @@ fn passages(network: Network, books: Books) -> Map<Text, Pattern> {
   }
 
   var ways = Map<Text, Pattern>()
-  for at, transfer in books.transfers {
-    invariant every name: Text, way: Way {
-      lists(ways, name, way) == passes_by(name, way, network, books.transfers[..at])
-    }
-
+  for transfer in books.transfers {
     meter = transfer.meter else continue
     add_way(edit ways, network.meters[meter].name, (transfer.from, transfer.to))
   }

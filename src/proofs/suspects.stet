@@ -37,8 +37,6 @@ proof fn lookalikes_have_equal_patterns(singles: [Suspect], network: Network, wi
     }
   } by {
     prove every at in 0..windows.size { a.patterns[at] == b.patterns[at] } by {
-      prove every way in a.patterns[at] { b.patterns[at].has(way) }
-      prove every way in b.patterns[at] { a.patterns[at].has(way) }
       same_members_sorted(a.patterns[at], b.patterns[at], (x, y) => x < y)
     }
   }

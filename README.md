@@ -69,16 +69,20 @@ After a repair, `restart()` forgets the past and keeps the stores' levels.
 ## What's proved, and what's tested
 Proved, for every call that returns:
 - The pools' imbalances add up exactly to the whole network's. That each of them matches the readings is only tested.
-- The two sides of a missing reading are put in the same pool, and a store isn't balanced while its level is missing. So no balance needs a value for that reading. Posting the other readings to the right pools is only tested.
-- Causes that leave the same pattern in the balances are merged, and a group that reports one of them reports them all. Working out each cause's pattern is only tested.
-- An interval that's refused leaves the monitor as it was.
+- The pools are formed from just the readings that you gave. Each value goes to the meter or store of that name, and one that's `none` or left out stays missing. That holds in every window, for opening levels, and across a restart.
+- The two sides of a missing reading are put in the same pool, and a store's pool isn't settled while its level is missing. So no balance needs a value for that reading. The proof stops once the pools are formed. That they're no larger than they have to be, and that the other readings are posted to the right ones, is only tested.
+- A group that `diagnose()` reports has, with each cause, every other that could move amounts between the same pools in every window. That includes causes that only silence makes alike. The proof takes each window's accounts as they are, and doesn't say which groups should be reported. Those are only tested.
+- An interval is refused if it repeats a name, or has one that isn't a meter's or a store's, and never otherwise. One that's refused leaves the monitor as it was.
 
-Only tested, on random networks with missing readings:
-- The balances and gaps match a slow model that keeps every reading.
+Only tested, on random networks of up to six zones, with missing readings:
+- Every figure in `balances()` matches a slow model that keeps every reading, after each interval and each restart.
+- The diagnosis matches a slow model that tries every group of pools in every window, with up to three faults. There's a finding just when some group doesn't add up. The findings explain everything between them, and each has just the causes that fit every window, in the right order.
 - Nothing is reported while nothing leaks and every instrument is within its tolerance, even at its very edge.
-- If there's a single fault, in one direction, and it's reported, then its real cause is listed and it's no smaller than `at_least`. If no reading is missing, it's no larger than `at_most`.
+- If there's a single fault, in one direction, and it's reported, then its real cause is listed. The part of it that silence didn't hide is from `at_least` to `at_most`.
+- A size's range is no wider than the readings make it. For a meter that had different pools at both its ends at different times, that's only tested on examples.
+- After a restart, the diagnosis is that of a new monitor.
 
-The order of a ranking is tested on examples. Indexes and sums that aren't proved safe are checked at run time.
+Nothing is proved about the flow solver, or that a diagnosis finishes. Indexes and sums that aren't proved safe are checked at run time.
 
 ## Speed
 bench/main.stet times a grid that has 20 leaks, with 1% of its readings missing.

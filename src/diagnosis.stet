@@ -23,8 +23,8 @@ pub data Finding {
 }
 
 // The findings have the largest first. Having none means only that each window's totals are within
-// the tolerances added up over that window. An earlier interval may have been far out, if the
-// tolerances since then cover it, and nothing is known about the gaps.
+// the tolerances added up over that window. An earlier interval may have been far out, if each
+// window that has it is long enough to cover that. Nothing is known about the gaps.
 pub data Diagnosis { findings: List<Finding>, gaps: List<Gap> }
 
 // A suspect that fits. Its strain is how much would still be unexplained if every tolerance were

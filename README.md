@@ -71,7 +71,7 @@ Proved, for every call that returns:
 - The pools' imbalances add up exactly to the whole network's. That each of them matches the readings is only tested.
 - The pools are formed from just the readings that you gave. Each value goes to the meter or store of that name, and one that's `none` or left out stays missing. That holds in every window, for opening levels, and across a restart.
 - The two sides of a missing reading are put in the same pool, and a store's pool isn't settled while its level is missing. So no balance needs a value for that reading. The proof stops once the pools are formed. That they're no larger than they have to be, and that the other readings are posted to the right ones, is only tested.
-- A group that `diagnose()` reports has, with each cause, every other that could move amounts between the same pools in every window. That includes causes that only silence makes alike. The proof takes each window's accounts as they are, and doesn't say which groups should be reported. Those are only tested.
+- A group that `diagnose()` reports has, with each cause, every other that could move amounts between just the same pools, in the same direction, in every window. That includes causes that only silence makes alike. The proof takes each window's accounts as they are, and doesn't say which groups should be reported. Those are only tested.
 - An interval is refused if it repeats a name, or has one that isn't a meter's or a store's, and never otherwise. One that's refused leaves the monitor as it was.
 
 Only tested, on random networks of up to six zones, with missing readings:

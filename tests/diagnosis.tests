@@ -1,4 +1,4 @@
-import flowbalance { Cause, Finding, Gap, Monitor, Network, Tolerance, outside }
+import flowbalance { Cause, Finding, Gap, Monitor, Network, Reading, Tolerance, outside }
 import ./samples { chain, tank_and_town }
 
 const exact = Tolerance {}
@@ -27,6 +27,31 @@ fn chain_after(first: Int?, ab: Int?, bc: Int?, last: Int?) -> Monitor {
 test "a loss that the tolerances just cover isn't reported, and one more unit is" {
   expect causes(chain_after(105, 105, 95, 95)) == []
   expect causes(chain_after(106, 106, 95, 95)) == [[:leak("b")]]
+}
+
+// A street whose 1,000 homes use 10 each, and whose meters are all good to 2%.
+fn street_after(supplied: Int) -> Monitor {
+  homes = List.filled_by(1000, number => "home {number}")
+  var network = Network(), readings: List<Reading> = [("main", supplied)]
+  network.add_junction("street")
+  network.add_meter("main", outside, "street", Tolerance { percent: 2 })
+  for home in homes {
+    network.add_meter(home, "street", outside, Tolerance { percent: 2 })
+    readings.push((home, 10))
+  }
+
+  var monitor = Monitor(network)
+  monitor.record(readings)
+  monitor
+}
+
+test "many small readings don't hide a loss that's beyond their tolerances" {
+  expect sizes(street_after(11_200)) == ["about 1200 (776 to 1624)"]
+  expect street_after(11_200).balances().whole.tolerance == 424
+
+  // The tolerances come to 408.16 and to 408.18.
+  expect sizes(street_after(10_408)) == []
+  expect sizes(street_after(10_409)) == ["about 409 (0 to 818)"]
 }
 
 test "a loss that turns up in the next zone is a meter, and not a leak" {

@@ -3,11 +3,11 @@
 
 import flowbalance { Cause, Diagnosis, Estimate, Explanation, Finding }
 import random { Rng }
-import ./model { Account, Model, windows }
+import ./model { Account, Model, million, windows }
 import ./world { Interval, World, random_world }
 
 // A group of accounts that lost or gained more than its tolerance, and the causes that could have
-// done that.
+// done that. The excess is in millionths of a unit.
 data Breach { window: Size, is_loss: Bool, excess: Int, culprits: Set<Cause> }
 
 // Each tolerance is divided by `strictness`.
@@ -16,8 +16,7 @@ fn breaches_in(world: World, model: Model, window: Size, strictness: Int) -> Lis
   var breaches = List<Breach>()
   for group in subsets(model.pools()) {
     missing = model.net_inflow(group)
-    around = model.totals.filter(total => group.has(total.from) != group.has(total.to))
-    excess = missing.abs() - around.sum(total => total.tolerance / strictness)
+    excess = missing.abs() * million - model.tolerance_around(group) / strictness
     if excess <= 0 { continue }
     is_loss = missing > 0
     culprits = patterns.filter(((_, pattern)) => {
@@ -103,10 +102,10 @@ fn Case.has_tightest_range(
   at_most = subsets(model.pools() + [[]])
     .filter(group => pairs.all(((from, to)) => group.has(from) and not group.has(to)))
     .filter(group => other_pairs.all(((from, to)) => group.has(from) or not group.has(to)))
-    .map(group => i128(model.net_inflow(group)) + model.balance(group).tolerance)
+    .map(group => i128(model.net_inflow(group) + model.tolerance_around(group).ceil_div(million)))
     .min()
 
-  at_least = i128(clearest.excess)
+  at_least = i128(clearest.excess / million)
   explanation.size
     == Estimate { likely: (at_least + (at_most else at_least)) / 2, at_least, at_most }
 }

@@ -14,7 +14,10 @@ data Passage { pipe: Size?, from: Cell, to: Cell, value: Int?, tolerance: Tolera
 // The zones of a pool, in order. It's empty for the outside, and for what's pooled with that.
 pub type Account = List<Size>
 
-// All that one pipe, or else the stores, carried from one account to another.
+pub const million = 1_000_000
+
+// All that one pipe, or else the stores, carried from one account to another. Its tolerance is
+// exact, in millionths of a unit.
 pub data Total { pipe: Size?, from: Account, to: Account, amount: Int, tolerance: Int }
 
 pub data Model { intervals: Size, accounts: Map<Cell, Account>, totals: List<Total> }
@@ -86,7 +89,7 @@ fn value_of(passage: Passage) -> Int {
 
 fn tolerance_of(readings: [Passage]) -> Int {
   millionths = readings.sum(each => each.tolerance.percent.units * value_of(each).abs())
-  readings.sum(each => each.tolerance.units) + millionths.ceil_div(1_000_000)
+  readings.sum(each => each.tolerance.units) * million + millionths
 }
 
 pub fn Model.account(self, zone: Size, interval: Size) -> Account {
@@ -115,8 +118,14 @@ pub fn Model.balance(self, group: [Account]) -> Balance {
     entered: metered(inward),
     left: metered(outward),
     stored: stocked(outward) - stocked(inward),
-    tolerance: (inward + outward).sum(total => total.tolerance),
+    tolerance: @tolerance_around(group) / million,
   }
+}
+
+pub fn Model.tolerance_around(self, group: [Account]) -> Int {
+  @totals
+    .filter(total => group.has(total.from) != group.has(total.to))
+    .sum(total => total.tolerance)
 }
 
 fn metered(totals: [Total]) -> Int {

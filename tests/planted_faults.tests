@@ -1,6 +1,6 @@
 // Plants faults in random networks, and checks the diagnosis against the truth.
 
-import flowbalance { Explanation, Finding }
+import flowbalance { Cause, Explanation, Finding }
 import random { Rng }
 import ./model { Model, windows }
 import ./world { Fault, Interval, World, random_world }
@@ -66,6 +66,22 @@ test "a fault that's larger than all the tolerances is reported" (seed: Int) {
   world = random_world(edit rng, 1 + rng.below(6))
   fault = Fault { ..world.random_fault(edit rng, 3), sizes: [0, 100_000, 0] }
   expect world.watch(world.history(edit rng, 3, 0.0, [fault])).diagnose().findings.size == 1
+}
+
+// What's said of each finding, apart from its sizes. They set the order, so that's left out too.
+fn conclusions(findings: [Finding]) -> Set<(Int, List<List<Cause>>)> {
+  Set.of(findings.map(finding => {
+    (finding.intervals, finding.ranking.map(group => group.map(each => each.cause)))
+  }))
+}
+
+test "the same faults are found and ranked, whatever unit the readings are in" (seed: Int) {
+  var rng = random.new(seed)
+  for silence in [0.0, 0.1, 0.4] {
+    trial = run_trial(edit rng, 1 + rng.below(3), silence)
+    finer = trial.world.scaled(1000).watch(trial.history.map(interval => interval.scaled(1000)))
+    expect conclusions(finer.diagnose().findings) == conclusions(trial.findings)
+  }
 }
 
 test "with several faults, every finding has a cause" (seed: Int) {

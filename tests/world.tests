@@ -90,6 +90,25 @@ pub fn World.arbitrary_interval(self, edit rng: Rng, silence: F64) -> Interval {
   }
 }
 
+// The same network, measured in a unit that's `factor` times smaller.
+pub fn World.scaled(self, factor: Size) -> World {
+  World {
+    gauges: @gauges.map(gauge => scaled_tolerance(try gauge, factor)),
+    pipes: @pipes.map(pipe => Pipe { ..pipe, tolerance: scaled_tolerance(pipe.tolerance, factor) }),
+  }
+}
+
+fn scaled_tolerance(tolerance: Tolerance, factor: Size) -> Tolerance {
+  Tolerance { ..tolerance, units: tolerance.units * factor }
+}
+
+pub fn Interval.scaled(self, factor: Size) -> Interval {
+  Interval {
+    amounts: @amounts.map(amount => amount.map(value => value * factor)),
+    levels: @levels.map(level => level.map(value => value * factor)),
+  }
+}
+
 // The zones between which each cause lets more pass than the readings show. Two causes with the
 // same zones can give the very same readings.
 pub fn World.unseen_flows(self) -> Map<Cause, (Size, Size)> {

@@ -16,13 +16,13 @@
 
 ## Other rules that a user would notice
 - Zones and meters share one set of names, in which "outside" is taken. A meter can't have the same zone at both ends.
-- A percentage is from 0 to 100, with up to four places. It's added up exactly, and rounded up once for each meter and pair of pools. The gauges between a pair of pools are rounded together.
+- A percentage is from 0 to 100, with up to four places. Tolerances are added up and judged exactly, so the unit that you choose changes no cause or ranking. The `tolerance` that a balance shows is rounded down.
 - A store with no opening level is balanced from its first reading on. A meter can't be given an opening level.
 - Pools are listed in the order of their zones' names. Findings have the largest first.
 - A pool's `intervals` is the most that any one of its zones spent in it.
 - "High" and "low" go by a meter's own direction, so one that overstates a backward flow reads low.
 - A gauge that's always off by the same amount is never reported.
 - An instrument that errs both ways may be two findings, or none if its errors have cancelled out in every window.
-- A size's `likely` is the middle of its range. `at_most` is none only if any amount of the fault could be cancelled out: by another fault, or by itself if silence has made a meter lead out of a pool and back into it. Then `likely` is `at_least`.
+- A size's range is rounded outward to whole numbers, so `at_least` can be 0. `likely` is the middle of the range. `at_most` is none only if any amount of the fault could be cancelled out: by another fault, or by itself if silence has made a meter lead out of a pool and back into it. Then `likely` is `at_least`.
 - A fault that has ended is reported until the tolerances cover it in each window that has it, or until `restart()`. The shortest such window can be up to three times as long as the time since the fault began.
 - A restart drops the intervals of a store that's still waiting for its level.

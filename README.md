@@ -80,6 +80,7 @@ Only tested, on random networks of up to six zones, with missing readings:
 - Nothing is reported while nothing leaks and every instrument is within its tolerance, even at its very edge.
 - If there's a single fault, in one direction, and it's reported, then its real cause is listed. The part of it that silence didn't hide is from `at_least` to `at_most`.
 - A size's range is no wider than the readings make it. For a meter that had different pools at both its ends at different times, that's only tested on examples.
+- The same causes are found and ranked, whatever unit the readings are in.
 - After a restart, the diagnosis is that of a new monitor.
 
 Nothing is proved about the flow solver, or that a diagnosis finishes. Indexes and sums that aren't proved safe are checked at run time.

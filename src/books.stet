@@ -2,12 +2,16 @@
 
 import ./network { Network }
 
+// A percentage of a reading is a whole number of millionths, so tolerances are kept and judged in
+// those. Rounding each one up would let many small readings hide a large loss.
+pub const million = 1_000_000
+
 // Zones that were balanced as one, and for how many intervals each of them was. A zone whose
 // meters were all read is a pool by itself.
 pub type Pool = Map<Size, Int>
 
 // The total that was measured passing from one account to another. One with no meter is the stock
-// that a store held as it passed from one account to the next.
+// that a store held as it passed from one account to the next. The tolerance is in millionths.
 pub data Transfer { meter: Size?, from: Size, to: Size, amount: i128, tolerance: i128 }
 
 // Each pool has an account, which is its position. Account 0 has no zones. It stands for the
@@ -47,6 +51,7 @@ pub fn Books.balances(self, network: Network) -> Balances {
 
   var pools = List<PoolBalance>()
   balances = @account_balances()
+  tolerances = @account_tolerances()
   for account, balance in balances {
     invariant pools.sum(pool => missing(pool.balance))
       == balances[..account].sum(missing) - if account > 0 { missing(balances[0]) } else { 0 }
@@ -55,11 +60,13 @@ pub fn Books.balances(self, network: Network) -> Balances {
     pool = @pools[account]
     zones = pool.keys().sorted().map(zone => network.zones[zone])
     intervals = pool.values().max() else panic("a pool has a zone")
-    pools.push(PoolBalance { zones, intervals, balance })
+    tolerance = tolerances[account]
+    pools.push(PoolBalance { zones, intervals, balance: Balance { ..balance, tolerance } })
   }
 
   pools.sort_by(pool => pool.zones)
-  Balances { intervals: @intervals, whole: @whole_balance(), pools, gaps: @gaps(network) }
+  whole = Balance { ..@whole_balance(), tolerance: tolerances[0] }
+  Balances { intervals: @intervals, whole, pools, gaps: @gaps(network) }
 }
 
 pub fn Books.with_half_the_tolerance(self) -> Books {
@@ -67,8 +74,19 @@ pub fn Books.with_half_the_tolerance(self) -> Books {
   Books { ..self, transfers }
 }
 
-pub fn Books.imbalances(self) -> List<i128> {
-  @account_balances().map(balance => balance.imbalance())
+pub fn Books.imbalances_in_millionths(self) -> List<i128> {
+  @account_balances().map(balance => balance.imbalance() * million)
+}
+
+// An imbalance is a whole number, so it's beyond a tolerance just when it's beyond its whole part.
+fn Books.account_tolerances(self) -> List<i128> {
+  var totals = List.filled(@pools.size, i128(0))
+  for transfer in @transfers {
+    totals[transfer.from] += transfer.tolerance
+    totals[transfer.to] += transfer.tolerance
+  }
+
+  totals.map(total => total / million)
 }
 
 fn Books.account_balances(self) -> List<Balance> {
@@ -85,7 +103,7 @@ fn Books.account_balances(self) -> List<Balance> {
   balances
 }
 
-// Counts only what crosses the network's edge, so no meter inside it adds to the tolerance.
+// Counts only what crosses the network's edge.
 fn Books.whole_balance(self) -> Balance {
   claim missing(result) == net_inflow(@transfers)
 
@@ -120,10 +138,8 @@ pub fn Books.gaps(self, network: Network) -> List<Gap> {
 
 fn Balance.receive(edit self, transfer: Transfer) {
   if transfer.meter is none { @stored -= transfer.amount } else { @entered += transfer.amount }
-  @tolerance += transfer.tolerance
 }
 
 fn Balance.send(edit self, transfer: Transfer) {
   if transfer.meter is none { @stored += transfer.amount } else { @left += transfer.amount }
-  @tolerance += transfer.tolerance
 }

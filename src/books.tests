@@ -7,12 +7,12 @@ fn sample_balances() -> Balances {
   network.add_junction("town")
   pools: List<Pool> = [Map(), Map.of_pairs([(2, 1), (1, 1)]), Map.of_pairs([(1, 2)])]
   transfers: List<Transfer> = [
-    Transfer { meter: none, from: 0, to: 2, amount: 500, tolerance: 5 },
-    Transfer { meter: 0, from: 0, to: 2, amount: 200, tolerance: 2 },
-    Transfer { meter: 1, from: 2, to: 0, amount: 150, tolerance: 3 },
-    Transfer { meter: none, from: 2, to: 1, amount: 540, tolerance: 5 },
-    Transfer { meter: 0, from: 0, to: 1, amount: 100, tolerance: 1 },
-    Transfer { meter: none, from: 1, to: 0, amount: 610, tolerance: 5 },
+    Transfer { meter: none, from: 0, to: 2, amount: 500, tolerance: 5 * million },
+    Transfer { meter: 0, from: 0, to: 2, amount: 200, tolerance: 2 * million },
+    Transfer { meter: 1, from: 2, to: 0, amount: 150, tolerance: 3 * million },
+    Transfer { meter: none, from: 2, to: 1, amount: 540, tolerance: 5 * million },
+    Transfer { meter: 0, from: 0, to: 1, amount: 100, tolerance: 1 * million },
+    Transfer { meter: none, from: 1, to: 0, amount: 610, tolerance: 5 * million },
   ]
 
   Books { intervals: 3, pools, transfers }.balances(network)

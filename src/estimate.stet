@@ -1,6 +1,6 @@
 // Works out how large a fault would have to be, and how large it could be.
 
-import ./books { Books }
+import ./books { Books, million }
 import ./flow { Flow }
 import ./suspects { Pattern }
 
@@ -25,13 +25,13 @@ Estimate is Shown {
   }
 }
 
-// The imbalance that's left for one fault to explain. `ceiling` is more than all the imbalances and
-// tolerances together, so only a fault that's being cancelled out can carry that much between one
-// pair of accounts.
+// The imbalance that's left for one fault to explain, in millionths. `ceiling` is more than all the
+// imbalances and tolerances together, so only a fault that's being cancelled out can carry that
+// much between one pair of accounts.
 pub type Estimator { flow: Flow, ceiling: i128 }
 
 pub fn Estimator.new(books: Books, other_faults: [Pattern]) -> Estimator {
-  imbalances = books.imbalances()
+  imbalances = books.imbalances_in_millionths()
   ceiling = 1
     + imbalances.sum(imbalance => imbalance.abs())
     + books.transfers.sum(transfer => transfer.tolerance)
@@ -46,11 +46,13 @@ pub fn Estimator.new(books: Books, other_faults: [Pattern]) -> Estimator {
   Estimator { flow, ceiling }
 }
 
-// The size of a fault whose pattern explains all that's left.
+// The size of a fault whose pattern explains all that's left. The range is rounded outward, since
+// what really passed needn't be a whole number.
 pub fn Estimator.size(self, pattern: Pattern) -> Estimate {
-  at_least = @least(pattern)
+  at_least = @least(pattern) / million
   most = @most(pattern) else return Estimate { likely: at_least, at_least, at_most: none }
-  Estimate { likely: (at_least + most) / 2, at_least, at_most: most }
+  at_most = (most + million - 1) / million
+  Estimate { likely: (at_least + at_most) / 2, at_least, at_most }
 }
 
 fn Estimator.least(self, pattern: Pattern) -> i128 {

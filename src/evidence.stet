@@ -31,7 +31,7 @@ pub fn Evidence.strict(windows: [Books], window: Size, faults: [Suspect]) -> Evi
 }
 
 fn checks_of(books: Books, window: Size) -> List<Check> {
-  imbalances = books.imbalances()
+  imbalances = books.imbalances_in_millionths()
   Side.all.map(side => {
     var excess = imbalances.map(imbalance => if side is :loss { imbalance } else { -imbalance })
     excess[0] = -unlimited

@@ -4,8 +4,8 @@
 // The graph library's flows can't be used here. Their capacities are 32 bits, and they can't go on
 // from an earlier answer after an arc is added.
 
-// More than any total of readings.
-pub const unlimited: i128 = 1 << 120
+// More than any total of readings, even in millionths.
+pub const unlimited: i128 = 1 << 126
 
 // Arcs come in pairs, and moving an amount along one makes as much room on the other. `next` is the
 // next arc that leaves the same node.

@@ -4,10 +4,8 @@
 // intervals of one zone, so a missing level pools those intervals in just the same way.
 
 import graph { UnionFind }
-import ./books { Books, Pool, Transfer }
+import ./books { Books, Pool, Transfer, million }
 import ./network { Network, Readings, Tolerance }
-
-const million = 1_000_000
 
 // A pool that has a store with no level waits for that store's next level. Then it's settled into
 // the account for its zones.
@@ -18,7 +16,7 @@ const outside = Place.settled(0)
 // The way from one place to another, through a meter or else as a store's stock.
 data Route { meter: Size?, from: Place, to: Place }
 
-// The tolerance is kept in millionths, so that small readings don't each have it rounded up.
+// A total of readings, and its tolerance.
 data Tally { amount: i128 = 0, millionths: i128 = 0 }
 
 // Routes with a waiting end are held apart, since each interval has to move them.
@@ -98,7 +96,7 @@ pub fn Ledger.books(self, network: Network) -> Books {
     from: route.from.account(),
     to: route.to.account(),
     amount: tally.amount,
-    tolerance: (tally.millionths + million - 1) / million,
+    tolerance: tally.millionths,
   })
 
   Books { intervals: @intervals, pools: @pools, transfers }

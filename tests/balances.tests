@@ -110,14 +110,14 @@ test "a meter has no opening level" {
   expect Monitor(tank_and_town(exact, exact), [("fill", 0)]) fails :not_a_store("fill")
 }
 
-test "a percentage is rounded up once, and not for each reading" {
+test "percentages are added up exactly, and only their total is rounded" {
   var monitor = Monitor(chain(Tolerance { percent: 1.5 }))
   for _ in 0..101 { monitor.record([("in", -2), ("out", -2)]) }
-  expect monitor.balances().whole.tolerance == 8  // Each meter has 1.5% of 202, which is 3.03.
+  expect monitor.balances().whole.tolerance == 6  // Each meter has 1.5% of 202, which is 3.03.
 }
 
-test "the smallest percentage counts, and is rounded up" {
-  for (amount, tolerance) in [(1, 2), (1_000_000, 2), (1_000_001, 4)] {
+test "the smallest percentage counts, and its total is rounded down" {
+  for (amount, tolerance) in [(1, 0), (499_999, 0), (500_000, 1), (1_000_000, 2), (1_000_001, 2)] {
     var monitor = Monitor(chain(Tolerance { percent: 0.0001 }))
     monitor.record([("in", amount), ("out", amount)])
     expect monitor.balances().whole.tolerance == tolerance

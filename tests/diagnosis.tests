@@ -305,3 +305,16 @@ test "the largest readings are diagnosed exactly" {
 
   expect causes(monitor) == [[:leak("b")]] and sizes(monitor) == ["exactly 55340232221128654845"]
 }
+
+test "the largest readings are diagnosed exactly over many intervals, with meters silent" {
+  var monitor = Monitor(chain(Tolerance { percent: 50 }))
+  most = Int.max_value() - 1
+  for _ in 0..100 {
+    monitor.record([("in", most), ("ab", most), ("bc", -most), ("out", -most)])
+    monitor.record([("in", most), ("bc", -most), ("out", -most)])
+    monitor.record([("in", most), ("ab", most), ("out", -most)])
+  }
+
+  total = i128(most) * 300
+  expect explained(monitor) == ["a leak in b, of about {2 * total} ({total} to {3 * total})"]
+}

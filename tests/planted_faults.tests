@@ -2,7 +2,7 @@
 
 import flowbalance { Cause, Explanation, Finding }
 import random { Rng }
-import ./model { Model, windows }
+import ./model { Model, million, windows }
 import ./world { Fault, Interval, World, random_world }
 
 data Trial { world: World, faults: List<Fault>, history: List<Interval>, findings: List<Finding> }
@@ -14,6 +14,10 @@ fn run_trial(edit rng: Rng, fault_count: Size, silence: F64) -> Trial {
   history = world.history(edit rng, intervals, silence, faults)
   findings = world.watch(history).diagnose().findings
   Trial { world, faults, history, findings }
+}
+
+fn Trial.findings_in_smaller_unit(self, factor: Size) -> List<Finding> {
+  @world.scaled(factor).watch(@history.map(interval => interval.scaled(factor))).diagnose().findings
 }
 
 test "good instruments on a tight network are never reported" (seed: Int) {
@@ -55,9 +59,13 @@ test "a single fault gives at most one finding, which has the real cause and siz
       else panic("the real cause should be listed once")
 
     size = trial.visible_size(fault, finding.intervals)
-    expect 0 < right.size.at_least <= min(right.size.likely, size)
+    expect 0 <= right.size.at_least <= min(right.size.likely, size)
     expect (right.size.at_most is none) == trial.runs_in_a_ring(fault, finding.intervals)
     if right.size.at_most is some(most) { expect max(right.size.likely, size) <= most }
+
+    // Only rounding makes the lower end 0, and in millionths there's none.
+    exact = trial.findings_in_smaller_unit(million)[0].ranking.join([])
+    expect exact.any(each => each.cause == fault.cause and each.size.at_least > 0)
   }
 }
 
@@ -79,8 +87,7 @@ test "the same faults are found and ranked, whatever unit the readings are in" (
   var rng = random.new(seed)
   for silence in [0.0, 0.1, 0.4] {
     trial = run_trial(edit rng, 1 + rng.below(3), silence)
-    finer = trial.world.scaled(1000).watch(trial.history.map(interval => interval.scaled(1000)))
-    expect conclusions(finer.diagnose().findings) == conclusions(trial.findings)
+    expect conclusions(trial.findings_in_smaller_unit(1000)) == conclusions(trial.findings)
   }
 }
 

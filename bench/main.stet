@@ -1,10 +1,9 @@
-// Times the package on a square grid of zones, with 20 leaks, and with 1% of the readings missing.
-// Its arguments are the grid's width and the number of intervals.
+// Times the package on a square grid of zones. Its arguments are the grid's width, the number of
+// intervals, the number of leaks, and the percentage of the readings that are missing.
 
 import flowbalance { Monitor, Network, Reading, Tolerance, outside }
 import random
 
-const leak_count = 20
 const leak_size = 400
 
 data Pipe { name: Text, from: Text, to: Text, amount: Int }
@@ -37,8 +36,9 @@ fn grid(width: Int, leaks: [(Int, Int)]) -> List<Pipe> {
 }
 
 fn main() -> u8 {
-  [width, intervals] = Env.args().filter_map(arg => arg.to_int()).filter(n => n > 0) else {
-    Log.line("usage: bench WIDTH INTERVALS")
+  numbers = Env.args().filter_map(arg => arg.to_int()).filter(n => n > 0)
+  [width, intervals, leak_count, percent_missing] = numbers else {
+    Log.line("usage: bench WIDTH INTERVALS LEAKS PERCENT_MISSING")
     return 2
   }
 
@@ -56,7 +56,9 @@ fn main() -> u8 {
   for _ in 0..intervals {
     var readings = List<Reading>()
     for pipe in pipes {
-      if not rng.chance(0.01) { readings.push((pipe.name, pipe.amount + rng.below(31) - 15)) }
+      if not rng.chance(F64(percent_missing) / 100.0) {
+        readings.push((pipe.name, pipe.amount + rng.below(31) - 15))
+      }
     }
 
     monitor.record(readings)

@@ -1,0 +1,22 @@
+#!/bin/sh
+# A diagnosis of a town's network has to take seconds, and not minutes. Each case needs a second or
+# two, and its limit is on processor time, so that a busy machine doesn't fail it.
+set -e
+mkdir -p tmp
+stet build bench/main.stet -o tmp/bench >/dev/null
+status=0
+
+# The arguments are the benchmark's: width, intervals, leaks, and percent of readings missing.
+expect_quick() {
+  if ! output=$(ulimit -t 15 && tmp/bench "$@"); then
+    echo "bench $*: failed, or took more than 15 s"
+    status=1
+  elif ! echo "$output" | grep -q "rank $3 of the $3 leaks first"; then
+    echo "bench $*: missed a leak: $output"
+    status=1
+  fi
+}
+
+expect_quick 16 168 40 10
+
+exit $status

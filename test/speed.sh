@@ -17,6 +17,9 @@ expect_quick() {
   fi
 }
 
-expect_quick 16 168 40 10
+expect_quick 16 168 40 10  # A town, with some of everything
+expect_quick 20 100 200 1  # Many leaks
+expect_quick 12 1000 20 10 # Many different pools, from a long time with patchy readings
+expect_quick 48 100 20 1   # Many zones
 
 exit $status

@@ -86,13 +86,15 @@ Only tested, on random networks of up to six zones, with missing readings:
 Nothing is proved about the flow solver, or that a diagnosis finishes. Indexes and sums that aren't proved safe are checked at run time.
 
 ## Speed
-bench/main.stet times a grid that has 20 leaks, with 1% of its readings missing.
+bench/main.stet times a grid of zones.
 
-| Zones | Intervals | Recording one | Diagnosing | Memory |
-|-:|-:|-:|-:|-:|
-| 100 | 1,000 | 0.3 ms | 0.8 s | 9 MB |
-| 1,024 | 100 | 3 ms | 0.9 s | 36 MB |
-| 1,024 | 8,760 | 8 ms | 21 s | 180 MB |
-| 10,000 | 100 | 27 ms | 49 s | 330 MB |
+| Zones | Intervals | Leaks | Readings missing | Recording one | Diagnosing | Memory |
+|-:|-:|-:|-:|-:|-:|-:|
+| 100 | 1,000 | 20 | 1% | 0.1 ms | 0.1 s | 13 MB |
+| 256 | 168 | 40 | 10% | 0.3 ms | 1.2 s | 46 MB |
+| 1,024 | 100 | 20 | 1% | 0.8 ms | 0.3 s | 34 MB |
+| 1,024 | 100 | 2,000 | 1% | 0.7 ms | 39 s | 48 MB |
+| 1,024 | 8,760 | 20 | 1% | 1.5 ms | 2.5 s | 210 MB |
+| 10,000 | 100 | 20 | 1% | 13 ms | 7 s | 340 MB |
 
-A diagnosis takes longer the more findings it has, and the more causes fit each of them.
+A diagnosis takes longer the more findings it has, and the more causes fit each of them. Tolerances that are too tight give a finding for nearly every zone, so they're as slow as the row with 2,000 leaks.

@@ -131,10 +131,19 @@ fn best_lead(evidence: Evidence, all: [Suspect]) -> Suspect {
   if finalists.size == 1 { finalists[0] } else { explaining_most(evidence, finalists)[0] }
 }
 
+// Tries the most promising leads first, and stops when none of the rest could do as well.
 fn explaining_most(evidence: Evidence, leads: [Suspect]) -> List<Suspect> {
-  by_remainder = leads.group_by(suspect => evidence.allowing([suspect]).unexplained())
-  least = by_remainder.keys().min() else panic("a leak or an inflow can relieve any account")
-  by_remainder.get(least) else panic("that's one of its keys")
+  limits = evidence.most_explained_by_each(leads)
+  unexplained = evidence.unexplained()
+  var best = List<Size>(), most = i128(0)
+  for index in List.filled_by(leads.size, index => index).sorted_by(index => -limits[index]) {
+    if limits[index] < most { break }
+    explained = unexplained - evidence.allowing([leads[index]]).unexplained()
+    if explained > most { (best, most) = ([], explained) }
+    if explained == most { best.push(index) }
+  }
+
+  best.sorted().map(index => leads[index])
 }
 
 fn all_but(blamed: [Suspect], index: Size) -> List<Suspect> {

@@ -81,6 +81,20 @@ pub fn Evidence.leads(self, suspects: [Suspect]) -> List<Suspect> {
   })
 }
 
+// For each suspect, a limit on what it could explain, which is much quicker to find than the
+// answer.
+pub fn Evidence.most_explained_by_each(self, suspects: [Suspect]) -> List<i128> {
+  var totals = List.filled(suspects.size, i128(0))
+  for check in @checks {
+    limits = check.flow.limits()
+    for index, suspect in suspects {
+      totals[index] += limits.most_freed_by(check.pattern_of(suspect))
+    }
+  }
+
+  totals
+}
+
 // The window in which the most is unexplained. If several tie, it's the first.
 pub fn Evidence.clearest_window(self) -> Size { @worst().window }
 

@@ -94,6 +94,36 @@ pub fn Flow.stuck_region(self) -> List<Bool> {
   @search([worst]).depths.map(depth => depth != unreached)
 }
 
+// The most of what's stuck that could be taken from each node, and that could be left at each.
+pub type Limits { stuck: i128, supply: List<i128>, outlet: List<i128> }
+
+// After a `drain` with no tolls, a node that's reached by what's stuck can supply its own excess
+// and what its arcs can bring. Any other is an outlet for what it lacks and what its arcs can carry
+// on.
+pub fn Flow.limits(self) -> Limits {
+  stuck = @stuck()
+  is_reached = @search(@sources()).depths.map(depth => depth != unreached)
+  var supply = @excess.map(excess => max(excess, 0))
+  var outlet = @excess.map(excess => (-excess).clamp(0, stuck))
+  for index, arc in @arcs {
+    from = @arcs[opposite(index)].to
+    if is_reached[from] {
+      supply[arc.to] = min(supply[arc.to] + arc.room, stuck)
+    } else if not is_reached[arc.to] {
+      outlet[from] = min(outlet[from] + arc.room, stuck)
+    }
+  }
+
+  Limits { stuck, supply, outlet }
+}
+
+// Whatever opening these ways would free has to get to one's start, and away from one's end.
+pub fn Limits.most_freed_by(self, ways: [(Size, Size)]) -> i128 {
+  starts = Set.of(ways.map(way => way.0)).keys()
+  ends = Set.of(ways.map(way => way.1)).keys()
+  min(@stuck, min(starts.sum(node => @supply[node]), ends.sum(node => @outlet[node])))
+}
+
 fn Flow.sources(self) -> List<Size> {
   var sources = List<Size>()
   for node, excess in @excess {

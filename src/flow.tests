@@ -22,6 +22,34 @@ test "what's stuck is the overflow of the worst of all groups of nodes" (puzzle:
   expect puzzle.overflow(flow.stuck_region()) is some(amount) and (amount > 0) == (worst > 0)
 }
 
+test "opening more ways never frees more than their limit" (
+  puzzle: Puzzle,
+  ways: List<(Node, Node)>,
+) {
+  var flow = Flow(puzzle.excess.map(excess => i128(excess)))
+  for (a, b, room) in puzzle.links { flow.connect(a, b, room / 8) }
+  for (from, to) in puzzle.openings.first_items(2) { flow.open(from, to) }
+  flow.drain()
+  limits = flow.limits()
+  for count in 0..=ways.size {
+    opened: List<(Size, Size)> = ways[..count].map(((from, to)) => (from, to))
+    var relieved = copy flow
+    for (from, to) in opened { relieved.open(from, to) }
+    relieved.drain()
+    expect flow.stuck() - relieved.stuck() <= limits.most_freed_by(opened) <= flow.stuck()
+  }
+}
+
+test "a way's limit is what can get to its start, and away from its end" {
+  var flow = Flow([100, 0, 0, -50])
+  flow.connect(0, 1, 7)
+  flow.connect(2, 3, 20)
+  flow.drain()
+  limits = flow.limits()
+  expect limits.most_freed_by([(1, 3)]) == 7 and limits.most_freed_by([(0, 2)]) == 20
+  expect limits.most_freed_by([(0, 1)]) == 0 and limits.most_freed_by([(2, 3)]) == 0
+}
+
 test "an amount is moved back to make room for another" {
   var flow = Flow([5, 5, -5, -5])
   flow.connect(0, 3, 5)

@@ -177,6 +177,18 @@ test "a size has no upper end if silence lets the fault cancel itself out" {
   expect explained(monitor).has("meter ab reading low, of at least 30")
 }
 
+test "a size has an upper end, though a loose meter puts it far above the imbalance" {
+  var network = Network()
+  for name in ["a", "b"] { network.add_junction(name) }
+  network.add_meter("in", outside, "a", exact)
+  network.add_meter("ab", "a", "b", exact)
+  network.add_meter("out", "b", outside, Tolerance { units: 1000 })
+  var monitor = Monitor(network)
+  monitor.record([("in", 100), ("ab", 99), ("out", 99)])
+  monitor.record([("in", 100), ("out", 100)])
+  expect explained(monitor).has("a leak in a, of about 501 (1 to 1001)")
+}
+
 // The meter between a and b is ten times as loose as the others.
 fn loose_middle_after(ab: Int) -> Finding {
   var network = Network()

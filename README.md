@@ -79,6 +79,7 @@ Only tested, on random networks of up to six zones, with missing readings:
 - The diagnosis matches a slow model that tries every group of pools in every window, with up to three faults. There's a finding just when some group doesn't add up. The findings explain everything between them, and each has just the causes that fit every window, in the right order.
 - Nothing is reported while nothing leaks and every instrument is within its tolerance, even at its very edge.
 - If there's a single fault, in one direction, and it's reported, then its real cause is listed. The part of it that silence didn't hide is from `at_least` to `at_most`.
+- If there are only leaks, however many, each finding lists a leak.
 - A size's range is no wider than the readings make it. For a meter that had different pools at both its ends at different times, that's only tested on examples.
 - The same causes are found and ranked, whatever unit the readings are in.
 - After a restart, the diagnosis is that of a new monitor.

@@ -3,7 +3,7 @@
 import flowbalance { Cause, Explanation, Finding }
 import random { Rng }
 import ./model { Model, million, windows }
-import ./world { Fault, Interval, World, random_world }
+import ./world { Fault, Interval, World, random_world, zone_name }
 
 data Trial { world: World, faults: List<Fault>, history: List<Interval>, findings: List<Finding> }
 
@@ -96,6 +96,20 @@ test "with several faults, every finding has a cause" (seed: Int) {
   for silence in [0.0, 0.1, 0.4] {
     expect run_trial(edit rng, 4, silence).findings
       .all(finding => not finding.ranking[0].is_empty())
+  }
+}
+
+test "if there are only leaks, no finding blames instruments alone" (seed: Int) {
+  var rng = random.new(seed)
+  for silence in [0.0, 0.1, 0.4] {
+    world = random_world(edit rng, 1 + rng.below(6))
+    leaks = List.filled_by(4, _ => {
+      zone = zone_name(1 + rng.below(world.gauges.size - 1))
+      Fault { ..world.random_fault(edit rng, 6), cause: :leak(zone) }
+    })
+
+    findings = world.watch(world.history(edit rng, 6, silence, leaks)).diagnose().findings
+    expect findings.all(finding => finding.ranking.join([]).any(each => each.cause is :leak(_)))
   }
 }
 

@@ -1,6 +1,8 @@
 # Notes
 
 ## Open questions about the spec
+- **Sets of faults that can't be told apart.** "Explanations" is taken to mean single causes, so rule 3 doesn't cover sets of them. In a chain of a, b and c, readings of 100, 60, 60 and 100 are reported as a leak in a and an inflow to c. Both inner meters reading 40 low would give the same readings, and isn't listed. Should whole sets be reported? There can be exponentially many.
+- **Mending a gauge.** `restart()` keeps a store's last level even if its gauge was wrong then, so the correction is reported as a new fault. README.md says how to avoid that. Should `restart()` take new levels?
 - **Fractional readings.** The spec promises exact sums "with whole-number readings", and says nothing of others. Only whole numbers are taken, so a user with fractions picks a smaller unit.
 - **What a tolerance means.** It's taken as a limit on every reading, and not as a standard deviation. So a meter that's always 1% high, with a tolerance of 2%, is a good meter for ever, and a leak that's smaller than the tolerances around it is never reported.
 - **The whole network, while a meter at its edge is silent.** Nobody can know its imbalance then. The zones behind that meter are left out for those intervals, and "the whole network" is the rest.
@@ -22,7 +24,7 @@
 - A pool's `intervals` is the most that any one of its zones spent in it.
 - "High" and "low" go by a meter's own direction, so one that overstates a backward flow reads low.
 - A gauge that's always off by the same amount is never reported.
-- An instrument that errs both ways may be two findings, or none if its errors have cancelled out in every window.
+- An instrument that errs both ways may be two findings, or none if its errors have cancelled out in every window. A gauge that reads low and then comes right has drifted both ways, so it may be reported just as drifting up.
 - A size's range is rounded outward to whole numbers, so `at_least` can be 0. `likely` is the middle of the range. `at_most` is none only if any amount of the fault could be cancelled out: by another fault, or by itself if silence has made a meter lead out of a pool and back into it. Then `likely` is `at_least`.
 - A fault that has ended is reported until the tolerances cover it in each window that has it, or until `restart()`. The shortest such window can be up to three times as long as the time since the fault began.
 - A restart drops the intervals of a store that's still waiting for its level.

@@ -60,18 +60,18 @@ demo/main.stet is a longer program, with four days in the life of a town's water
 - A finding's `ranking` has every cause that fits: a leak, an unmetered inflow, a meter that reads high or low, or a gauge that drifts. One ranks lower if it needs other instruments to be out by more than half their tolerance.
 - Causes that the readings can't tell apart share a group, so show the whole group.
 - Each has a `size`, with `likely`, `at_least` and `at_most`. It's a total over the finding's `intervals`, which are the latest ones, and leaves out any in which silence hid the fault.
-- With several faults, each finding assumes one of the explanations in each of the others. The set of faults is chosen greedily, so it may not be the real one, and two faults can show as one finding.
+- **With several faults, the real causes may not be listed, and a real size may be outside its range.** One set of faults is chosen, greedily, and other sets that fit just as well aren't shown. So two meters in a row that read equally low can show as a leak and an inflow, and two faults can show as one finding. Each finding's causes and sizes assume one of the explanations in each of the others, and it doesn't say which.
 
 Several windows are tried, so that a long good run doesn't hide a new leak. Each ends with the latest interval. One covers them all, and for each power of two, one starts after the last odd multiple of it that's less than the number of intervals. So after 10 intervals, the windows have the last 1, 2, 4, 6 and 10. None is more than three times as long as the one before.
 
-After a repair, `restart()` forgets the past and keeps the stores' levels.
+After a repair, `restart()` forgets the past and keeps the stores' levels. If you've mended a gauge, record an interval before you restart. Otherwise its last wrong level is kept, and the correction is reported as a new fault.
 
 ## What's proved, and what's tested
 Proved, for every call that returns:
 - The pools' imbalances add up exactly to the whole network's. That each of them matches the readings is only tested.
-- The pools are formed from just the readings that you gave. Each value goes to the meter or store of that name, and one that's `none` or left out stays missing. That holds in every window, for opening levels, and across a restart.
+- The pools are formed from just the readings that you gave. Each value goes to the meter or store of that name, and one that's `none` or left out stays missing. That holds in every window, for opening levels, and across a restart. That a restart forgets the past is only tested.
 - The two sides of a missing reading are put in the same pool, and a store's pool isn't settled while its level is missing. So no balance needs a value for that reading. The proof stops once the pools are formed. That they're no larger than they have to be, and that the other readings are posted to the right ones, is only tested.
-- A group that `diagnose()` reports has, with each cause, every other that could move amounts between just the same pools, in the same direction, in every window. That includes causes that only silence makes alike. The proof takes each window's accounts as they are, and doesn't say which groups should be reported. Those are only tested.
+- A group that `diagnose()` reports has, with each cause, every other that could move amounts between just the same pools, in the same direction, in every window. That includes causes that only silence makes alike. It's about single causes, and not sets of several. The proof takes each window's accounts as they are, and doesn't say which groups should be reported. Those are only tested.
 - An interval is refused if it repeats a name, or has one that isn't a meter's or a store's, and never otherwise. One that's refused leaves the monitor as it was.
 
 Only tested, on random networks of up to six zones, with missing readings:
@@ -84,7 +84,7 @@ Only tested, on random networks of up to six zones, with missing readings:
 - The same causes are found and ranked, whatever unit the readings are in.
 - After a restart, the diagnosis is that of a new monitor.
 
-Nothing is proved about the flow solver, or that a diagnosis finishes. Indexes and sums that aren't proved safe are checked at run time.
+Nothing is proved about the flow solver, the tolerances or the sizes, or that a diagnosis finishes. Indexes and sums that aren't proved safe are checked at run time.
 
 ## Speed
 bench/main.stet times a grid of zones.

@@ -4,8 +4,9 @@ import ./books { Books, million }
 import ./flow { Flow }
 import ./suspects { Pattern }
 
-// A total over a finding's intervals, in the readings' unit. If the explanation is right and the
-// other instruments are within tolerance, the real size is in this range.
+// A total over a finding's intervals, in the readings' unit. If the explanation is right and
+// nothing else is wrong, the real size is in this range. If there are other findings, the range
+// assumes one of the explanations in each.
 pub data Estimate {
   // The middle of the range, or `at_least` if the range has no upper end.
   likely: i128,

@@ -118,6 +118,20 @@ test "two leaks side by side could each be the meter between them" {
   expect second == [:leak("b"), :meter_reads_high("ab")]
 }
 
+test "two meters in a row that read equally low show as a leak and an inflow" {
+  expect causes(chain_after(100, 60, 60, 100))
+    == [[:leak("a"), :meter_reads_high("in")], [:unmetered_inflow("c"), :meter_reads_high("out")]]
+}
+
+test "a size assumes one cause for each other finding" {
+  // If the second finding is really bc reading low, the leak in b is only about 100.
+  monitor = chain_after(200, 200, 60, 100)
+  expect causes(monitor)
+    == [[:leak("b")], [:unmetered_inflow("c"), :meter_reads_high("out"), :meter_reads_low("bc")]]
+
+  expect sizes(monitor) == ["about 140 (130 to 150)", "about 40 (30 to 50)"]
+}
+
 test "a size has the range that the tolerances allow" {
   expect sizes(chain_after(100, 100, 60, 60)) == ["about 40 (30 to 50)"]
   expect sizes(chain_after(1000, 100, 100, 70)) == ["about 900 (890 to 910)", "about 30 (20 to 40)"]
@@ -305,6 +319,19 @@ test "a restart forgets a leak that was repaired, and keeps the store's level" {
   expect causes(monitor) == [] and monitor.balances().intervals == 0
   monitor.record([("fill", 100), ("draw", 70), ("use", 70), ("tank", 557)])
   expect sizes(monitor) == ["exactly 3"] and monitor.diagnose().gaps == []
+}
+
+test "a mended gauge has to be read before the restart, or its correction is reported" {
+  steady: List<Reading> = [("fill", 70), ("draw", 70), ("use", 70), ("tank", 500)]
+  var monitor = Monitor(tank_and_town(exact, exact), [("tank", 500)])
+  monitor.record([("fill", 70), ("draw", 70), ("use", 70), ("tank", 400)])
+  monitor.restart()
+  monitor.record(steady)
+  expect explained(monitor).has("the gauge of tank drifting up, of exactly 100")
+
+  monitor.restart()
+  monitor.record(steady)
+  expect causes(monitor) == []
 }
 
 test "the largest readings are diagnosed exactly" {

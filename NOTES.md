@@ -1,12 +1,7 @@
 # Notes
 
 ## Open questions about the spec
-- **Sets of faults that can't be told apart.** "Explanations" is taken to mean single causes, so rule 3 doesn't cover sets of them. In a chain of a, b and c, readings of 100, 60, 60 and 100 are reported as a leak in a and an inflow to c. Both inner meters reading 40 low would give the same readings, and isn't listed. Should whole sets be reported? There can be exponentially many.
-- **Mending a gauge.** `restart()` keeps a store's last level even if its gauge was wrong then, so the correction is reported as a new fault. README.md says how to avoid that. Should `restart()` take new levels?
-- **Fractional readings.** The spec promises exact sums "with whole-number readings", and says nothing of others. Only whole numbers are taken, so a user with fractions picks a smaller unit.
-- **What a tolerance means.** It's taken as a limit on every reading, and not as a standard deviation. So a meter that's always 1% high, with a tolerance of 2%, is a good meter for ever, and a leak that's smaller than the tolerances around it is never reported.
-- **The whole network, while a meter at its edge is silent.** Nobody can know its imbalance then. The zones behind that meter are left out for those intervals, and "the whole network" is the rest.
-- **Zones that gain.** The spec names leaks and faulty meters. An unmetered inflow is offered as an explanation too, since otherwise good meters would be blamed for it.
+None.
 
 ## Rules that must always hold
 1. The zones' imbalances add up exactly to the imbalance of the whole network.
@@ -15,8 +10,13 @@
 4. If nothing leaks and every meter is within its tolerance, nothing is reported.
 5. If just one thing is wrong, always in the same direction, and it's reported, then the real cause is among the explanations. The part of it that silence didn't hide has a size in the range that's given.
 6. Readings that are refused change nothing.
+7. A restart that's refused changes nothing.
 
 ## Other rules that a user would notice
+- Only whole numbers are taken, so a user with fractions picks a smaller unit.
+- A tolerance is a hard limit on every reading, and not a standard deviation. So a meter that's always 1% high, with a tolerance of 2%, is a good meter for ever, and a leak that's smaller than the tolerances around it is never reported.
+- While a meter at the edge is silent, the zones behind it are left out, and "the whole network" is the rest.
+- An unmetered inflow is a cause too, since otherwise good meters would be blamed for a zone that gains.
 - Zones and meters share one set of names, in which "outside" is taken. A meter can't have the same zone at both ends.
 - A percentage is from 0 to 100, with up to four places. Tolerances are added up and judged exactly, so the unit that you choose changes no cause or ranking. The `tolerance` that a balance shows is rounded down.
 - A store with no opening level is balanced from its first reading on. A meter can't be given an opening level.
@@ -28,3 +28,4 @@
 - A size's range is rounded outward to whole numbers, so `at_least` can be 0. `likely` is the middle of the range. `at_most` is none only if any amount of the fault could be cancelled out: by another fault, or by itself if silence has made a meter lead out of a pool and back into it. Then `likely` is `at_least`.
 - A fault that has ended is reported until the tolerances cover it in each window that has it, or until `restart()`. The shortest such window can be up to three times as long as the time since the fault began.
 - A restart drops the intervals of a store that's still waiting for its level.
+- A restart may be given levels, by store name. A store that's given a number opens at it, one that's given as missing has no opening level, and one that isn't named keeps its last level, even if that was missing. Names are refused just as in opening levels.

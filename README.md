@@ -64,12 +64,13 @@ demo/main.stet is a longer program, with four days in the life of a town's water
 
 Several windows are tried, so that a long good run doesn't hide a new leak. Each ends with the latest interval. One covers them all, and for each power of two, one starts after the last odd multiple of it that's less than the number of intervals. So after 10 intervals, the windows have the last 1, 2, 4, 6 and 10. None is more than three times as long as the one before.
 
-After a repair, `restart()` forgets the past and keeps the stores' levels. If you've mended a gauge, record an interval before you restart. Otherwise its last wrong level is kept, and the correction is reported as a new fault.
+After a repair, `restart()` forgets the past and keeps the stores' levels. If you've mended a gauge, give its true level, as in `restart([("tower", 5400)])`. Otherwise its last wrong level is kept, and the correction is reported as a new fault. A store that's given `none` is balanced from its first reading on. An unknown name, a meter's name or a repeated name fails with a `Problem`.
 
 ## What's proved, and what's tested
 Proved, for every call that returns:
 - The pools' imbalances add up exactly to the whole network's. That each of them matches the readings is only tested.
-- The pools are formed from just the readings that you gave. Each value goes to the meter or store of that name, and one that's `none` or left out stays missing. That holds in every window, for opening levels, and across a restart. That a restart forgets the past is only tested.
+- The pools are formed from just the readings that you gave. Each value goes to the meter or store of that name, and one that's `none` or left out stays missing. That holds in every window, and for opening levels.
+- After a restart, each store that you named has the level that you gave, and every other has its last one. A restart is refused if it repeats a name, or has one that isn't a store's, and never otherwise. One that's refused leaves the monitor as it was. That a restart forgets the past is only tested.
 - The two sides of a missing reading are put in the same pool, and a store's pool isn't settled while its level is missing. So no balance needs a value for that reading. The proof stops once the pools are formed. That they're no larger than they have to be, and that the other readings are posted to the right ones, is only tested.
 - A group that `diagnose()` reports has, with each cause, every other that could move amounts between just the same pools, in the same direction, in every window. That includes causes that only silence makes alike. It's about single causes, and not sets of several. The proof takes each window's accounts as they are, and doesn't say which groups should be reported. Those are only tested.
 - An interval is refused if it repeats a name, or has one that isn't a meter's or a store's, and never otherwise. One that's refused leaves the monitor as it was.

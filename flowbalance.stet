@@ -8,7 +8,9 @@ import ./src/diagnosis
 import ./src/estimate
 import ./src/history { History }
 import ./src/ledger { Ledger }
-import ./src/network { are_amounts_given, are_levels_given, arrange, arrange_levels }
+import ./src/network {
+  are_amounts_given, are_levels_given, are_levels_revised, arrange, arrange_levels, revise_levels,
+}
 import ./src/suspects
 
 pub const outside: Str = network.outside
@@ -65,11 +67,18 @@ pub fn Monitor.record(edit self, readings: [Reading]) fails Problem {
   @history.record(@network, arrange(@network, readings))
 }
 
-// Forgets every interval, as after a repair. The stores' latest levels become their opening ones.
-pub fn Monitor.restart(edit self) {
-  claim @history.levels == old @history.levels
+// Forgets every interval, as after a repair. A store that's named opens at the level that it's
+// given, or with no level if that's none. The others open at their latest levels.
+pub fn Monitor.restart(edit self, new_levels: [Reading] = []) fails Problem {
+  claim succeeds
+    == ((old @network).can_read(new_levels)
+      and new_levels.all(level => (old @network).has_store(level.0)))
+  claim if fails { identical(self, old self) }
+  claim if succeeds {
+    are_levels_revised(@history.levels, old @history.levels, @network, new_levels)
+  }
 
-  @history.restart()
+  @history = History(revise_levels(@network, @history.levels, new_levels))
 }
 
 // The running balances over every interval since the monitor was started or restarted.

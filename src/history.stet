@@ -33,8 +33,6 @@ pub fn History.record(edit self, network: Network, readings: Readings) {
   @levels = readings.levels
 }
 
-pub fn History.restart(edit self) { @ledgers = [Ledger(@levels)] }
-
 // A ledger that was opened after an odd multiple of 2^k intervals is kept for 2^(k+1) more. That
 // leaves one for each k, and closes at most one at a time.
 fn is_due_to_close(recorded: Int, age: Int) -> Bool {

@@ -152,6 +152,19 @@ pub fn arrange_levels(network: Network, named: [Reading]) -> List<Int?> fails Pr
   arrange(network, named).levels
 }
 
+// Replaces the levels of the stores that are named, and keeps the rest.
+pub fn revise_levels(network: Network, earlier: [Int?], named: [Reading]) -> List<Int?>
+    fails Problem {
+  claim succeeds == (network.can_read(named) and named.all(reading => network.has_store(reading.0)))
+  claim if succeeds { are_levels_revised(result, earlier, network, named) }
+
+  given = arrange_levels(network, named)
+  names = Set.of(named.map(reading => reading.0))
+  List.filled_by(given.size, index => {
+    if names.has(network.zones[network.stores[index].zone]) { given[index] } else { earlier[index] }
+  })
+}
+
 // Every reading names a meter or a store, and no two name the same one.
 pub spec fn Network.can_read(self, named: [Reading]) -> Bool {
   every at, reading in named {
@@ -176,6 +189,23 @@ pub spec fn are_amounts_given(amounts: [Int?], network: Network, named: [Reading
 pub spec fn are_levels_given(levels: [Int?], network: Network, named: [Reading]) -> Bool {
   levels.size == network.stores.size and every index, store in network.stores {
     is_given(levels[index], network.zones[store.zone], named)
+  }
+}
+
+// Each store has the level that came with its name, or its earlier one if the name was left out.
+pub spec fn are_levels_revised(
+  levels: [Int?],
+  earlier: [Int?],
+  network: Network,
+  named: [Reading],
+) -> Bool {
+  levels.size == network.stores.size and every index, store in network.stores {
+    name = network.zones[store.zone]
+    if named.any(reading => reading.0 == name) {
+      is_given(levels[index], name, named)
+    } else {
+      index < earlier.size and levels[index] == earlier[index]
+    }
   }
 }
 

@@ -39,6 +39,8 @@ test "the balances agree with a model that keeps every reading" (seed: Int) {
     if rng.chance(0.1) {
       monitor.restart()
       history = copy history.last_items(1)
+    } else if rng.chance(0.1) {
+      history = [world.restart_with_levels(edit rng, edit monitor, history[history.size - 1])]
     } else {
       interval = world.arbitrary_interval(edit rng, silence)
       world.record(edit monitor, interval)

@@ -321,7 +321,7 @@ test "a restart forgets a leak that was repaired, and keeps the store's level" {
   expect sizes(monitor) == ["exactly 3"] and monitor.diagnose().gaps == []
 }
 
-test "a mended gauge has to be read before the restart, or its correction is reported" {
+test "a mended gauge's correction is reported if the restart isn't given its level" {
   steady: List<Reading> = [("fill", 70), ("draw", 70), ("use", 70), ("tank", 500)]
   var monitor = Monitor(tank_and_town(exact, exact), [("tank", 500)])
   monitor.record([("fill", 70), ("draw", 70), ("use", 70), ("tank", 400)])

@@ -166,3 +166,14 @@ test "after a restart, the diagnosis is that of a new monitor" (seed: Int) {
   for interval in history[restart_at + 1..] { world.record(edit monitor, interval) }
   expect monitor.diagnose() == world.watch(history[restart_at..]).diagnose()
 }
+
+test "after a restart with levels, the diagnosis is that of a new monitor with those" (seed: Int) {
+  var rng = random.new(seed)
+  world = random_world(edit rng, 1 + rng.below(6))
+  history = world.history(edit rng, 12, 0.1, [world.random_fault(edit rng, 12)])
+  restart_at = rng.below(history.size)
+  var monitor = world.watch(history[..=restart_at])
+  opening = world.restart_with_levels(edit rng, edit monitor, history[restart_at])
+  for interval in history[restart_at + 1..] { world.record(edit monitor, interval) }
+  expect monitor.diagnose() == world.watch([opening] + history[restart_at + 1..]).diagnose()
+}

@@ -65,6 +65,25 @@ pub fn World.record(self, edit monitor: Monitor, interval: Interval) {
   monitor.record(readings.map(((name, value)) => (name[..], value)))
 }
 
+// Restarts with a random level, or none, for some of the stores. Returns the levels that the
+// monitor should now open on.
+pub fn World.restart_with_levels(
+  self,
+  edit rng: Rng,
+  edit monitor: Monitor,
+  last: Interval,
+) -> Interval {
+  var levels = copy last.levels, given = List<(Text, Int?)>()
+  for zone, level in reverse @arbitrary_interval(edit rng, 0.3).levels {
+    if @gauges[zone] is none or rng.chance(0.5) { continue }
+    levels[zone] = level
+    given.push((zone_name(zone), level))
+  }
+
+  monitor.restart(given.map(((name, value)) => (name[..], value)))
+  Interval { ..last, levels }
+}
+
 // A monitor that opened on the levels in history[0], and has recorded the rest.
 pub fn World.watch(self, history: [Interval]) -> Monitor {
   var monitor = @monitor(history[0])

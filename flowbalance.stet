@@ -11,6 +11,7 @@ import ./src/ledger { Ledger }
 import ./src/network {
   are_amounts_given, are_levels_given, are_levels_revised, arrange, arrange_levels, revise_levels,
 }
+import ./src/pairs
 import ./src/suspects
 
 pub const outside: Str = network.outside
@@ -31,6 +32,8 @@ pub type Diagnosis = diagnosis.Diagnosis
 pub type Estimate = estimate.Estimate
 pub type Explanation = diagnosis.Explanation
 pub type Finding = diagnosis.Finding
+pub type Pair = pairs.Pair
+pub type Pairs = pairs.Pairs
 
 pub type Monitor { network: Network, history: History }
 

@@ -5,6 +5,7 @@ import ./estimate { Estimate, Estimator }
 import ./evidence { Evidence }
 import ./lookalikes { is_complete }
 import ./network { Network }
+import ./pairs { Pairs }
 import ./suspects { Cause, Suspect, suspects }
 
 pub data Explanation { cause: Cause, size: Estimate }
@@ -24,8 +25,9 @@ pub data Finding {
 
 // The findings have the largest first. Having none means only that each window's totals are within
 // the tolerances added up over that window. An earlier interval may have been far out, if each
-// window that has it is long enough to cover that. Nothing is known about the gaps.
-pub data Diagnosis { findings: List<Finding>, gaps: List<Gap> }
+// window that has it is long enough to cover that. Nothing is known about the gaps. No pairs are
+// listed unless there are two or more findings.
+pub data Diagnosis { findings: List<Finding>, pairs: Pairs, gaps: List<Gap> }
 
 // A suspect that fits. Its strain is how much would still be unexplained if every tolerance were
 // halved, so it's higher if it needs other instruments to be near their limits.
@@ -51,7 +53,7 @@ pub fn diagnose(network: Network, windows: [Books]) -> Diagnosis {
     whole_suspects_are_complete(group, all, network, windows)
   }
 
-  Diagnosis { findings, gaps: windows[windows.size - 1].gaps(network) }
+  Diagnosis { findings, pairs: :listed([]), gaps: windows[windows.size - 1].gaps(network) }
 }
 
 // Finds every suspect that could explain what the other faults leave.

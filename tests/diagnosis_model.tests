@@ -132,7 +132,7 @@ fn expect_agreement(edit rng: Rng, zones: Size, intervals: Size, silence: F64, f
   faults = List.filled_by(fault_count, _ => world.random_fault(edit rng, intervals))
   history = world.history(edit rng, intervals, silence, faults)
   monitor = world.watch(history)
-  Diagnosis { findings, gaps } = monitor.diagnose()
+  Diagnosis { findings, gaps, .. } = monitor.diagnose()
   case = Case(world, history)
   expect findings.is_empty() == case.breaches.is_empty()
   expect case.bears_out(findings, [])

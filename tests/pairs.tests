@@ -1,0 +1,102 @@
+// Examples of two faults at once.
+
+import flowbalance { Cause, Explanation, Monitor, Network, Pair, Reading, Tolerance, outside }
+import ./samples { chain }
+
+const within_5 = Tolerance { units: 5 }
+
+fn pairs(monitor: Monitor) -> List<Pair> {
+  :listed(found) = monitor.diagnose().pairs else panic("there aren't too many pairs")
+  found
+}
+
+fn described(monitor: Monitor) -> List<Text> {
+  pairs(monitor).map(pair => "{side(pair.first)}; {side(pair.second)}")
+}
+
+fn side(explanations: [Explanation]) -> Text {
+  size = explanations[0].size
+  expect explanations.all(each => each.size == size)
+  "{explanations.map(each => "{each.cause}").join(" or ")}, {size}"
+}
+
+fn chain_after(first: Int?, ab: Int?, bc: Int?, last: Int?) -> Monitor {
+  var monitor = Monitor(chain(within_5))
+  monitor.record([("in", first), ("ab", ab), ("bc", bc), ("out", last)])
+  monitor
+}
+
+const loss_in_a = "a leak in a or meter in reading high"
+const loss_in_c = "a leak in c or meter out reading low"
+const gain_in_c = "an unmetered inflow to c or meter out reading high"
+
+test "two bad meters are listed as a pair, though there are three findings" {
+  monitor = chain_after(1000, 600, 700, 1000)
+  expect monitor.diagnose().findings.size == 3
+  expect described(monitor) == [
+    "meter ab reading low, about 400 (390 to 410); meter bc reading low, about 300 (290 to 310)",
+  ]
+
+  expect pairs(monitor)[0].intervals == 1
+}
+
+test "two meters that read equally low are listed with the leak and inflow that look the same" {
+  expect described(chain_after(100, 60, 60, 100)) == [
+    "{loss_in_a}, about 40 (30 to 50); {gain_in_c}, about 40 (30 to 50)",
+    "meter ab reading low, about 40 (30 to 50); meter bc reading low, about 40 (30 to 50)",
+  ]
+}
+
+test "a leak that's in no finding is in a pair" {
+  expect described(chain_after(1000, 1000, 700, 1200)) == [
+    "a leak in b, about 300 (290 to 310); {gain_in_c}, about 500 (490 to 510)",
+    "an unmetered inflow to b, about 200 (190 to 210); meter bc reading low, about 500 (490 to 510)",
+    "{gain_in_c}, about 200 (190 to 210); meter bc reading low, about 300 (290 to 310)",
+  ]
+}
+
+test "a cause's size depends on the pair that it's in" {
+  expect described(chain_after(200, 200, 60, 100)) == [
+    "a leak in b, about 140 (130 to 150); {gain_in_c}, about 40 (30 to 50)",
+    "a leak in b, about 100 (90 to 110); meter bc reading low, about 40 (30 to 50)",
+    "{loss_in_c}, about 100 (90 to 110); meter bc reading low, about 140 (130 to 150)",
+  ]
+}
+
+test "no pairs are listed if fewer than two faults are needed, or more" {
+  for (monitor, count) in [
+    (chain_after(100, 100, 100, 100), 0),
+    (chain_after(100, 100, 60, 100), 1),
+    (chain_after(1000, 900, 700, 400), 3),
+  ] {
+    expect monitor.diagnose().findings.size == count and pairs(monitor) == []
+  }
+}
+
+fn homes(street: Str) -> List<Text> { List.filled_by(1000, number => "{number} {street}") }
+
+fn losses_in(street: Str) -> List<Cause> {
+  ends: List<Cause> = [:leak(street), :meter_reads_high("{street} main")]
+  ends + homes(street).map(home => Cause.meter_reads_low(home))
+}
+
+test "a million pairs of lookalikes aren't too many" {
+  var network = Network(), readings = List<(Text, Int)>()
+  for (street, supplied) in [("north", 11_200), ("south", 12_000)] {
+    network.add_junction(street)
+    network.add_meter("{street} main", outside, street, Tolerance { percent: 2 })
+    readings.push(("{street} main", supplied))
+    for home in homes(street) {
+      network.add_meter(home, street, outside, Tolerance { percent: 2 })
+      readings.push((home, 10))
+    }
+  }
+
+  var monitor = Monitor(network)
+  monitor.record(readings.map(((name, amount)) => (name[..], some(amount))))
+  [pair] = pairs(monitor) else panic("the pairs stand together")
+  expect pair.first.map(each => each.cause) == losses_in("north")
+  expect pair.second.map(each => each.cause) == losses_in("south")
+  expect pair.first.all(each => each.size.at_least == 776 and each.size.at_most == 1624)
+  expect pair.second.all(each => each.size.at_least == 1560 and each.size.at_most == 2440)
+}

@@ -1,7 +1,7 @@
 // Compares the diagnosis with a slow model, which has no flows. It tries every group of accounts in
 // every window, and asks whether the readings around the group add up.
 
-import flowbalance { Cause, Diagnosis, Estimate, Explanation, Finding }
+import flowbalance { Cause, Diagnosis, Estimate, Explanation, Finding, Pair }
 import random { Rng }
 import ./model { Account, Model, million, windows }
 import ./world { Interval, World, random_world }
@@ -68,7 +68,7 @@ fn Case.calls_for(self, finding: Finding, others: [Cause]) -> Bool {
   if Set.of(causes_of(finding)) != Set.of(fitting) { return false }
 
   for explanation in finding.ranking.join([]) {
-    if not @has_tightest_range(explanation, others, clearest) { return false }
+    if not @has_tightest_range(explanation, others, clearest.window) { return false }
   }
 
   strict = unexplained_by(others, breaches_in(@world, model, clearest.window, 2))
@@ -85,13 +85,8 @@ fn Case.calls_for(self, finding: Finding, others: [Cause]) -> Bool {
 // A fault is at least its worst breach, and at most what can be missing from any group that it
 // leads out of, unless another fault leads in. That's exact if its pairs of accounts share an end.
 // For the other patterns, planted_faults.tests checks that the range holds the truth.
-fn Case.has_tightest_range(
-  self,
-  explanation: Explanation,
-  others: [Cause],
-  clearest: Breach,
-) -> Bool {
-  model = @windows[clearest.window]
+fn Case.has_tightest_range(self, explanation: Explanation, others: [Cause], window: Size) -> Bool {
+  model = @windows[window]
   flows = @world.unseen_flows()
   pairs = model.pattern(flows[explanation.cause]).keys()
   if pairs.any(pair => pair.0 != pairs[0].0) and pairs.any(pair => pair.1 != pairs[0].1) {
@@ -105,9 +100,19 @@ fn Case.has_tightest_range(
     .map(group => i128(model.net_inflow(group) + model.tolerance_around(group).ceil_div(million)))
     .min()
 
-  at_least = i128(clearest.excess / million)
+  at_least = i128(@worst_left_by(others)[window] / million)
   explanation.size
     == Estimate { likely: (at_least + (at_most else at_least)) / 2, at_least, at_most }
+}
+
+// The worst breach in each window that these causes can't account for.
+fn Case.worst_left_by(self, causes: [Cause]) -> List<Int> {
+  var excesses = @windows.map(_ => 0)
+  for breach in unexplained_by(causes, @breaches) {
+    excesses[breach.window] = max(excesses[breach.window], breach.excess)
+  }
+
+  excesses
 }
 
 fn causes_of(finding: Finding) -> List<Cause> { finding.ranking.join([]).map(each => each.cause) }
@@ -127,16 +132,58 @@ fn Case.bears_out(self, findings: [Finding], chosen: [Cause]) -> Bool {
   true
 }
 
+// Every two causes that account for every breach between them, both ways round.
+fn Case.fitting_pairs(self) -> Set<(Cause, Cause)> {
+  causes = @world.unseen_flows().keys()
+  Set.of(causes.flat_map(first => {
+    rest = unexplained_by([first], @breaches)
+    causes
+      .filter(second => rest.all(breach => breach.culprits.has(second)))
+      .map(second => (first, second))
+  }))
+}
+
+// The shortest window in which the less clear of two causes shows best. If none shows both, it's
+// the longer of those in which each shows best.
+fn Case.window_for(self, first: Cause, second: Cause) -> Size {
+  (a, b) = (@worst_left_by([second]), @worst_left_by([first]))
+  all = List.filled_by(@windows.size, window => window)
+  shared_by_both = all.filter(window => a[window] > 0 and b[window] > 0)
+  shared_by_both.sorted_by(window => -min(a[window], b[window])).first()
+    else max(all.sorted_by(window => -a[window])[0], all.sorted_by(window => -b[window])[0])
+}
+
+// Each pair that fits is listed once, with the sizes that it calls for, and no other pair is.
+fn Case.expect_pairs(self, pairs: [Pair]) {
+  var listed = List<(Cause, Cause)>()
+  for pair in pairs {
+    (first, second) = (pair.first[0].cause, pair.second[0].cause)
+    window = @window_for(first, second)
+    expect pair.intervals == @windows[window].intervals
+    for a in pair.first { expect @has_tightest_range(a, [second], window) }
+    for b in pair.second { expect @has_tightest_range(b, [first], window) }
+    for a in pair.first {
+      for b in pair.second { listed.extend([(a.cause, b.cause), (b.cause, a.cause)]) }
+    }
+  }
+
+  expect Set.of(listed) == @fitting_pairs()
+  expect Set.of(listed).size == listed.size
+}
+
 fn expect_agreement(edit rng: Rng, zones: Size, intervals: Size, silence: F64, fault_count: Size) {
   world = random_world(edit rng, zones)
   faults = List.filled_by(fault_count, _ => world.random_fault(edit rng, intervals))
   history = world.history(edit rng, intervals, silence, faults)
   monitor = world.watch(history)
-  Diagnosis { findings, gaps, .. } = monitor.diagnose()
+  Diagnosis { findings, pairs, gaps } = monitor.diagnose()
   case = Case(world, history)
   expect findings.is_empty() == case.breaches.is_empty()
   expect case.bears_out(findings, [])
   expect gaps == monitor.balances().gaps
+
+  :listed(listed) = pairs else panic("a small network can't have too many pairs")
+  if findings.size < 2 { expect listed == [] } else { case.expect_pairs(listed) }
 }
 
 test "a single fault's finding has just the causes that fit every window, in order" (seed: Int) {
@@ -153,6 +200,14 @@ test "several findings account for everything, and each has just the causes that
   var rng = random.new(seed)
   for silence in [0.0, 0.1, 0.3] {
     expect_agreement(edit rng, 1 + rng.below(4), 1 + rng.below(8), silence, 2 + rng.below(2))
+  }
+}
+
+test "the pairs are just those that fit every window, each with its own sizes" (seed: Int) {
+  var rng = random.new(seed)
+  for fault_count in [2, 2, 3] {
+    expect_agreement(edit rng, 3 + rng.below(4), 1 + rng.below(12), 0.0, fault_count)
+    expect_agreement(edit rng, 2 + rng.below(3), 1 + rng.below(8), 0.1, fault_count)
   }
 }
 

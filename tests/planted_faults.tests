@@ -1,19 +1,29 @@
 // Plants faults in random networks, and checks the diagnosis against the truth.
 
-import flowbalance { Cause, Explanation, Finding }
+import flowbalance { Cause, Diagnosis, Explanation, Finding, Pair }
 import random { Rng }
 import ./model { Model, million, windows }
 import ./world { Fault, Interval, World, random_world, zone_name }
 
-data Trial { world: World, faults: List<Fault>, history: List<Interval>, findings: List<Finding> }
+data Trial {
+  world: World,
+  faults: List<Fault>,
+  history: List<Interval>,
+  findings: List<Finding>,
+  pairs: List<Pair>,
+}
 
 fn run_trial(edit rng: Rng, fault_count: Size, silence: F64) -> Trial {
   world = random_world(edit rng, 1 + rng.below(6))
   intervals = 1 + rng.below(12)
   faults = List.filled_by(fault_count, _ => world.random_fault(edit rng, intervals))
-  history = world.history(edit rng, intervals, silence, faults)
-  findings = world.watch(history).diagnose().findings
-  Trial { world, faults, history, findings }
+  Trial.of(world, faults, world.history(edit rng, intervals, silence, faults))
+}
+
+fn Trial.of(world: World, faults: [Fault], history: [Interval]) -> Trial {
+  Diagnosis { findings, pairs, .. } = world.watch(history).diagnose()
+  :listed(listed) = pairs else panic("a small network can't have too many pairs")
+  Trial { world, faults, history, findings, pairs: listed }
 }
 
 fn Trial.findings_in_smaller_unit(self, factor: Size) -> List<Finding> {
@@ -66,6 +76,60 @@ test "a single fault gives at most one finding, which has the real cause and siz
     // Only rounding makes the lower end 0, and in millionths there's none.
     exact = trial.findings_in_smaller_unit(million)[0].ranking.join([])
     expect exact.any(each => each.cause == fault.cause and each.size.at_least > 0)
+  }
+}
+
+// Each way of taking one cause from each side of a pair, both ways round, with the pair's
+// intervals.
+fn Trial.accounts(self) -> List<(Explanation, Explanation, Int)> {
+  @pairs.flat_map(pair => {
+    pair.first.flat_map(a => pair.second.flat_map(b => [
+      (a, b, pair.intervals),
+      (b, a, pair.intervals),
+    ]))
+  })
+}
+
+test "if two faults give several findings, they're listed as a pair, with their sizes" (seed: Int) {
+  var rng = random.new(seed)
+  for silence in [0.0, 0.0, 0.1, 0.1, 0.25, 0.4] {
+    trial = run_trial(edit rng, 2, silence)
+    if trial.findings.size < 2 { continue }
+    [one, other] = trial.faults else panic("there are two faults")
+    [(a, b, intervals)] = trial.accounts()
+        .filter(((a, b, _)) => a.cause == one.cause and b.cause == other.cause)
+      else panic("the real pair should be listed once")
+
+    for (fault, size) in [(one, a.size), (other, b.size)] {
+      real = trial.visible_size(fault, intervals)
+      expect 0 <= size.at_least <= min(size.likely, real)
+      if size.at_most is some(most) { expect max(size.likely, real) <= most }
+    }
+  }
+}
+
+// In one interval with nothing missing, this is what two faults of the same size do to each zone.
+fn effect(world: World, causes: [Cause]) -> List<Int> {
+  flows = world.unseen_flows()
+  List.filled_by(world.gauges.size, zone => {
+    causes.sum(cause => Int(flows[cause].0 == zone) - Int(flows[cause].1 == zone))
+  })
+}
+
+test "pairs that would give the very same readings are listed together" (seed: Int) {
+  var rng = random.new(seed)
+  world = random_world(edit rng, 2 + rng.below(5))
+  faults = List.filled_by(2, _ => Fault { ..world.random_fault(edit rng, 1), sizes: [5000] })
+  trial = Trial.of(world, faults, world.history(edit rng, 1, 0.0, faults))
+  if trial.findings.size < 2 { return }
+
+  listed = Set.of(trial.accounts().map(((a, b, _)) => (a.cause, b.cause)))
+  real = effect(world, faults.map(fault => fault.cause))
+  causes = world.unseen_flows().keys()
+  for a in causes {
+    for b in causes {
+      if effect(world, [a, b]) == real { expect listed.has((a, b)) }
+    }
   }
 }
 

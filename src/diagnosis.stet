@@ -5,7 +5,7 @@ import ./estimate { Estimate, Estimator }
 import ./evidence { Evidence }
 import ./lookalikes { is_complete }
 import ./network { Network }
-import ./pairs { Pairs }
+import ./pairs { Pairs, list_pairs }
 import ./suspects { Cause, Suspect, suspects }
 
 pub data Explanation { cause: Cause, size: Estimate }
@@ -53,7 +53,8 @@ pub fn diagnose(network: Network, windows: [Books]) -> Diagnosis {
     whole_suspects_are_complete(group, all, network, windows)
   }
 
-  Diagnosis { findings, pairs: :listed([]), gaps: windows[windows.size - 1].gaps(network) }
+  pairs = if findings.size >= 2 { list_pairs(windows, evidence, all) } else { Pairs.listed([]) }
+  Diagnosis { findings, pairs, gaps: windows[windows.size - 1].gaps(network) }
 }
 
 // Finds every suspect that could explain what the other faults leave.

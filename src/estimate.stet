@@ -4,9 +4,9 @@ import ./books { Books, million }
 import ./flow { Flow }
 import ./suspects { Pattern }
 
-// A total over a finding's intervals, in the readings' unit. If the explanation is right and
-// nothing else is wrong, the real size is in this range. If there are other findings, the range
-// assumes one of the explanations in each.
+// A total over a finding's or a pair's intervals, in the readings' unit. If the explanation is
+// right and nothing else is wrong, the real size is in this range. A finding's range assumes one of
+// the explanations in each other finding, and a pair's assumes its other side.
 pub data Estimate {
   // The middle of the range, or `at_least` if the range has no upper end.
   likely: i128,

@@ -95,6 +95,16 @@ pub fn Evidence.most_explained_by_each(self, suspects: [Suspect]) -> List<i128> 
   totals
 }
 
+// The largest loss or gain that's unexplained in each window.
+pub fn Evidence.worst_in_each(self, window_count: Size) -> List<i128> {
+  var amounts = List.filled(window_count, i128(0))
+  for check in @checks {
+    amounts[check.window] = max(amounts[check.window], check.flow.stuck())
+  }
+
+  amounts
+}
+
 // The window in which the most is unexplained. If several tie, it's the first.
 pub fn Evidence.clearest_window(self) -> Size { @worst().window }
 

@@ -89,6 +89,10 @@ fn Case.has_tightest_range(self, explanation: Explanation, others: [Cause], wind
   model = @windows[window]
   flows = @world.unseen_flows()
   pairs = model.pattern(flows[explanation.cause]).keys()
+  if pairs.is_empty() {
+    return explanation.size == Estimate { likely: 0, at_least: 0, at_most: none }
+  }
+
   if pairs.any(pair => pair.0 != pairs[0].0) and pairs.any(pair => pair.1 != pairs[0].1) {
     return true
   }

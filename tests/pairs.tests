@@ -100,3 +100,51 @@ test "a million pairs of lookalikes aren't too many" {
   expect pair.first.all(each => each.size.at_least == 776 and each.size.at_most == 1624)
   expect pair.second.all(each => each.size.at_least == 1560 and each.size.at_most == 2440)
 }
+
+test "a pair's sizes cover the window in which both faults show" {
+  var monitor = Monitor(chain(within_5))
+  for _ in 0..99 {
+    monitor.record([("in", 1000), ("ab", 900), ("bc", 900), ("out", 900)])
+  }
+
+  monitor.record([("in", 1000), ("ab", 900), ("bc", 900), ("out", 850)])
+  expect monitor.diagnose().findings.map(finding => finding.intervals) == [100, 1]
+  expect described(monitor)
+    == ["{loss_in_a}, about 100 (90 to 110); {loss_in_c}, about 50 (40 to 60)"]
+  expect pairs(monitor)[0].intervals == 1
+}
+
+test "if no window shows both faults, a pair's sizes reach back to the earlier one" {
+  var monitor = Monitor(chain(within_5))
+  for _ in 0..8 {
+    monitor.record([("in", 900), ("ab", 900), ("bc", 900), ("out", 900)])
+  }
+
+  monitor.record([("in", 1000), ("ab", 900), ("bc", 900), ("out", 900)])
+  monitor.record([("in", 900), ("ab", 900), ("bc", 900), ("out", 885)])
+  expect described(monitor)
+    == ["{loss_in_a}, about 100 (80 to 120); {loss_in_c}, about 17 (0 to 35)"]
+  expect pairs(monitor)[0].intervals == 2
+}
+
+test "an instrument that has erred both ways is a pair by itself" {
+  var monitor = chain_after(100, 160, 100, 100)
+  monitor.record([("in", 100), ("ab", 70), ("bc", 100), ("out", 100)])
+  expect described(monitor)
+    == ["meter ab reading low, at least 0; meter ab reading high, at least 10"]
+}
+
+test "a fault that silence hides in the pair's window has a size with no upper end" {
+  var network = Network()
+  for name in ["x", "y", "z"] { network.add_store(name, Tolerance {}) }
+  network.add_meter("xy", "x", "y", Tolerance {})
+  var monitor = Monitor(network, [("x", 500), ("y", 500), ("z", 500)])
+
+  // Over all three intervals, the meter leads out of a pool of x and y, and back into it.
+  monitor.record([("y", 500), ("z", 400)])
+  monitor.record([("xy", 0), ("x", 470), ("z", 400)])
+  monitor.record([("x", 470), ("y", 530), ("z", 400)])
+  expect described(monitor).has(
+    "a leak in z or the gauge of z drifting down, exactly 100; meter xy reading low, at least 0"
+  )
+}

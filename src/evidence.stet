@@ -6,8 +6,9 @@
 // exact. It takes in every group of accounts, so a loose meter can't hide a loss from the precise
 // ones around it.
 
+import bitset { BitSet }
 import ./books { Books }
-import ./flow { Flow, unlimited }
+import ./flow { Flow, Limits, unlimited }
 import ./suspects { Pattern, Suspect }
 
 // Losses and gains are checked separately. For gains, every sign and direction is reversed.
@@ -63,9 +64,19 @@ pub fn Evidence.in_window(self, window: Size) -> Evidence {
   Evidence { checks: @checks.filter(check => check.window == window) }
 }
 
-// Most suspects fail in a short window, which saves trying the long ones.
 pub fn Evidence.is_explained_by(self, faults: [Suspect]) -> Bool {
-  @checks.all(check => still_failing([check], faults).is_explained())
+  @first_objection_to(faults) is none
+}
+
+// The first check that still fails with these faults. Most suspects fail in a short window, which
+// saves trying the long ones.
+pub fn Evidence.first_objection_to(self, faults: [Suspect]) -> Evidence? {
+  for check in @checks {
+    rest = still_failing([check], faults)
+    if not rest.is_explained() { return rest }
+  }
+
+  none
 }
 
 pub fn Evidence.is_explained(self) -> Bool { @checks.is_empty() }
@@ -74,11 +85,37 @@ pub fn Evidence.unexplained(self) -> i128 { @checks.sum(check => check.flow.stuc
 
 // The suspects that could relieve the worst imbalance. No other can explain the evidence by itself.
 pub fn Evidence.leads(self, suspects: [Suspect]) -> List<Suspect> {
+  @lead_positions(suspects).list().map(index => suspects[index])
+}
+
+pub fn Evidence.lead_positions(self, suspects: [Suspect]) -> BitSet {
   worst = @worst()
   is_stuck = worst.flow.stuck_region()
-  suspects.filter(suspect => {
-    worst.pattern_of(suspect).any(((from, to)) => is_stuck[from] and not is_stuck[to])
-  })
+  var positions = BitSet()
+  for index, suspect in suspects {
+    if worst.pattern_of(suspect).any(((from, to)) => is_stuck[from] and not is_stuck[to]) {
+      positions.add(index)
+    }
+  }
+
+  positions
+}
+
+// Rules out two suspects that are too small for the evidence, without solving a flow.
+pub type Screen { evidence: read Evidence, limits: List<Limits> }
+
+pub fn Evidence.screen(self) -> Screen {
+  Screen { evidence: self, limits: @checks.map(check => check.flow.limits()) }
+}
+
+pub fn Screen.passes(self, first: Suspect, second: Suspect) -> Bool {
+  for index, check in @evidence.checks {
+    if not @limits[index].could_free_all(check.pattern_of(first) + check.pattern_of(second)) {
+      return false
+    }
+  }
+
+  true
 }
 
 // For each suspect, a limit on what it could explain, which is much quicker to find than the

@@ -124,6 +124,8 @@ pub fn Limits.most_freed_by(self, ways: [(Size, Size)]) -> i128 {
   min(@stuck, min(starts.sum(node => @supply[node]), ends.sum(node => @outlet[node])))
 }
 
+pub fn Limits.could_free_all(self, ways: [(Size, Size)]) -> Bool { @most_freed_by(ways) == @stuck }
+
 fn Flow.sources(self) -> List<Size> {
   var sources = List<Size>()
   for node, excess in @excess {

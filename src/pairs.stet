@@ -4,6 +4,7 @@ import ./books { Books }
 import ./diagnosis { Explanation }
 import ./estimate { Estimator }
 import ./evidence { Evidence }
+import ./pair_search { fitting_pairs }
 import ./suspects { Suspect }
 
 // Two faults that explain all the readings: any one of the first causes, with any one of the
@@ -22,28 +23,18 @@ pub type Pairs = listed(List<Pair>) | too_many
 // No one suspect may explain the evidence by itself.
 pub fn list_pairs(windows: [Books], evidence: Evidence, all: [Suspect]) -> Pairs {
   fitting = fitting_pairs(evidence, all)
-  :listed(fitting.map(((first, second)) => with_sizes(windows, evidence, all[first], all[second])))
+
+  // What each suspect leaves for another to explain, in each window. Many pairs may share one.
+  left_by = Map.of(Set.of(fitting.flat_map(pair => [pair.0, pair.1])).keys(), index => {
+    (index, evidence.allowing([all[index]]).worst_in_each(windows.size))
+  })
+
+  :listed(fitting.map(((first, second)) => {
+    with_sizes(windows, window_for_both(left_by[second], left_by[first]), all[first], all[second])
+  }))
 }
 
-// The positions of each two suspects that explain the evidence, in order.
-fn fitting_pairs(evidence: Evidence, all: [Suspect]) -> List<(Size, Size)> {
-  var fitting = List<(Size, Size)>()
-  for first in 0..all.size {
-    rest = evidence.allowing([all[first]])
-    for second in first + 1..all.size {
-      if rest.is_explained_by([all[second]]) { fitting.push((first, second)) }
-    }
-  }
-
-  fitting
-}
-
-fn with_sizes(windows: [Books], evidence: Evidence, first: Suspect, second: Suspect) -> Pair {
-  window = window_for_both(
-    evidence.allowing([second]).worst_in_each(windows.size),
-    evidence.allowing([first]).worst_in_each(windows.size),
-  )
-
+fn with_sizes(windows: [Books], window: Size, first: Suspect, second: Suspect) -> Pair {
   Pair {
     intervals: windows[window].intervals,
     first: explanations(windows, window, first, second),

@@ -4,6 +4,7 @@
 set -e
 mkdir -p tmp
 stet build bench/main.stet -o tmp/bench >/dev/null
+stet build bench/pairs.stet -o tmp/pairs >/dev/null
 status=0
 
 # The arguments are the benchmark's: width, intervals, leaks, and percent of readings missing.
@@ -21,5 +22,20 @@ expect_quick 16 168 40 10  # A town, with some of everything
 expect_quick 20 100 200 1  # Many leaks
 expect_quick 12 1000 20 10 # Many different pools, from a long time with patchy readings
 expect_quick 48 100 20 1   # Many zones
+expect_quick 48 100 2 1    # Many zones, and a pair to find among them
+
+# The arguments are the mains, the zones along each, and how many pairs there should be.
+expect_pairs() {
+  if ! output=$(ulimit -t 30 && tmp/pairs "$1" "$2"); then
+    echo "pairs $*: failed, or took more than 30 s"
+    status=1
+  elif ! echo "$output" | grep -q "$1 findings, and $3 pairs"; then
+    echo "pairs $*: wrong count: $output"
+    status=1
+  fi
+}
+
+expect_pairs 2 100 10000 # Many pairs fit
+expect_pairs 3 1000 0    # Many causes fit each finding, and no pair is enough
 
 exit $status

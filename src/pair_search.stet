@@ -1,0 +1,43 @@
+// Finds every two suspects that explain the evidence, without trying them all.
+//
+// A check that fails shows a breach: a group of accounts that doesn't add up, whatever was being
+// tried. Every pair that fits has one of that breach's leads, so each failure rules out many
+// others.
+
+import bitset { BitSet }
+import ./evidence { Evidence }
+import ./suspects { Suspect }
+
+// Returns the positions of the suspects, in order. No one suspect may be enough by itself.
+pub fn fitting_pairs(evidence: Evidence, all: [Suspect]) -> List<(Size, Size)> {
+  screen = evidence.screen()
+  var fitting = List<(Size, Size)>(), breaches = List<BitSet>()
+  var untried = BitSet().complement(all.size)
+  for first in evidence.lead_positions(all).list() {
+    untried.remove(first)
+
+    // Its partner has to account for each breach that it can't, so at least one of those is needed.
+    if breaches.all(leads => leads.has(first)) {
+      objection = evidence.first_objection_to([all[first]]) else panic("one suspect isn't enough")
+      breaches.push(objection.lead_positions(all))
+    }
+
+    var partners = copy untried
+    for leads in breaches {
+      if not leads.has(first) { partners.retain_all(leads) }
+    }
+
+    for second in partners.list() {
+      if not partners.has(second) or not screen.passes(all[first], all[second]) { continue }
+      if evidence.first_objection_to([all[first], all[second]]) is some(objection) {
+        leads = objection.lead_positions(all)
+        partners.retain_all(leads)
+        breaches.push(leads)
+      } else {
+        fitting.push((min(first, second), max(first, second)))
+      }
+    }
+  }
+
+  fitting.sorted()
+}

@@ -8,8 +8,9 @@ import bitset { BitSet }
 import ./evidence { Evidence }
 import ./suspects { Suspect }
 
-// Returns the positions of the suspects, in order. No one suspect may be enough by itself.
-pub fn fitting_pairs(evidence: Evidence, all: [Suspect]) -> List<(Size, Size)> {
+// Returns the positions of the suspects, in order, or none if more than `limit` pairs fit. No one
+// suspect may be enough by itself.
+pub fn fitting_pairs(evidence: Evidence, all: [Suspect], limit: Size) -> List<(Size, Size)>? {
   screen = evidence.screen()
   var fitting = List<(Size, Size)>(), breaches = List<BitSet>()
   var untried = BitSet().complement(all.size)
@@ -33,6 +34,8 @@ pub fn fitting_pairs(evidence: Evidence, all: [Suspect]) -> List<(Size, Size)> {
         leads = objection.lead_positions(all)
         partners.retain_all(leads)
         breaches.push(leads)
+      } else if fitting.size == limit {
+        return none
       } else {
         fitting.push((min(first, second), max(first, second)))
       }

@@ -30,7 +30,7 @@ fn by_trying_all(evidence: Evidence, all: [Suspect]) -> List<(Size, Size)> {
   fitting
 }
 
-test "the search finds the same pairs as trying them all" (seed: Int) {
+test "the search finds the same pairs as trying them all, or none past its limit" (seed: Int) {
   var rng = random.new(seed)
   accounts = 3 + rng.below(12)
   windows = List.filled_by(1 + rng.below(2), _ => random_books(edit rng, accounts))
@@ -43,5 +43,9 @@ test "the search finds the same pairs as trying them all" (seed: Int) {
     .filter(suspect => not evidence.is_explained_by([suspect]))
 
   if evidence.is_explained() { return }
-  expect fitting_pairs(evidence, all) == by_trying_all(evidence, all)
+  expected = by_trying_all(evidence, all)
+  expect fitting_pairs(evidence, all, expected.size) == expected
+  if expected.size > 0 {
+    expect fitting_pairs(evidence, all, expected.size - 1) is none
+  }
 }

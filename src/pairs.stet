@@ -22,7 +22,7 @@ pub type Pairs = listed(List<Pair>) | too_many
 
 // No one suspect may explain the evidence by itself.
 pub fn list_pairs(windows: [Books], evidence: Evidence, all: [Suspect]) -> Pairs {
-  fitting = fitting_pairs(evidence, all)
+  fitting = fitting_pairs(evidence, all, most_pairs(windows, evidence)) else return :too_many
 
   // What each suspect leaves for another to explain, in each window. Many pairs may share one.
   left_by = Map.of(Set.of(fitting.flat_map(pair => [pair.0, pair.1])).keys(), index => {
@@ -32,6 +32,17 @@ pub fn list_pairs(windows: [Books], evidence: Evidence, all: [Suspect]) -> Pairs
   :listed(fitting.map(((first, second)) => {
     with_sizes(windows, window_for_both(left_by[second], left_by[first]), all[first], all[second])
   }))
+}
+
+// A pair takes up to about a microsecond for each transfer in the windows that don't add up, so
+// this many take some seconds. README.md gives this limit.
+fn most_pairs(windows: [Books], evidence: Evidence) -> Size {
+  var transfers = 0
+  for window, unexplained in evidence.worst_in_each(windows.size) {
+    if unexplained > 0 { transfers += windows[window].transfers.size }
+  }
+
+  max(20_000_000 / transfers, 100)
 }
 
 fn with_sizes(windows: [Books], window: Size, first: Suspect, second: Suspect) -> Pair {

@@ -1,6 +1,6 @@
 #!/bin/sh
-# A diagnosis of a town's network has to take seconds, and not minutes. Each case needs a second or
-# two, and its limit is on processor time, so that a busy machine doesn't fail it.
+# A diagnosis of a town's network has to take seconds, and not minutes. Each case needs a few seconds
+# at most, and its limit is on processor time, so that a busy machine doesn't fail it.
 set -e
 mkdir -p tmp
 stet build bench/main.stet -o tmp/bench >/dev/null
@@ -35,7 +35,8 @@ expect_pairs() {
   fi
 }
 
-expect_pairs 2 100 10000 # Many pairs fit
-expect_pairs 3 1000 0    # Many causes fit each finding, and no pair is enough
+expect_pairs 2 100 10000       # Many pairs fit
+expect_pairs 2 1000 "too many" # A million do
+expect_pairs 3 1000 0          # Many causes fit each finding, and no pair is enough
 
 exit $status

@@ -97,6 +97,10 @@ pub fn Monitor.balances(self) -> Balances {
 pub fn Monitor.diagnose(self) -> Diagnosis {
   // Explanations that the meters can't tell apart are reported together.
   claim diagnosis.keeps_lookalikes_together(result.findings, @network, @history.windows(@network))
+  claim diagnosis.pairs_keep_lookalikes_together(result.pairs, @network, @history.windows(@network))
+
+  // Pairs are only for readings that no one cause explains.
+  claim if result.findings.size < 2 { result.pairs is :listed(listed) and listed.is_empty() }
 
   diagnosis.diagnose(@network, @history.windows(@network))
 }

@@ -36,6 +36,8 @@ data Verdict { causes: List<Cause>, size: Estimate, strain: i128 }
 // The windows have the shortest first, and the last covers every interval.
 pub fn diagnose(network: Network, windows: [Books]) -> Diagnosis {
   claim keeps_lookalikes_together(result.findings, network, windows)
+  claim pairs_keep_lookalikes_together(result.pairs, network, windows)
+  claim if result.findings.size < 2 { result.pairs is :listed(listed) and listed.is_empty() }
 
   evidence = Evidence.of(windows)
   all = suspects(network, windows)
@@ -54,6 +56,16 @@ pub fn diagnose(network: Network, windows: [Books]) -> Diagnosis {
   }
 
   pairs = if findings.size >= 2 { list_pairs(windows, evidence, all) } else { Pairs.listed([]) }
+  if pairs is :listed(listed) {
+    prove every pair in listed {
+      is_complete(pair.first.map(each => each.cause), network, windows)
+        and is_complete(pair.second.map(each => each.cause), network, windows)
+    } by {
+      whole_suspects_are_complete(pair.first, all, network, windows)
+      whole_suspects_are_complete(pair.second, all, network, windows)
+    }
+  }
+
   Diagnosis { findings, pairs, gaps: windows[windows.size - 1].gaps(network) }
 }
 
@@ -164,8 +176,21 @@ pub spec fn keeps_lookalikes_together(
   }
 }
 
+// So does each side of a pair.
+pub spec fn pairs_keep_lookalikes_together(
+  pairs: Pairs,
+  network: Network,
+  windows: [Books],
+) -> Bool {
+  :listed(listed) = pairs else return true
+  every pair in listed {
+    is_complete(pair.first.map(each => each.cause), network, windows)
+      and is_complete(pair.second.map(each => each.cause), network, windows)
+  }
+}
+
 // Each explanation in the group is there with all the other causes of its suspect.
-spec fn keeps_together(group: [Explanation], all: [Suspect]) -> Bool {
+pub spec fn keeps_together(group: [Explanation], all: [Suspect]) -> Bool {
   every explanation in group {
     any suspect in all {
       suspect.causes.has(explanation.cause) and lists_all(group, suspect.causes)

@@ -1,7 +1,7 @@
 // Lists every pair of faults that accounts for the books.
 
 import ./books { Books }
-import ./diagnosis { Explanation }
+import ./diagnosis { Explanation, keeps_together }
 import ./estimate { Estimator }
 import ./evidence { Evidence }
 import ./pair_search { fitting_pairs }
@@ -22,6 +22,12 @@ pub type Pairs = listed(List<Pair>) | too_many
 
 // No one suspect may explain the evidence by itself.
 pub fn list_pairs(windows: [Books], evidence: Evidence, all: [Suspect]) -> Pairs {
+  claim if result is :listed(pairs) {
+    every pair in pairs {
+      keeps_together(pair.first, all) and keeps_together(pair.second, all)
+    }
+  }
+
   fitting = fitting_pairs(evidence, all, most_pairs(windows, evidence)) else return :too_many
 
   // What each suspect leaves for another to explain, in each window. Many pairs may share one.

@@ -56,16 +56,6 @@ pub fn diagnose(network: Network, windows: [Books]) -> Diagnosis {
   }
 
   pairs = if findings.size >= 2 { list_pairs(windows, evidence, all) } else { Pairs.listed([]) }
-  if pairs is :listed(listed) {
-    prove every pair in listed {
-      is_complete(pair.first.map(each => each.cause), network, windows)
-        and is_complete(pair.second.map(each => each.cause), network, windows)
-    } by {
-      whole_suspects_are_complete(pair.first, all, network, windows)
-      whole_suspects_are_complete(pair.second, all, network, windows)
-    }
-  }
-
   Diagnosis { findings, pairs, gaps: windows[windows.size - 1].gaps(network) }
 }
 

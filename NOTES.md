@@ -11,6 +11,8 @@ None.
 5. If just one thing is wrong, always in the same direction, and it's reported, then the real cause is among the explanations. The part of it that silence didn't hide has a size in the range that's given.
 6. Readings that are refused change nothing.
 7. A restart that's refused changes nothing.
+8. If just two things are wrong, each always in the same direction, and there are two or more findings, then the real pair is listed, unless the answer says that there were too many. The part of each that silence didn't hide has a size in its range.
+9. Pairs that my meters can't tell apart are always reported together.
 
 ## Other rules that a user would notice
 - Only whole numbers are taken, so a user with fractions picks a smaller unit.
@@ -26,6 +28,8 @@ None.
 - A gauge that's always off by the same amount is never reported.
 - An instrument that errs both ways may be two findings, or none if its errors have cancelled out in every window. A gauge that reads low and then comes right has drifted both ways, so it may be reported just as drifting up.
 - A size's range is rounded outward to whole numbers, so `at_least` can be 0. `likely` is the middle of the range. `at_most` is none only if any amount of the fault could be cancelled out: by another fault, or by itself if silence has made a meter lead out of a pool and back into it. Then `likely` is `at_least`.
+- A pair's sizes cover the window in which the less clear of its faults shows best, and the shortest if several tie. If no window shows both, it's the longer of the two in which each shows best, so one size can start at 0. If silence hid a fault all through that window, its size is "at least 0".
+- Opposite causes can be a pair, such as one meter reading high and also low. Their sizes have no upper end, since they can cancel out.
 - A fault that has ended is reported until the tolerances cover it in each window that has it, or until `restart()`. The shortest such window can be up to three times as long as the time since the fault began.
 - A restart drops the intervals of a store that's still waiting for its level.
-- A restart may be given levels, by store name. A store that's given a number opens at it, one that's given as missing has no opening level, and one that isn't named keeps its last level, even if that was missing. Names are refused just as in opening levels.
+- A store that a restart doesn't name keeps its last level, even if that was missing.

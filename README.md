@@ -31,6 +31,13 @@ fn main() {
     }
   }
 
+  match diagnosis.pairs {
+    :listed(pairs) => for pair in pairs {
+      Console.print("Or, over the last {pair.intervals}: one of {pair.first}, with one of {pair.second}")
+    }
+    :too_many => Console.print("Too many pairs of faults fit to list them")
+  }
+
   for gap in diagnosis.gaps { Console.print("{gap.zone} went unchecked") }
 }
 ```
@@ -42,7 +49,7 @@ Over the last 2 intervals:
   1. a leak in town, of about 191 (94 to 289)
   1. meter homes reading low, of about 191 (94 to 289)
 ```
-demo/main.stet is a longer program, with four days in the life of a town's water supply.
+demo/main.stet is a longer program, with five days in the life of a town's water supply.
 
 ## What you give it
 - **Zones** are junctions, which hold nothing, and stores, whose level is read by a gauge. A meter joins two zones, or a zone and `outside`. Where zones are joined with no meter, add one and never read it.
@@ -60,7 +67,15 @@ demo/main.stet is a longer program, with four days in the life of a town's water
 - A finding's `ranking` has every cause that fits: a leak, an unmetered inflow, a meter that reads high or low, or a gauge that drifts. One ranks lower if it needs other instruments to be out by more than half their tolerance.
 - Causes that the readings can't tell apart share a group, so show the whole group.
 - Each has a `size`, with `likely`, `at_least` and `at_most`. It's a total over the finding's `intervals`, which are the latest ones, and leaves out any in which silence hid the fault.
-- **With several faults, the real causes may not be listed, and a real size may be outside its range.** One set of faults is chosen, greedily, and other sets that fit just as well aren't shown. So two meters in a row that read equally low can show as a leak and an inflow, and two faults can show as one finding. Each finding's causes and sizes assume one of the explanations in each of the others, and it doesn't say which.
+- The findings are one set of faults, chosen greedily. Each one's causes and sizes assume one of the explanations in each of the others, and it doesn't say which.
+
+**Show the diagnosis's `pairs` beside its findings,** since with two faults the findings alone can send a crew to the wrong place. Two meters in a row that read low can show as a leak and an inflow. When there are two or more findings, `pairs` lists every two causes that explain all the readings, by the same windows and tolerances.
+- A pair means any one of its `first` causes with any one of its `second`. The meters can't tell the causes on one side apart.
+- Each cause has a `size`, which assumes only the other side. Both are totals over the pair's `intervals`, which are the latest ones.
+- Each pair is listed once. They aren't ranked, and the same readings always give the same order.
+- None is listed if no pair is enough, or if there are fewer than two findings. So two faults that look like one still show as one finding.
+- If too many fit, `pairs` is `:too_many`, and none is listed. The limit is under Speed, below.
+- **With three faults or more, the real causes may not be listed, and a real size may be outside its range.** Other sets of three or more that fit just as well aren't shown, and three faults can look like a pair.
 
 Several windows are tried, so that a long good run doesn't hide a new leak. Each ends with the latest interval. One covers them all, and for each power of two, one starts after the last odd multiple of it that's less than the number of intervals. So after 10 intervals, the windows have the last 1, 2, 4, 6 and 10. None is more than three times as long as the one before.
 
@@ -72,20 +87,23 @@ Proved, for every call that returns:
 - The pools are formed from just the readings that you gave. Each value goes to the meter or store of that name, and one that's `none` or left out stays missing. That holds in every window, and for opening levels.
 - After a restart, each store that you named has the level that you gave, and every other has its last one. A restart is refused if it repeats a name, or has one that isn't a store's, and never otherwise. One that's refused leaves the monitor as it was. That a restart forgets the past is only tested.
 - The two sides of a missing reading are put in the same pool, and a store's pool isn't settled while its level is missing. So no balance needs a value for that reading. The proof stops once the pools are formed. That they're no larger than they have to be, and that the other readings are posted to the right ones, is only tested.
-- A group that `diagnose()` reports has, with each cause, every other that could move amounts between just the same pools, in the same direction, in every window. That includes causes that only silence makes alike. It's about single causes, and not sets of several. The proof takes each window's accounts as they are, and doesn't say which groups should be reported. Those are only tested.
+- A group that `diagnose()` reports has, with each cause, every other that could move amounts between just the same pools, in the same direction, in every window. That includes causes that only silence makes alike. The same goes for each side of a pair. The proof takes each window's accounts as they are, and doesn't say which groups or pairs should be reported. Those are only tested, and so is the listing together of pairs that are alike only as wholes.
+- With fewer than two findings, no pairs are listed, and there are never said to be too many.
 - An interval is refused if it repeats a name, or has one that isn't a meter's or a store's, and never otherwise. One that's refused leaves the monitor as it was.
 
 Only tested, on random networks of up to six zones, with missing readings:
 - Every figure in `balances()` matches a slow model that keeps every reading, after each interval and each restart.
 - The diagnosis matches a slow model that tries every group of pools in every window, with up to three faults. There's a finding just when some group doesn't add up. The findings explain everything between them, and each has just the causes that fit every window, in the right order.
+- With two or more findings, the pairs are just those that the model finds by trying every two causes, each once. So pairs that would give the same readings are listed together.
 - Nothing is reported while nothing leaks and every instrument is within its tolerance, even at its very edge.
 - If there's a single fault, in one direction, and it's reported, then its real cause is listed. The part of it that silence didn't hide is from `at_least` to `at_most`.
+- If there are two faults, each in one direction, and two or more findings, then the real pair is listed. The part of each that silence didn't hide is in its range.
 - If there are only leaks, however many, each finding lists a leak.
 - A size's range is no wider than the readings make it. For a meter that had different pools at both its ends at different times, that's only tested on examples.
 - The same causes are found and ranked, whatever unit the readings are in.
-- After a restart, the diagnosis is that of a new monitor.
+- After a restart, the diagnosis is that of a new monitor with the same opening levels.
 
-Nothing is proved about the flow solver, the tolerances or the sizes, or that a diagnosis finishes. Indexes and sums that aren't proved safe are checked at run time.
+Nothing is proved about the flow solver, the search for pairs, the tolerances or the sizes, or that a diagnosis finishes. Indexes and sums that aren't proved safe are checked at run time.
 
 ## Speed
 bench/main.stet times a grid of zones.
@@ -100,3 +118,5 @@ bench/main.stet times a grid of zones.
 | 10,000 | 100 | 20 | 1% | 13 ms | 7 s | 340 MB |
 
 A diagnosis takes longer the more findings it has, and the more causes fit each of them. Tolerances that are too tight give a finding for nearly every zone, so they're as slow as the row with 2,000 leaks.
+
+Looking for pairs adds little to those times, but each pair that fits takes time to list. So there's a limit, of 20 million divided by the number of totals in the windows that don't add up, and never less than 100. A window has a total for each meter and two for each store, and more if silence has put them between different pools at different times. A pair counts once, however many causes are on its sides. For instance, 200 meters that were read once allow 100,000 pairs, and 2,000 meters that are out in each of 8 windows allow 1,250. Listing nearly as many as the limit took from 5 to 25 s, and finding that there were too many took up to 12 s. bench/pairs.stet times both.

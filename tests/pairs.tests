@@ -148,3 +148,21 @@ test "a fault that silence hides in the pair's window has a size with no upper e
     "a leak in z or the gauge of z drifting down, exactly 100; meter xy reading low, at least 0"
   )
 }
+
+test "the largest readings give a pair its exact sizes" {
+  var monitor = Monitor(chain(Tolerance {}))
+  most = Int.max_value()
+  for _ in 0..3 {
+    monitor.record([("in", most), ("ab", Int.min_value()), ("bc", 0), ("out", most)])
+  }
+
+  expect described(monitor) == [
+    "meter ab reading low, exactly 55340232221128654845; meter bc reading low, exactly 27670116110564327421",
+  ]
+}
+
+test "the pairs' order doesn't depend on the order of the readings" {
+  var monitor = Monitor(chain(within_5))
+  monitor.record([("out", 100), ("bc", 60), ("ab", 200), ("in", 200)])
+  expect pairs(monitor) == pairs(chain_after(200, 200, 60, 100))
+}

@@ -13,6 +13,9 @@ None.
 7. A restart that's refused changes nothing.
 8. If just two things are wrong, each always in the same direction, and there are two or more findings, then the real pair is listed, unless the answer says that there were too many. The part of each that silence didn't hide has a size in its range.
 9. Pairs that my meters can't tell apart are always reported together.
+10. A missed register reading loses no flow and invents none. If nothing else is missing, and every register was read at the opening and in the latest interval, then each zone's imbalance is what it would have been with none missed, within the limits on rollover and stretch.
+11. A register that's always read gives the same answers as an ordinary meter that's given the differences.
+12. Rules 1 to 9 hold with registers too. A register is within its tolerance if each of its stretches is.
 
 ## Other rules that a user would notice
 - Only whole numbers are taken, so a user with fractions picks a smaller unit.
@@ -21,7 +24,7 @@ None.
 - An unmetered inflow is a cause too, since otherwise good meters would be blamed for a zone that gains.
 - Zones and meters share one set of names, in which "outside" is taken. A meter can't have the same zone at both ends.
 - A percentage is from 0 to 100, with up to four places. Tolerances are added up and judged exactly, so the unit that you choose changes no cause or ranking. The `tolerance` that a balance shows is rounded down.
-- A store with no opening level is balanced from its first reading on. A meter can't be given an opening level.
+- A store with no opening level is balanced from its first reading on. An ordinary meter can't be given an opening level.
 - Pools are listed in the order of their zones' names. Findings have the largest first.
 - A pool's `intervals` is the most that any one of its zones spent in it.
 - "High" and "low" go by a meter's own direction, so one that overstates a backward flow reads low.
@@ -31,5 +34,7 @@ None.
 - A pair's sizes cover the window in which the less clear of its faults shows best, and the shortest if several tie. If no window shows both, it's the longer of the two in which each shows best, so one size can start at 0. If silence hid a fault all through that window, its size is "at least 0".
 - Opposite causes can be a pair, such as one meter reading high and also low. Their sizes have no upper end, since they can cancel out.
 - A fault that has ended is reported until the tolerances cover it in each window that has it, or until `restart()`. The shortest such window can be up to three times as long as the time since the fault began.
-- A restart drops the intervals of a store that's still waiting for its level.
-- A store that a restart doesn't name keeps its last level, even if that was missing.
+- A restart drops the intervals of a store that's still waiting for its level, and of a register that's still waiting for its reading.
+- A store or a register that a restart doesn't name keeps its reading from the last interval, even if that was missing. If there's been no interval since the opening, it keeps its opening one.
+- The longest stretch is 1,000 intervals, and isn't a caller's option.
+- A stretch that a register is silent through adds nothing to any tolerance.

@@ -7,7 +7,7 @@ import ./src/books
 import ./src/diagnosis
 import ./src/estimate
 import ./src/history { History }
-import ./src/ledger { Ledger }
+import ./src/ledger { Interval, Ledger, Stretch }
 import ./src/network {
   are_amounts_given, are_levels_given, are_levels_revised, arrange, arrange_levels, revise_levels,
 }
@@ -60,14 +60,20 @@ pub fn Monitor.record(edit self, readings: [Reading]) fails Problem {
   // The ledgers get just the caller's readings, so one that's missing is still missing there.
   claim before Ledger.record(_, watched, arranged) {
     identical(watched, old @network)
-      and are_amounts_given(arranged.amounts, watched, readings)
+      and are_amounts_given(
+        arranged.stretches.map(each => Int.of(try each?.amount)),
+        watched,
+        readings,
+      )
       and are_levels_given(arranged.levels, watched, readings)
   }
 
   claim if succeeds { History.record.calls.size == 1 }
   claim if succeeds { are_levels_given(@history.levels, @network, readings) }
 
-  @history.record(@network, arrange(@network, readings))
+  arranged = arrange(@network, readings)
+  stretches = arranged.amounts.map(each => each.map(amount => Stretch { amount, intervals: 1 }))
+  @history.record(@network, Interval { stretches, levels: arranged.levels })
 }
 
 // Forgets every interval, as after a repair. A store that's named opens at the level that it's

@@ -5,8 +5,8 @@
 // ones show a slow leak that a store's gauge hides from day to day.
 
 import ./books { Books }
-import ./ledger { Ledger }
-import ./network { Network, Readings }
+import ./ledger { Interval, Ledger }
+import ./network { Network }
 
 // The ledgers have the oldest first. That one covers every interval, and `levels` are the latest.
 pub type History { ledgers: List<Ledger>, pub readonly levels: List<Int?> }
@@ -19,7 +19,7 @@ pub fn History.new(take levels: List<Int?>) -> History {
   History { ledgers: [Ledger(levels)], levels }
 }
 
-pub fn History.record(edit self, network: Network, readings: Readings) {
+pub fn History.record(edit self, network: Network, readings: Interval) {
   claim Ledger.record.calls.size == @ledgers.size
   claim @levels == readings.levels
 

@@ -1,14 +1,23 @@
 // Accumulates readings into accounts, pooling zones while the reading between them is missing.
 //
 // A meter's reading lies between two zones in one interval. A store's level lies between two
-// intervals of one zone, so a missing level pools those intervals in just the same way.
+// intervals of one zone, so a missing level pools those intervals in just the same way. So does an
+// amount that was measured over several intervals, for the zone at each of its ends.
 
 import graph { UnionFind }
 import ./books { Books, Pool, Transfer, million }
-import ./network { Network, Readings, Tolerance }
+import ./network { Network, Tolerance }
 
-// A pool that has a store with no level waits for that store's next level. Then it's settled into
-// the account for its zones.
+// What passed a meter in one or more intervals in a row.
+pub data Stretch { amount: i128, intervals: Size } where intervals > 0
+
+// The stretch that each meter begins in an interval, if any, and each store's level at its end. A
+// meter is silent in an interval unless the ledger has seen a stretch begin that covers it. So a
+// ledger that was opened partway through a stretch doesn't use it.
+pub data Interval { stretches: List<Stretch?>, levels: List<Int?> }
+
+// A pool waits while it has a store with no level, or an end of a stretch that isn't over. Then
+// it's settled into the account for its zones.
 type Place = settled(account: Size) | waiting(index: Size)
 
 const outside = Place.settled(0)
@@ -25,6 +34,9 @@ data Tallies { settled: Map<Route, Tally> = Map(), held: Map<Route, Tally> = Map
 // A store's last level, and the place that the store was in then.
 data Stock { place: Place, level: Int? }
 
+// A stretch that isn't over: how many intervals it has left, and the places that its ends were in.
+data Span { left: Size, from: Place, to: Place }
+
 // Its size depends on how many different pools there have been, and not on how many intervals.
 pub type Ledger {
   pub readonly intervals: Int = 0,
@@ -33,6 +45,7 @@ pub type Ledger {
   waiting: List<Pool> = [],
   tallies: Tallies = Tallies {},
   stocks: List<Stock>,
+  spans: Map<Size, Span> = Map(),
 }
   // A store isn't balanced while its level is missing.
   claim every stock in @stocks {
@@ -49,7 +62,7 @@ pub fn Ledger.new(levels: [Int?]) -> Ledger {
   Ledger { stocks: levels.map(level => Stock { place: outside, level }) }
 }
 
-pub fn Ledger.record(edit self, network: Network, readings: Readings) {
+pub fn Ledger.record(edit self, network: Network, readings: Interval) {
   // The pools are formed from these readings, and from the levels that the last interval left.
   claim Ledger.assign_places.calls.size == 1
   claim before Ledger.assign_places(ledger, watched, pooled) {
@@ -62,10 +75,16 @@ pub fn Ledger.record(edit self, network: Network, readings: Readings) {
   moves = places[network.zones.size..]
   @tallies.move_held(moves)
 
+  @spans.retain((_, span) => span.left > 1)
+  for _, edit span in @spans {
+    span = Span { left: span.left - 1, from: span.from.moved(moves), to: span.to.moved(moves) }
+  }
+
   for index, meter in network.meters {
-    amount = readings.amounts[index] else continue
-    route = Route { meter: index, from: places[meter.from], to: places[meter.to] }
-    @tallies.post(route, Tally.of(amount, meter.tolerance))
+    Stretch { amount, intervals } = readings.stretches[index] else continue
+    (from, to) = (places[meter.from], places[meter.to])
+    @tallies.post(Route { meter: index, from, to }, Tally.of(amount, meter.tolerance, intervals))
+    if intervals > 1 { @spans[index] = Span { left: intervals - 1, from, to } }
   }
 
   for index, store in network.stores {
@@ -104,8 +123,8 @@ pub fn Ledger.books(self, network: Network) -> Books {
 
 // Forms this interval's pools. Returns the place of each zone, and after those, the new place of
 // each pool that was waiting.
-fn Ledger.assign_places(edit self, network: Network, readings: Readings) -> List<Place> {
-  require readings.amounts.size == network.meters.size
+fn Ledger.assign_places(edit self, network: Network, readings: Interval) -> List<Place> {
+  require readings.stretches.size == network.meters.size
   require readings.levels.size == network.stores.size, @stocks.size == network.stores.size
   require every stock in @stocks {
     if stock.place is :waiting(index) { index < @waiting.size }
@@ -115,7 +134,9 @@ fn Ledger.assign_places(edit self, network: Network, readings: Readings) -> List
 
   // No balance needs a reading that's missing. A silent meter has both its ends in one place,
   claim every index, meter in network.meters {
-    if readings.amounts[index] is none { result[meter.from] == result[meter.to] }
+    if readings.stretches[index] is none and not (old @spans).has(index) {
+      result[meter.from] == result[meter.to]
+    }
   }
 
   // a store with no closing level isn't settled,
@@ -134,20 +155,15 @@ fn Ledger.assign_places(edit self, network: Network, readings: Readings) -> List
   }
 
   zone_count = network.zones.size
-  labels = pool_labels(zone_count + @waiting.size, missing_links(network, readings, @stocks))
+  links = missing_links(network, readings, @stocks, @spans)
+  labels = pool_labels(zone_count + @waiting.size, links)
 
   var pools = List<Pool>.filled(labels.size, Map())
   for zone in 1..zone_count { pools[labels[zone]].increment(zone) }
   for index, pool in @waiting { add_intervals(edit pools[labels[zone_count + index]], pool) }
 
   var must_wait = List.filled(labels.size, false)
-  for index, store in network.stores {
-    invariant every i in 0..index {
-      if readings.levels[i] is none { must_wait[labels[network.stores[i].zone]] }
-    }
-
-    if readings.levels[index] is none { must_wait[labels[store.zone]] = true }
-  }
+  for zone in unfinished_zones(network, readings, @spans) { must_wait[labels[zone]] = true }
 
   // Label 0 is skipped, since those zones are joined to the outside.
   var places = List.filled(labels.size, outside)
@@ -169,11 +185,18 @@ fn Ledger.assign_places(edit self, network: Network, readings: Readings) -> List
 }
 
 // The two sides of each reading that's missing, with the waiting pools numbered after the zones.
-fn missing_links(network: Network, readings: Readings, stocks: [Stock]) -> List<(Size, Size)> {
-  require readings.amounts.size == network.meters.size, stocks.size == network.stores.size
+fn missing_links(
+  network: Network,
+  readings: Interval,
+  stocks: [Stock],
+  spans: Map<Size, Span>,
+) -> List<(Size, Size)> {
+  require readings.stretches.size == network.meters.size, stocks.size == network.stores.size
 
   claim every index, meter in network.meters {
-    if readings.amounts[index] is none { result.has((meter.from, meter.to)) }
+    if readings.stretches[index] is none and not spans.has(index) {
+      result.has((meter.from, meter.to))
+    }
   }
 
   claim every index, stock in stocks {
@@ -184,7 +207,14 @@ fn missing_links(network: Network, readings: Readings, stocks: [Stock]) -> List<
 
   var links = List<(Size, Size)>()
   for index, meter in network.meters {
-    if readings.amounts[index] is none { links.push((meter.from, meter.to)) }
+    if readings.stretches[index] is none and not spans.has(index) {
+      links.push((meter.from, meter.to))
+    }
+  }
+
+  for index, span in spans {
+    links.push((span.from.number(network.zones.size), network.meters[index].from))
+    links.push((span.to.number(network.zones.size), network.meters[index].to))
   }
 
   for index, stock in stocks {
@@ -193,6 +223,21 @@ fn missing_links(network: Network, readings: Readings, stocks: [Stock]) -> List<
   }
 
   links
+}
+
+// The zones that can't be balanced without the next interval.
+fn unfinished_zones(network: Network, readings: Interval, spans: Map<Size, Span>) -> List<Size> {
+  var zones = List<Size>()
+  for index, store in network.stores {
+    if readings.levels[index] is none { zones.push(store.zone) }
+  }
+
+  for index, meter in network.meters {
+    left = readings.stretches[index]?.intervals else spans.get(index)?.left else 0
+    if left > 1 { zones.extend([meter.from, meter.to]) }
+  }
+
+  zones
 }
 
 // Labels each number with the smallest one that it's linked to, directly or through others. With
@@ -227,7 +272,7 @@ fn add_intervals(edit total: Pool, pool: Pool) {
   for zone, intervals in pool { total.get_or_insert(zone, 0) += intervals }
 }
 
-// The number, among those that are linked, of the place that a store with no level was in.
+// The number, among those that are linked, of the place that an unfinished zone was in.
 fn Place.number(self, zone_count: Size) -> Size {
   if self is :waiting(index) { zone_count + index } else { 0 }
 }
@@ -259,8 +304,8 @@ fn Tallies.move_held(edit self, moves: [Place]) {
   }
 }
 
-fn Tally.of(reading: Int, tolerance: Tolerance) -> Tally {
+fn Tally.of(amount: i128, tolerance: Tolerance, intervals: Size = 1) -> Tally {
   // A Percent has four places, so its units are millionths.
-  proportional = i128(reading).abs() * tolerance.percent.units
-  Tally { amount: reading, millionths: i128(tolerance.units) * million + proportional }
+  proportional = amount.abs() * tolerance.percent.units
+  Tally { amount, millionths: i128(tolerance.units) * intervals * million + proportional }
 }

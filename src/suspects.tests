@@ -1,5 +1,5 @@
-import ./ledger { Ledger }
-import ./network { Readings, Tolerance, outside }
+import ./ledger { Interval, Ledger, Stretch }
+import ./network { Tolerance, outside }
 
 // The causes that are judged as one with `cause`, after intervals with these amounts.
 fn lookalikes(cause: Cause, history: [List<Int?>]) -> List<Cause> {
@@ -12,7 +12,11 @@ fn lookalikes(cause: Cause, history: [List<Int?>]) -> List<Cause> {
   network.add_meter("use", "town", outside, Tolerance {})
 
   var ledger = Ledger([0])
-  for amounts in history { ledger.record(network, Readings { amounts, levels: [0] }) }
+  for amounts in history {
+    stretches = amounts.map(each => each.map(amount => Stretch { amount, intervals: 1 }))
+    ledger.record(network, Interval { stretches, levels: [0] })
+  }
+
   all = suspects(network, [ledger.books(network)])
   [suspect] = all.filter(each => each.causes.has(cause)) else panic("a cause has one suspect")
   suspect.causes

@@ -3,11 +3,11 @@
 
 pub module
 
+import ./src/backlog { Backlog }
 import ./src/books
 import ./src/diagnosis
 import ./src/estimate
 import ./src/history { History }
-import ./src/ledger { Interval, Ledger, Stretch }
 import ./src/network {
   are_amounts_given, are_levels_given, are_levels_revised, arrange, arrange_levels, revise_levels,
 }
@@ -35,7 +35,8 @@ pub type Finding = diagnosis.Finding
 pub type Pair = pairs.Pair
 pub type Pairs = pairs.Pairs
 
-pub type Monitor { network: Network, history: History }
+// Each interval goes through the backlog, and then into the history.
+pub type Monitor { network: Network, backlog: Backlog, history: History }
 
 // Starts watching a network, given its stores' levels before the first interval. A store with no
 // opening level is balanced from its first reading on.
@@ -47,33 +48,29 @@ pub fn Monitor.new(take watched: Network, opening_levels: [Reading] = []) -> Mon
     are_levels_given(result.history.levels, result.network, opening_levels)
   }
 
-  history = History(arrange_levels(watched, opening_levels))
-  Monitor { network: watched, history }
+  levels = arrange_levels(watched, opening_levels)
+  Monitor { backlog: Backlog(watched, levels), history: History(levels), network: watched }
 }
 
-// Records one interval: the amount that passed each meter during it, and each store's level at its
-// end. A reading that's none, or isn't in the list, is missing.
+// Records one interval: the amount that passed each ordinary meter during it, and each register's
+// total and each store's level at its end. A reading that's none, or isn't in the list, is missing.
 pub fn Monitor.record(edit self, readings: [Reading]) fails Problem {
   claim succeeds == (old @network).can_read(readings)
   claim if fails { identical(self, old self) }
 
-  // The ledgers get just the caller's readings, so one that's missing is still missing there.
-  claim before Ledger.record(_, watched, arranged) {
+  // The backlog gets just the caller's readings, so one that's missing is still missing there.
+  claim before Backlog.add(_, watched, arranged) {
     identical(watched, old @network)
-      and are_amounts_given(
-        arranged.stretches.map(each => Int.of(try each?.amount)),
-        watched,
-        readings,
-      )
+      and are_amounts_given(arranged.amounts, watched, readings)
       and are_levels_given(arranged.levels, watched, readings)
   }
 
-  claim if succeeds { History.record.calls.size == 1 }
-  claim if succeeds { are_levels_given(@history.levels, @network, readings) }
+  claim if succeeds { Backlog.add.calls.size == 1 }
+  claim if succeeds { are_levels_given(@backlog.latest.levels, @network, readings) }
 
-  arranged = arrange(@network, readings)
-  stretches = arranged.amounts.map(each => each.map(amount => Stretch { amount, intervals: 1 }))
-  @history.record(@network, Interval { stretches, levels: arranged.levels })
+  for interval in @backlog.add(@network, arrange(@network, readings)) {
+    @history.record(@network, interval)
+  }
 }
 
 // Forgets every interval, as after a repair. A store that's named opens at the level that it's
@@ -84,10 +81,12 @@ pub fn Monitor.restart(edit self, new_levels: [Reading] = []) fails Problem {
       and new_levels.all(level => (old @network).has_store(level.0)))
   claim if fails { identical(self, old self) }
   claim if succeeds {
-    are_levels_revised(@history.levels, old @history.levels, @network, new_levels)
+    are_levels_revised(@history.levels, old @backlog.latest.levels, @network, new_levels)
   }
 
-  @history = History(revise_levels(@network, @history.levels, new_levels))
+  levels = revise_levels(@network, @backlog.latest.levels, new_levels)
+  @backlog = Backlog(@network, levels)
+  @history = History(levels)
 }
 
 // The running balances over every interval since the monitor was started or restarted.
@@ -95,18 +94,20 @@ pub fn Monitor.balances(self) -> Balances {
   // The zones' imbalances add up exactly to that of the whole network.
   claim result.pools.sum(pool => books.missing(pool.balance)) == books.missing(result.whole)
 
-  @history.books(@network).balances(@network)
+  @history.books(@network, @backlog.intervals).balances(@network)
 }
 
 // Says what's wrong, if the totals over some window can't be put down to the instruments'
 // tolerances.
 pub fn Monitor.diagnose(self) -> Diagnosis {
   // Explanations that the meters can't tell apart are reported together.
-  claim diagnosis.keeps_lookalikes_together(result.findings, @network, @history.windows(@network))
-  claim diagnosis.pairs_keep_lookalikes_together(result.pairs, @network, @history.windows(@network))
+  claim diagnosis.keeps_lookalikes_together(result.findings, @network, @windows())
+  claim diagnosis.pairs_keep_lookalikes_together(result.pairs, @network, @windows())
 
   // Pairs are only for readings that no one cause explains.
   claim if result.findings.size < 2 { result.pairs is :listed(listed) and listed.is_empty() }
 
-  diagnosis.diagnose(@network, @history.windows(@network))
+  diagnosis.diagnose(@network, @windows())
 }
+
+fn Monitor.windows(self) -> List<books.Books> { @history.windows(@network, @backlog.intervals) }

@@ -40,10 +40,22 @@ fn is_due_to_close(recorded: Int, age: Int) -> Bool {
   start > 0 and age == 2 * (start & -start)
 }
 
-// The books of every interval that was recorded.
-pub fn History.books(self, network: Network) -> Books { @ledgers[0].books(network) }
+// The books of every interval that was recorded, and of some later ones that may yet change.
+pub fn History.books(self, network: Network, later: [Interval]) -> Books {
+  if later.is_empty() { return @ledgers[0].books(network) }
+  var ledger = copy @ledgers[0]
+  for interval in later { ledger.record(network, interval) }
+  ledger.books(network)
+}
 
-// The books of each window, with the shortest first.
-pub fn History.windows(self, network: Network) -> List<Books> {
+// The books of each window, with the shortest first, if the later intervals were recorded too.
+pub fn History.windows(self, network: Network, later: [Interval] = []) -> List<Books> {
+  if later.is_empty() { return @recorded_windows(network) }
+  var history = copy self
+  for interval in later { history.record(network, interval) }
+  history.recorded_windows(network)
+}
+
+fn History.recorded_windows(self, network: Network) -> List<Books> {
   @ledgers.map(ledger => ledger.books(network)).reversed()
 }

@@ -32,8 +32,11 @@ Problem is Shown {
   }
 }
 
+// An ordinary meter shows what passed in the interval, and a register shows its running total.
+internal type Kind = ordinary | register
+
 // Zones are known by their position in Network.zones.
-internal data Meter { name: Text, from: Size, to: Size, tolerance: Tolerance }
+internal data Meter { name: Text, from: Size, to: Size, tolerance: Tolerance, kind: Kind }
 internal data Store { zone: Size, tolerance: Tolerance }
 
 type Part = junction(zone: Size) | store(zone: Size, index: Size) | meter(index: Size)
@@ -66,7 +69,8 @@ pub type Network {
     store.zone < @zones.size and @parts.get(@zones[store.zone]) == :store(store.zone, index)
   }
 
-// One interval's readings, in the order of the network's meters and stores.
+// One interval's readings, in the order of the network's meters and stores. A register's amount is
+// its running total.
 pub data Readings { amounts: List<Int?>, levels: List<Int?> }
 
 pub fn Network.new() -> Network {
@@ -92,7 +96,19 @@ pub fn Network.add_store(edit self, name: Str, tolerance: Tolerance) fails Probl
 // when the flow runs backward.
 pub fn Network.add_meter(edit self, name: Str, from: Str, to: Str, tolerance: Tolerance)
     fails Problem {
-  meter = Meter { name, from: @zone_named(from), to: @zone_named(to), tolerance }
+  @connect(name, from, to, tolerance, :ordinary)
+}
+
+// Adds a meter whose reading is its running total at the end of the interval. What passed while it
+// wasn't read is counted at its next reading. The tolerance's units are for each interval.
+pub fn Network.add_register(edit self, name: Str, from: Str, to: Str, tolerance: Tolerance)
+    fails Problem {
+  @connect(name, from, to, tolerance, :register)
+}
+
+fn Network.connect(edit self, name: Str, from: Str, to: Str, tolerance: Tolerance, kind: Kind)
+    fails Problem {
+  meter = Meter { name, from: @zone_named(from), to: @zone_named(to), tolerance, kind }
   if meter.from == meter.to { fail :meter_goes_nowhere(name) }
   add_name(edit @parts, name, :meter(@meters.size))
   @meters.push(meter)

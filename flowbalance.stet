@@ -9,7 +9,7 @@ import ./src/diagnosis
 import ./src/estimate
 import ./src/history { History }
 import ./src/network {
-  are_amounts_given, are_levels_given, are_levels_revised, arrange, arrange_levels, revise_levels,
+  are_amounts_given, are_levels_given, are_revised, arrange, arrange_opening, revise,
 }
 import ./src/pairs
 import ./src/suspects
@@ -38,18 +38,18 @@ pub type Pairs = pairs.Pairs
 // Each interval goes through the backlog, and then into the history.
 pub type Monitor { network: Network, backlog: Backlog, history: History }
 
-// Starts watching a network, given its stores' levels before the first interval. A store with no
-// opening level is balanced from its first reading on.
+// Starts watching a network, given its stores' levels and its registers' totals before the first
+// interval. One that has no opening reading counts from its first reading on.
 pub fn Monitor.new(take watched: Network, opening_levels: [Reading] = []) -> Monitor fails Problem {
-  claim succeeds
-    == (watched.can_read(opening_levels)
-      and opening_levels.all(level => watched.has_store(level.0)))
+  claim succeeds == watched.can_open_on(opening_levels)
   claim if succeeds {
     are_levels_given(result.history.levels, result.network, opening_levels)
+      and are_levels_given(result.backlog.latest.levels, result.network, opening_levels)
+      and are_amounts_given(result.backlog.latest.amounts, result.network, opening_levels)
   }
 
-  levels = arrange_levels(watched, opening_levels)
-  Monitor { backlog: Backlog(watched, levels), history: History(levels), network: watched }
+  opening = arrange_opening(watched, opening_levels)
+  Monitor { history: History(opening.levels), backlog: Backlog(watched, opening), network: watched }
 }
 
 // Records one interval: the amount that passed each ordinary meter during it, and each register's
@@ -66,6 +66,10 @@ pub fn Monitor.record(edit self, readings: [Reading]) fails Problem {
   }
 
   claim if succeeds { Backlog.add.calls.size == 1 }
+  claim if succeeds {
+    are_amounts_given(@backlog.latest.amounts, @network, readings)
+  }
+
   claim if succeeds { are_levels_given(@backlog.latest.levels, @network, readings) }
 
   for interval in @backlog.add(@network, arrange(@network, readings)) {
@@ -73,20 +77,19 @@ pub fn Monitor.record(edit self, readings: [Reading]) fails Problem {
   }
 }
 
-// Forgets every interval, as after a repair. A store that's named opens at the level that it's
-// given, or with no level if that's none. The others open at their latest levels.
+// Forgets every interval, as after a repair. A store or a register that's named opens at the
+// reading that it's given, or with none. The others open at their readings in the last interval.
 pub fn Monitor.restart(edit self, new_levels: [Reading] = []) fails Problem {
-  claim succeeds
-    == ((old @network).can_read(new_levels)
-      and new_levels.all(level => (old @network).has_store(level.0)))
+  claim succeeds == (old @network).can_open_on(new_levels)
   claim if fails { identical(self, old self) }
   claim if succeeds {
-    are_levels_revised(@history.levels, old @backlog.latest.levels, @network, new_levels)
+    are_revised(@backlog.latest, old @backlog.latest, @network, new_levels)
+      and @history.levels == @backlog.latest.levels
   }
 
-  levels = revise_levels(@network, @backlog.latest.levels, new_levels)
-  @backlog = Backlog(@network, levels)
-  @history = History(levels)
+  opening = revise(@network, @backlog.latest, new_levels)
+  @history = History(opening.levels)
+  @backlog = Backlog(@network, opening)
 }
 
 // The running balances over every interval since the monitor was started or restarted.

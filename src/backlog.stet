@@ -18,9 +18,13 @@ pub type Backlog {
   marks: List<Mark?>,
 }
 
-pub fn Backlog.new(network: Network, take levels: List<Int?>) -> Backlog {
-  amounts = List<Int?>.filled(network.meters.size, none)
-  Backlog { intervals: [], latest: Readings { amounts, levels }, marks: amounts.map(_ => none) }
+pub fn Backlog.new(network: Network, take opening: Readings) -> Backlog {
+  marks = List<Mark?>.filled_by(network.meters.size, index => {
+    if network.meters[index].kind is :ordinary { return none }
+    Mark { total: try opening.amounts[index], missed: 0 }
+  })
+
+  Backlog { intervals: [], latest: opening, marks }
 }
 
 // Adds an interval, and returns those that no later reading can change, with the oldest first.

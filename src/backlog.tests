@@ -14,7 +14,7 @@ fn Backlog.released_by(edit self, amounts: [Int?]) -> Size {
 }
 
 test "an interval is only held while a register's next reading could change it" {
-  var backlog = Backlog(street(), [])
+  var backlog = Backlog(street(), Readings { amounts: [none, none, none], levels: [] })
   expect backlog.released_by([none, none, none]) == 1
   expect backlog.released_by([none, 10, 10]) == 1
   expect backlog.released_by([1, none, 20]) == 0

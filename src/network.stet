@@ -156,29 +156,44 @@ pub fn arrange(network: Network, named: [Reading]) -> Readings fails Problem {
   Readings { amounts, levels }
 }
 
-// The same, for a list that should only have stores' levels.
-pub fn arrange_levels(network: Network, named: [Reading]) -> List<Int?> fails Problem {
-  claim succeeds == (network.can_read(named) and named.all(reading => network.has_store(reading.0)))
-  claim if succeeds { are_levels_given(result, network, named) }
+// The same, for a list that should only have stores' levels and registers' totals.
+pub fn arrange_opening(network: Network, named: [Reading]) -> Readings fails Problem {
+  claim succeeds == network.can_open_on(named)
+  claim if succeeds { are_amounts_given(result.amounts, network, named) }
+  claim if succeeds { are_levels_given(result.levels, network, named) }
 
   for (name, _) in named {
-    if network.parts.get(name) is some(:meter(_)) { fail :not_a_store(name) }
+    if network.parts.get(name) is some(:meter(index)) and network.meters[index].kind is :ordinary {
+      fail :not_a_store(name)
+    }
   }
 
-  arrange(network, named).levels
+  arrange(network, named)
 }
 
-// Replaces the levels of the stores that are named, and keeps the rest.
-pub fn revise_levels(network: Network, earlier: [Int?], named: [Reading]) -> List<Int?>
-    fails Problem {
-  claim succeeds == (network.can_read(named) and named.all(reading => network.has_store(reading.0)))
-  claim if succeeds { are_levels_revised(result, earlier, network, named) }
+// Replaces the readings of the stores and registers that are named, and keeps the rest.
+pub fn revise(network: Network, earlier: Readings, named: [Reading]) -> Readings fails Problem {
+  claim succeeds == network.can_open_on(named)
+  claim if succeeds { are_revised(result, earlier, network, named) }
 
-  given = arrange_levels(network, named)
+  given = arrange_opening(network, named)
   names = Set.of(named.map(reading => reading.0))
-  List.filled_by(given.size, index => {
-    if names.has(network.zones[network.stores[index].zone]) { given[index] } else { earlier[index] }
-  })
+  Readings {
+    amounts: List.filled_by(given.amounts.size, index => {
+      if names.has(network.meters[index].name) {
+        given.amounts[index]
+      } else {
+        earlier.amounts[index]
+      }
+    }),
+    levels: List.filled_by(given.levels.size, index => {
+      if names.has(network.zones[network.stores[index].zone]) {
+        given.levels[index]
+      } else {
+        earlier.levels[index]
+      }
+    }),
+  }
 }
 
 // Every reading names a meter or a store, and no two name the same one.
@@ -187,6 +202,15 @@ pub spec fn Network.can_read(self, named: [Reading]) -> Bool {
     (@has_meter(reading.0) or @has_store(reading.0))
       and every earlier in 0..at { named[earlier].0 != reading.0 }
   }
+}
+
+// Besides that, none names an ordinary meter.
+pub spec fn Network.can_open_on(self, named: [Reading]) -> Bool {
+  @can_read(named) and named.all(reading => @has_store(reading.0) or @has_register(reading.0))
+}
+
+spec fn Network.has_register(self, name: Str) -> Bool {
+  any meter in @meters { meter.name == name and meter.kind is not :ordinary }
 }
 
 pub spec fn Network.has_meter(self, name: Str) -> Bool {
@@ -208,20 +232,28 @@ pub spec fn are_levels_given(levels: [Int?], network: Network, named: [Reading])
   }
 }
 
-// Each store has the level that came with its name, or its earlier one if the name was left out.
-pub spec fn are_levels_revised(
-  levels: [Int?],
-  earlier: [Int?],
+// Each meter and store has the reading that came with its name, or else its earlier one.
+pub spec fn are_revised(
+  revised: Readings,
+  earlier: Readings,
   network: Network,
   named: [Reading],
 ) -> Bool {
-  levels.size == network.stores.size and every index, store in network.stores {
-    name = network.zones[store.zone]
-    if named.any(reading => reading.0 == name) {
-      is_given(levels[index], name, named)
-    } else {
-      index < earlier.size and levels[index] == earlier[index]
+  revised.amounts.size == network.meters.size
+    and revised.levels.size == network.stores.size
+    and (every index, meter in network.meters {
+      is_revised(revised.amounts[index], earlier.amounts, index, meter.name, named)
+    })
+    and every index, store in network.stores {
+      is_revised(revised.levels[index], earlier.levels, index, network.zones[store.zone], named)
     }
+}
+
+spec fn is_revised(value: Int?, earlier: [Int?], index: Size, name: Str, named: [Reading]) -> Bool {
+  if named.any(reading => reading.0 == name) {
+    is_given(value, name, named)
+  } else {
+    index < earlier.size and value == earlier[index]
   }
 }
 

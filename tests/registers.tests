@@ -1,6 +1,6 @@
 // Meters that show a running total. Every instrument is exact unless a test says otherwise.
 
-import flowbalance { Balance, Cause, Gap, Monitor, Network, Tolerance, outside }
+import flowbalance { Balance, Balances, Gap, Monitor, Network, Reading, Tolerance, outside }
 
 const exact = Tolerance {}
 
@@ -17,6 +17,20 @@ fn record_all(edit monitor: Monitor, intervals: [(Int?, Int?)]) {
   for (main, homes) in intervals { monitor.record([("main", main), ("homes", homes)]) }
 }
 
+// The street, after homes opened at 5,000.
+fn street_after(intervals: [(Int?, Int?)]) -> Monitor {
+  var monitor = Monitor(street(), [("homes", 5000)])
+  record_all(edit monitor, intervals)
+  monitor
+}
+
+// Each finding's intervals and explanations.
+fn findings(monitor: Monitor) -> List<Text> {
+  monitor.diagnose().findings.map(finding => {
+    "{finding.intervals}: {finding.ranking.join([]).map(each => "{each}").join("; ")}"
+  })
+}
+
 fn gap_of(intervals: Int) -> List<Gap> { [Gap { zone: "street", intervals }] }
 
 test "a register with no opening reading is silent until it's read" {
@@ -26,14 +40,157 @@ test "a register with no opening reading is silent until it's read" {
   expect monitor.balances().gaps == gap_of(1)
 }
 
+test "a register's amount is its reading less the one before" {
+  expect street_after([(100, 5090), (100, 5180)]).balances().pools.map(pool => pool.balance)
+    == [Balance { entered: 200, left: 180 }]
+}
+
 test "a register is silent since its latest reading, and counts once it's read again" {
-  var monitor = Monitor(street())
-  record_all(edit monitor, [(100, 5000), (100, none), (120, none)])
-  expect monitor.balances().gaps == gap_of(3) and monitor.diagnose().gaps == gap_of(3)
+  var monitor = street_after([(100, none), (120, none)])
+  expect monitor.balances().gaps == gap_of(2) and monitor.diagnose().gaps == gap_of(2)
+  expect findings(monitor) == []
 
   record_all(edit monitor, [(80, 5270)])
-  expect monitor.balances().whole == Balance { entered: 300, left: 270 }
-  expect monitor.diagnose().gaps == gap_of(1) and monitor.diagnose().findings.size == 1
+  expect monitor.balances().gaps == [] and monitor.diagnose().gaps == []
+  expect monitor.balances().pools.map(pool => pool.balance) == [Balance { entered: 300, left: 270 }]
+  expect findings(monitor) == [
+    "3: a leak in street, of exactly 30; meter main reading high, of exactly 30; "
+      + "meter homes reading low, of exactly 30",
+  ]
+
+  expect findings(street_after([(100, none), (120, none), (80, 5300)])) == []
+}
+
+test "a zone that's cut off in one interval of a stretch is a gap for all of them" {
+  expect street_after([(100, none), (none, none), (80, 5270)]).balances().gaps == gap_of(3)
+}
+
+// outside -in-> a -ab-> b -out-> outside, in which ab is a register that opens at 0.
+fn row_after(intervals: [(Int?, Int?, Int?)]) -> Monitor {
+  var network = Network()
+  for name in ["a", "b"] { network.add_junction(name) }
+  network.add_meter("in", outside, "a", exact)
+  network.add_register("ab", "a", "b", exact)
+  network.add_meter("out", "b", outside, exact)
+  var monitor = Monitor(network, [("ab", 0)])
+  for (first, ab, last) in intervals { monitor.record([("in", first), ("ab", ab), ("out", last)]) }
+  monitor
+}
+
+// Each pool's zones, imbalance and intervals, and then each gap.
+fn summary(monitor: Monitor) -> Text {
+  Balances { pools, gaps, .. } = monitor.balances()
+  balanced =
+    pools.map(pool => "{pool.zones.join("+")} {pool.balance.imbalance()} in {pool.intervals}")
+  (balanced + gaps.map(gap => "{gap.zone} gap of {gap.intervals}")).join(", ")
+}
+
+test "a register pools its zones only until it's read again" {
+  expect summary(row_after([(100, none, 70)])) == "a+b 30 in 1"
+  monitor = row_after([(100, none, 70), (100, 200, 70)])
+  expect summary(monitor) == "a 0 in 2, b 60 in 2"
+  expect findings(monitor)
+    == ["2: a leak in b, of exactly 60; meter out reading low, of exactly 60"]
+}
+
+test "a gap at one end of a stretch doesn't spread to the other" {
+  expect summary(row_after([(none, none, 70), (100, 200, 70)])) == "b 60 in 2, a gap of 2"
+}
+
+test "a register that's still silent doesn't tie its intervals together" {
+  expect summary(row_after([(none, none, 70), (100, none, 70)]))
+    == "a+b 30 in 1, a gap of 1, b gap of 1"
+}
+
+test "stretches that overlap at a zone are balanced together" {
+  var network = street()
+  network.add_register("shops", "street", outside, exact)
+  var monitor = Monitor(network, [("homes", 5000), ("shops", 0)])
+  monitor.record([("main", 100), ("homes", 5060)])
+  monitor.record([("main", 100), ("shops", 60)])
+  monitor.record([("main", 100), ("homes", 5180)])
+  expect summary(monitor) == "street gap of 3"
+
+  monitor.record([("main", 100), ("homes", 5240), ("shops", 120)])
+  expect summary(monitor) == "street 40 in 4"
+}
+
+test "a stretch's tolerance is its units for each interval, plus its percent of the amount" {
+  for (reading, imbalance, count) in [(5292, 8, 0), (5291, 9, 1)] {
+    var monitor = Monitor(street(Tolerance { units: 2, percent: 1 }), [("homes", 5000)])
+    record_all(edit monitor, [(100, none), (100, none), (100, reading)])
+    [pool] = monitor.balances().pools else panic("there's one pool")
+    expect pool.balance.imbalance() == imbalance and pool.balance.tolerance == 8
+    expect findings(monitor).size == count
+  }
+}
+
+test "a window doesn't use a stretch that began before it" {
+  // The last interval alone would be out in the first if it had half the stretch, and in the second
+  // if it had all of it.
+  expect findings(street_after([(0, none), (100, 5100)])) == []
+  expect findings(street_after([(50, none), (50, 5100)])) == []
+}
+
+test "a restart keeps a register's reading from the last interval, unless it's named" {
+  var kept = street_after([(100, 5090)]), named = copy kept
+  kept.restart()
+  record_all(edit kept, [(100, 5190)])
+  expect summary(kept) == "street 0 in 1"
+
+  named.restart([("homes", 0)])
+  record_all(edit named, [(100, 100)])
+  expect summary(named) == "street 0 in 1"
+}
+
+test "a register that's missing at a restart has no opening reading" {
+  var monitors = [street_after([(100, none)]), street_after([(100, 5090)])]
+  monitors[0].restart()
+  monitors[1].restart([("homes", none)])
+  for edit monitor in monitors {
+    record_all(edit monitor, [(100, 5200)])
+    expect summary(monitor) == "street gap of 1" and findings(monitor) == []
+  }
+}
+
+test "a restart before any interval keeps the opening reading" {
+  var monitor = street_after([])
+  monitor.restart()
+  record_all(edit monitor, [(100, 5100)])
+  expect summary(monitor) == "street 0 in 1"
+}
+
+test "an ordinary meter is still refused at an opening or a restart" {
+  expect Monitor(street(), [("main", 0)]) fails :not_a_store("main")
+  var monitor = street_after([(100, none)])
+  expect monitor.restart([("homes", 0), ("main", 0)]) fails :not_a_store("main")
+  record_all(edit monitor, [(100, 5190)])
+  expect summary(monitor) == "street 10 in 2"
+}
+
+test "a street of 200 homes is checked, though most intervals miss a reading" {
+  names = List.filled_by(200, index => "home {index + 1}")
+  var network = Network()
+  network.add_junction("street")
+  network.add_meter("main", outside, "street", exact)
+  for name in names { network.add_register(name, "street", outside, exact) }
+
+  var monitor = Monitor(network, names.map(name => (name[..], some(0))))
+  for n in 1..=170 {
+    var readings: List<Reading> = [("main", 2050)]
+    for index, name in names {
+      if index + 1 != n or n % 24 == 0 { readings.push((name, 10 * n)) }
+    }
+
+    monitor.record(readings)
+    if n is 168 | 170 {
+      expect summary(monitor)
+        == if n == 168 { "street 8400 in 168" } else { "street 8400 in 168, street gap of 2" }
+
+      [finding] = monitor.diagnose().findings else panic("there's one finding")
+      expect finding.ranking[0].any(each => each.cause == :leak("street"))
+    }
+  }
 }
 
 test "any whole number is a reading, and a total that falls is a backward flow" {

@@ -5,7 +5,7 @@
 // undo that when the reading comes, so it's only given an interval once that can't happen.
 
 import ./ledger { Interval, Stretch }
-import ./network { Network, Readings }
+import ./network { Network, Readings, Rollover }
 
 // A register's latest total, and how many intervals it has missed since.
 data Mark { total: Int, missed: Size }
@@ -34,7 +34,7 @@ pub fn Backlog.add(edit self, network: Network, take readings: Readings) -> List
     reading = readings.amounts[index]
     ended = match meter.kind {
       :ordinary => reading.map(amount => Stretch { amount, intervals: 1 })
-      :register => read_register(edit @marks[index], reading)
+      :register(rollover) => read_register(edit @marks[index], reading, rollover)
     }
 
     if ended is some(stretch) {
@@ -49,12 +49,20 @@ pub fn Backlog.add(edit self, network: Network, take readings: Readings) -> List
 }
 
 // Moves a register's mark on by one interval, and returns the stretch that the reading ends.
-fn read_register(edit mark: Mark?, reading: Int?) -> Stretch? {
+fn read_register(edit mark: Mark?, reading: Int?, rollover: Rollover?) -> Stretch? {
   total = reading else {
     if edit mark is some(last) { last.missed += 1 }
     return none
   }
 
   last = try replace(edit mark, Mark { total, missed: 0 })
-  Stretch { amount: i128(total) - last.total, intervals: last.missed + 1 }
+  Stretch { amount: amount_between(last.total, total, rollover), intervals: last.missed + 1 }
+}
+
+// With a rollover, this is the shorter way round, and forward on a tie.
+fn amount_between(earlier: Int, later: Int, rollover: Rollover?) -> i128 {
+  difference = i128(later) - earlier
+  turn = i128(rollover else return difference)
+  forward = if difference < 0 { difference + turn } else { difference }
+  if 2 * forward <= turn { forward } else { forward - turn }
 }

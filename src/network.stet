@@ -18,6 +18,8 @@ pub type Problem =
   | nothing_to_read(Text)
   | read_twice(Text)
   | not_a_store(Text)
+  | rollover_too_small(Text)
+  | out_of_range(Text)
 
 Problem is Shown {
   fn text(self) -> Text {
@@ -28,12 +30,16 @@ Problem is Shown {
       :nothing_to_read(name) => "there's no meter or store named \"{name}\""
       :read_twice(name) => "there's more than one reading for \"{name}\""
       :not_a_store(name) => "\"{name}\" is a meter, so it has no level"
+      :rollover_too_small(name) => "the rollover of \"{name}\" has to be 2 or more"
+      :out_of_range(name) =>
+        "the reading for \"{name}\" has to be 0 or more, and under its rollover"
     }
   }
 }
 
 // An ordinary meter shows what passed in the interval, and a register shows its running total.
-internal type Kind = ordinary | register
+internal type Kind = ordinary | register(rollover: Rollover?)
+internal type Rollover = Int where it >= 2
 
 // Zones are known by their position in Network.zones.
 internal data Meter { name: Text, from: Size, to: Size, tolerance: Tolerance, kind: Kind }
@@ -100,10 +106,18 @@ pub fn Network.add_meter(edit self, name: Str, from: Str, to: Str, tolerance: To
 }
 
 // Adds a meter whose reading is its running total at the end of the interval. What passed while it
-// wasn't read is counted at its next reading. The tolerance's units are for each interval.
-pub fn Network.add_register(edit self, name: Str, from: Str, to: Str, tolerance: Tolerance)
-    fails Problem {
-  @connect(name, from, to, tolerance, :register)
+// wasn't read is counted at its next reading. The tolerance's units are for each interval. With
+// a rollover of 10,000, it shows 0 to 9,999 and then starts again.
+pub fn Network.add_register(
+  edit self,
+  name: Str,
+  from: Str,
+  to: Str,
+  tolerance: Tolerance,
+  rollover: Int? = none,
+) fails Problem {
+  if rollover is some(limit) and limit < 2 { fail :rollover_too_small(name) }
+  @connect(name, from, to, tolerance, :register(rollover))
 }
 
 fn Network.connect(edit self, name: Str, from: Str, to: Str, tolerance: Tolerance, kind: Kind)
@@ -147,7 +161,10 @@ pub fn arrange(network: Network, named: [Reading]) -> Readings fails Problem {
     if seen.has(name) { fail :read_twice(name) }
     seen.add(name)
     match network.parts.get(name) {
-      some(:meter(index)) => amounts[index] = value
+      some(:meter(index)) => {
+        if not network.meters[index].can_show(value) { fail :out_of_range(name) }
+        amounts[index] = value
+      }
       some(:store(_, index)) => levels[index] = value
       else => fail :nothing_to_read(name)
     }
@@ -156,7 +173,12 @@ pub fn arrange(network: Network, named: [Reading]) -> Readings fails Problem {
   Readings { amounts, levels }
 }
 
-// The same, for a list that should only have stores' levels and registers' totals.
+fn Meter.can_show(self, value: Int?) -> Bool {
+  (:register(some(rollover)), some(total)) = (@kind, value) else return true
+  0 <= total < rollover
+}
+
+// Arranges a list that should only have stores' levels and registers' totals.
 pub fn arrange_opening(network: Network, named: [Reading]) -> Readings fails Problem {
   claim succeeds == network.can_open_on(named)
   claim if succeeds { are_amounts_given(result.amounts, network, named) }
@@ -196,11 +218,21 @@ pub fn revise(network: Network, earlier: Readings, named: [Reading]) -> Readings
   }
 }
 
-// Every reading names a meter or a store, and no two name the same one.
+// Every reading names a meter or a store that could show it, and no two name the same one.
 pub spec fn Network.can_read(self, named: [Reading]) -> Bool {
   every at, reading in named {
     (@has_meter(reading.0) or @has_store(reading.0))
+      and not @is_off_the_dial(reading)
       and every earlier in 0..at { named[earlier].0 != reading.0 }
+  }
+}
+
+spec fn Network.is_off_the_dial(self, reading: Reading) -> Bool {
+  any meter in @meters {
+    meter.name == reading.0
+      and meter.kind is :register(some(rollover))
+      and reading.1 is some(total)
+      and (total < 0 or total >= rollover)
   }
 }
 

@@ -5,11 +5,11 @@ import flowbalance { Balance, Balances, Gap, Monitor, Network, Reading, Toleranc
 const exact = Tolerance {}
 
 // outside -main-> street -homes-> outside, in which homes is a register.
-fn street(homes: Tolerance = exact) -> Network {
+fn street(homes: Tolerance = exact, rollover: Int? = none) -> Network {
   var network = Network()
   network.add_junction("street")
   network.add_meter("main", outside, "street", exact)
-  network.add_register("homes", "street", outside, homes)
+  network.add_register("homes", "street", outside, homes, rollover)
   network
 }
 
@@ -205,5 +205,65 @@ test "a register is refused for the same reasons as any meter" {
   expect network.add_register("main", "street", outside, exact) fails :name_in_use("main")
   expect network.add_register("x", "lane", outside, exact) fails :unknown_zone("lane")
   expect network.add_register("x", "street", "street", exact) fails :meter_goes_nowhere("x")
+  expect network == street()
+}
+
+test "with a rollover, the amount is the shorter way round, and forward on a tie" {
+  var monitor = Monitor(street(rollover: 10_000), [("homes", 9950)])
+  for (main, homes) in [
+    (80, 30),
+    (-40, 9990),
+    (5000, 4990),
+    (-4999, 9991),
+    (5000, 4991),
+    (5000, 9991),
+  ] {
+    record_all(edit monitor, [(main, homes)])
+    expect monitor.balances().whole.imbalance() == 0 and monitor.balances().gaps == []
+  }
+}
+
+test "the smallest rollovers and the largest are followed both ways" {
+  most = Int.max_value()
+  (rollover, earlier, later, amount) = each(
+    (2, 0, 1, 1),
+    (2, 1, 0, 1),
+    (2, 1, 1, 0),
+    (3, 2, 0, 1),
+    (3, 0, 2, -1),
+    (most, most - 1, 0, 1),
+    (most, 0, most - 1, -1),
+    (most, 0, most / 2, most / 2),
+    (most, 0, most / 2 + 1, -(most / 2)),
+  )
+
+  var monitor = Monitor(street(rollover: rollover), [("homes", earlier)])
+  record_all(edit monitor, [(0, none), (0, later)])
+  expect monitor.balances().whole.left == amount
+}
+
+test "a reading that a register can't show is refused, and changes nothing" {
+  network = street(rollover: 10_000)
+  bad = each(10_000, -1)
+  expect Monitor(network, [("homes", bad)]) fails :out_of_range("homes")
+
+  var monitor = Monitor(network, [("homes", 9999)])
+  record_all(edit monitor, [(1, none)])
+  expect monitor.record([("main", 100), ("homes", bad)]) fails :out_of_range("homes")
+  expect monitor.restart([("homes", bad)]) fails :out_of_range("homes")
+  record_all(edit monitor, [(0, 0)])
+  expect summary(monitor) == "street 0 in 2"
+}
+
+test "a rollover under 2 is refused" {
+  var network = street()
+  expect network.add_register(
+    "shops",
+    "street",
+    outside,
+    exact,
+    rollover: each(1, 0, -5),
+  ) fails :rollover_too_small("shops")
+
   expect network == street()
 }

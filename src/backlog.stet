@@ -7,6 +7,10 @@
 import ./ledger { Interval, Stretch }
 import ./network { Network, Readings, Rollover }
 
+// A register is silent through a longer stretch. Otherwise one that's never read again would hold
+// back every interval from then on. README.md gives this limit.
+const longest_stretch = 1000
+
 // A register's latest total, and how many intervals it has missed since.
 data Mark { total: Int, missed: Size }
 
@@ -51,7 +55,9 @@ pub fn Backlog.add(edit self, network: Network, take readings: Readings) -> List
 // Moves a register's mark on by one interval, and returns the stretch that the reading ends.
 fn read_register(edit mark: Mark?, reading: Int?, rollover: Rollover?) -> Stretch? {
   total = reading else {
-    if edit mark is some(last) { last.missed += 1 }
+    last = try mark
+    missed = last.missed + 1
+    mark = if missed < longest_stretch { Mark { ..last, missed } } else { none }
     return none
   }
 

@@ -23,3 +23,10 @@ test "an interval is only held while a register's next reading could change it" 
   expect backlog.released_by([1, 50, 50]) == 3
   expect backlog.intervals == []
 }
+
+test "a register that's never read again doesn't make the backlog grow" {
+  var backlog = Backlog(street(), Readings { amounts: [none, 0, 0], levels: [] })
+  for _ in 0..999 { expect backlog.released_by([1, none, 0]) == 0 }
+  expect backlog.released_by([1, none, 0]) == 1000
+  expect backlog.released_by([1, none, 0]) == 1
+}

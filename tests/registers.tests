@@ -267,3 +267,19 @@ test "a rollover under 2 is refused" {
 
   expect network == street()
 }
+
+test "a stretch of 1,000 intervals counts" {
+  var monitor = street_after(List.filled(999, (100, none)))
+  expect summary(monitor) == "street gap of 999"
+  record_all(edit monitor, [(100, 104_990)])
+  expect summary(monitor) == "street 10 in 1000"
+}
+
+test "a register is silent through a longer stretch, and counts on from the reading that ends it" {
+  missed = each(1000, 1001, 2500)
+  var monitor = street_after(List.filled(missed, (100, none)))
+  record_all(edit monitor, [(100, 7)])
+  expect summary(monitor) == "street gap of {missed + 1}"
+  record_all(edit monitor, [(100, none), (100, 200)])
+  expect summary(monitor) == "street 7 in 2, street gap of {missed + 1}"
+}

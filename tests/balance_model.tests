@@ -3,7 +3,7 @@
 import flowbalance { Balances, Gap, PoolBalance }
 import random
 import ./model { Model }
-import ./world { Interval, World, random_world, zone_name }
+import ./world { Interval, World, random_world, register_shares, zone_name }
 
 fn expect_agreement(balances: Balances, world: World, history: [Interval]) {
   model = Model(world, history)
@@ -30,7 +30,8 @@ fn expect_agreement(balances: Balances, world: World, history: [Interval]) {
 
 test "the balances agree with a model that keeps every reading" (seed: Int) {
   var rng = random.new(seed)
-  world = random_world(edit rng, 1 + rng.below(5))
+  registers = each(register_shares)
+  world = random_world(edit rng, 1 + rng.below(5), registers)
   silence = [0.0, 0.1, 0.3, 0.6][rng.below(4)]
   var history: List<Interval> = [world.arbitrary_interval(edit rng, silence)]
   var monitor = world.monitor(history[0])

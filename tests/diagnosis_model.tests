@@ -4,7 +4,7 @@
 import flowbalance { Cause, Diagnosis, Estimate, Explanation, Finding, Pair }
 import random { Rng }
 import ./model { Account, Model, million, windows }
-import ./world { Interval, World, random_world }
+import ./world { Interval, World, random_world, register_shares }
 
 // A group of accounts that lost or gained more than its tolerance, and the causes that could have
 // done that. The excess is in millionths of a unit.
@@ -175,8 +175,15 @@ fn Case.expect_pairs(self, pairs: [Pair]) {
   expect Set.of(listed).size == listed.size
 }
 
-fn expect_agreement(edit rng: Rng, zones: Size, intervals: Size, silence: F64, fault_count: Size) {
-  world = random_world(edit rng, zones)
+fn expect_agreement(
+  edit rng: Rng,
+  registers: F64,
+  zones: Size,
+  intervals: Size,
+  silence: F64,
+  fault_count: Size,
+) {
+  world = random_world(edit rng, zones, registers)
   faults = List.filled_by(fault_count, _ => world.random_fault(edit rng, intervals))
   history = world.history(edit rng, intervals, silence, faults)
   monitor = world.watch(history)
@@ -192,32 +199,43 @@ fn expect_agreement(edit rng: Rng, zones: Size, intervals: Size, silence: F64, f
 
 test "a single fault's finding has just the causes that fit every window, in order" (seed: Int) {
   var rng = random.new(seed)
-  expect_agreement(edit rng, 1 + rng.below(6), 1 + rng.below(12), 0.0, 1)
+  registers = each(register_shares)
+  expect_agreement(edit rng, registers, 1 + rng.below(6), 1 + rng.below(12), 0.0, 1)
 
   // Four zones can't make more than 15 accounts, which keeps the groups few enough to try.
   for silence in [0.1, 0.3] {
-    expect_agreement(edit rng, 1 + rng.below(4), 1 + rng.below(12), silence, 1)
+    expect_agreement(edit rng, registers, 1 + rng.below(4), 1 + rng.below(12), silence, 1)
   }
 }
 
 test "several findings account for everything, and each has just the causes that fit" (seed: Int) {
   var rng = random.new(seed)
+  registers = each(register_shares)
   for silence in [0.0, 0.1, 0.3] {
-    expect_agreement(edit rng, 1 + rng.below(4), 1 + rng.below(8), silence, 2 + rng.below(2))
+    expect_agreement(
+      edit rng,
+      registers,
+      1 + rng.below(4),
+      1 + rng.below(8),
+      silence,
+      2 + rng.below(2),
+    )
   }
 }
 
 test "the pairs are just those that fit every window, each with its own sizes" (seed: Int) {
   var rng = random.new(seed)
+  registers = each(register_shares)
   for fault_count in [2, 2, 3] {
-    expect_agreement(edit rng, 3 + rng.below(4), 1 + rng.below(12), 0.0, fault_count)
-    expect_agreement(edit rng, 2 + rng.below(3), 1 + rng.below(8), 0.1, fault_count)
+    expect_agreement(edit rng, registers, 3 + rng.below(4), 1 + rng.below(12), 0.0, fault_count)
+    expect_agreement(edit rng, registers, 2 + rng.below(3), 1 + rng.below(8), 0.1, fault_count)
   }
 }
 
 test "after a restart, the diagnosis is that of a new monitor" (seed: Int) {
   var rng = random.new(seed)
-  world = random_world(edit rng, 1 + rng.below(6))
+  registers = each(register_shares)
+  world = random_world(edit rng, 1 + rng.below(6), registers)
   history = world.history(edit rng, 12, 0.1, [world.random_fault(edit rng, 12)])
   restart_at = rng.below(history.size)
   var monitor = world.watch(history[..=restart_at])
@@ -228,7 +246,8 @@ test "after a restart, the diagnosis is that of a new monitor" (seed: Int) {
 
 test "after a restart with levels, the diagnosis is that of a new monitor with those" (seed: Int) {
   var rng = random.new(seed)
-  world = random_world(edit rng, 1 + rng.below(6))
+  registers = each(register_shares)
+  world = random_world(edit rng, 1 + rng.below(6), registers)
   history = world.history(edit rng, 12, 0.1, [world.random_fault(edit rng, 12)])
   restart_at = rng.below(history.size)
   var monitor = world.watch(history[..=restart_at])

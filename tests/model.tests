@@ -1,14 +1,15 @@
 // A slow model of the balances. It keeps every reading, and uses none of the package's code.
 
 import flowbalance { Balance, Tolerance }
-import ./world { Interval, World }
+import ./world { Interval, Pipe, World }
 
 // A zone in one interval. Zone 0 in interval 0 stands for the outside at all times.
 pub data Cell { zone: Size, interval: Size }
 
 const outside = Cell { zone: 0, interval: 0 }
 
-// A reading, and the cells on its two sides. One with no pipe is a store's level.
+// A reading, and the cells on its two sides. One with no pipe is a store's level, and one with no
+// value puts the two in one pool.
 data Passage { pipe: Size?, from: Cell, to: Cell, value: Int?, tolerance: Tolerance }
 
 // The zones of a pool, in order. It's empty for the outside, and for what's pooled with that.
@@ -22,7 +23,7 @@ pub data Total { pipe: Size?, from: Account, to: Account, amount: Int, tolerance
 
 pub data Model { intervals: Size, accounts: Map<Cell, Account>, totals: List<Total> }
 
-// history[0] only gives the opening levels.
+// history[0] only gives the opening levels and totals.
 pub fn Model.new(world: World, history: [Interval]) -> Model {
   all = passages(world, history)
   var accounts = Map<Cell, Account>()
@@ -53,6 +54,11 @@ fn passages(world: World, history: [Interval]) -> List<Passage> {
   var all = List<Passage>()
   for at, interval in history {
     for pipe, amount in interval.amounts {
+      if world.pipes[pipe].is_register {
+        all += register_passages(world.pipes[pipe], pipe, at, history)
+        continue
+      }
+
       from = cell(world.pipes[pipe].from, at, history)
       to = cell(world.pipes[pipe].to, at, history)
       all.push(Passage { pipe, from, to, value: amount, tolerance: world.pipes[pipe].tolerance })
@@ -67,6 +73,41 @@ fn passages(world: World, history: [Interval]) -> List<Passage> {
   }
 
   all
+}
+
+// A register is silent in an interval unless it was read before it, and in it or after. Then the
+// zone at each end is tied to its next interval until the last, which has the whole amount. These
+// histories are too short for the limit on a stretch.
+fn register_passages(register: Pipe, pipe: Size, at: Size, history: [Interval]) -> List<Passage> {
+  Pipe { from, to, tolerance, rollover, .. } = register
+  silent = Passage {
+    pipe,
+    from: cell(from, at, history),
+    to: cell(to, at, history),
+    value: none,
+    tolerance,
+  }
+
+  totals = history.map(interval => interval.amounts[pipe])
+  start = totals[..at].find_last_where(total => total is not none) else return [silent]
+  if totals[at..].all(total => total is none) { return [silent] }
+  later = totals[at]
+    else return [from, to].map(zone => Passage {
+      ..silent,
+      from: cell(zone, at, history),
+      to: cell(zone, at + 1, history),
+    })[..]
+
+  difference = later - (totals[start] else panic("it was read then"))
+  turn = rollover else 0
+  value = [difference - turn, difference, difference + turn].min_by(way => (way.abs(), -way))
+  [
+    Passage {
+      ..silent,
+      value,
+      tolerance: Tolerance { ..tolerance, units: tolerance.units * (at - start) },
+    },
+  ]
 }
 
 fn cell(zone: Size, interval: Size, history: [Interval]) -> Cell {

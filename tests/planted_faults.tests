@@ -3,7 +3,7 @@
 import flowbalance { Cause, Diagnosis, Explanation, Finding, Pair }
 import random { Rng }
 import ./model { Model, million, windows }
-import ./world { Fault, Interval, World, random_world, zone_name }
+import ./world { Fault, Interval, World, random_world, register_shares, zone_name }
 
 data Trial {
   world: World,
@@ -13,8 +13,8 @@ data Trial {
   pairs: List<Pair>,
 }
 
-fn run_trial(edit rng: Rng, fault_count: Size, silence: F64) -> Trial {
-  world = random_world(edit rng, 1 + rng.below(6))
+fn run_trial(edit rng: Rng, registers: F64, fault_count: Size, silence: F64) -> Trial {
+  world = random_world(edit rng, 1 + rng.below(6), registers)
   intervals = 1 + rng.below(12)
   faults = List.filled_by(fault_count, _ => world.random_fault(edit rng, intervals))
   Trial.of(world, faults, world.history(edit rng, intervals, silence, faults))
@@ -32,7 +32,10 @@ fn Trial.findings_in_smaller_unit(self, factor: Size) -> List<Finding> {
 
 test "good instruments on a tight network are never reported" (seed: Int) {
   var rng = random.new(seed)
-  for silence in [0.0, 0.1, 0.4] { expect run_trial(edit rng, 0, silence).findings == [] }
+  registers = each(register_shares)
+  for silence in [0.0, 0.1, 0.4] {
+    expect run_trial(edit rng, registers, 0, silence).findings == []
+  }
 }
 
 // How much of a fault silence didn't hide in the latest intervals.
@@ -60,8 +63,9 @@ fn Trial.runs_in_a_ring(self, fault: Fault, intervals: Size) -> Bool {
 
 test "a single fault gives at most one finding, which has the real cause and size" (seed: Int) {
   var rng = random.new(seed)
+  registers = each(register_shares)
   for silence in [0.0, 0.1, 0.4] {
-    trial = run_trial(edit rng, 1, silence)
+    trial = run_trial(edit rng, registers, 1, silence)
     expect trial.findings.size <= 1
     finding = trial.findings.first() else continue
     fault = trial.faults[0]
@@ -92,8 +96,9 @@ fn Trial.accounts(self) -> List<(Explanation, Explanation, Int)> {
 
 test "if two faults give several findings, they're listed as a pair, with their sizes" (seed: Int) {
   var rng = random.new(seed)
+  registers = each(register_shares)
   for silence in [0.0, 0.0, 0.1, 0.1, 0.25, 0.4] {
-    trial = run_trial(edit rng, 2, silence)
+    trial = run_trial(edit rng, registers, 2, silence)
     if trial.findings.size < 2 { continue }
     [one, other] = trial.faults else panic("there are two faults")
     [(a, b, intervals)] = trial.accounts()
@@ -118,7 +123,8 @@ fn effect(world: World, causes: [Cause]) -> List<Int> {
 
 test "pairs that would give the very same readings are listed together" (seed: Int) {
   var rng = random.new(seed)
-  world = random_world(edit rng, 2 + rng.below(5))
+  registers = each(register_shares)
+  world = random_world(edit rng, 2 + rng.below(5), registers)
   faults = List.filled_by(2, _ => Fault { ..world.random_fault(edit rng, 1), sizes: [5000] })
   trial = Trial.of(world, faults, world.history(edit rng, 1, 0.0, faults))
   if trial.findings.size < 2 { return }
@@ -135,7 +141,8 @@ test "pairs that would give the very same readings are listed together" (seed: I
 
 test "a fault that's larger than all the tolerances is reported" (seed: Int) {
   var rng = random.new(seed)
-  world = random_world(edit rng, 1 + rng.below(6))
+  registers = each(register_shares)
+  world = random_world(edit rng, 1 + rng.below(6), registers)
   fault = Fault { ..world.random_fault(edit rng, 3), sizes: [0, 100_000, 0] }
   expect world.watch(world.history(edit rng, 3, 0.0, [fault])).diagnose().findings.size == 1
 }
@@ -149,24 +156,27 @@ fn conclusions(findings: [Finding]) -> Set<(Int, List<List<Cause>>)> {
 
 test "the same faults are found and ranked, whatever unit the readings are in" (seed: Int) {
   var rng = random.new(seed)
+  registers = each(register_shares)
   for silence in [0.0, 0.1, 0.4] {
-    trial = run_trial(edit rng, 1 + rng.below(3), silence)
+    trial = run_trial(edit rng, registers, 1 + rng.below(3), silence)
     expect conclusions(trial.findings_in_smaller_unit(1000)) == conclusions(trial.findings)
   }
 }
 
 test "with several faults, every finding has a cause" (seed: Int) {
   var rng = random.new(seed)
+  registers = each(register_shares)
   for silence in [0.0, 0.1, 0.4] {
-    expect run_trial(edit rng, 4, silence).findings
+    expect run_trial(edit rng, registers, 4, silence).findings
       .all(finding => not finding.ranking[0].is_empty())
   }
 }
 
 test "if there are only leaks, no finding blames instruments alone" (seed: Int) {
   var rng = random.new(seed)
+  registers = each(register_shares)
   for silence in [0.0, 0.1, 0.4] {
-    world = random_world(edit rng, 1 + rng.below(6))
+    world = random_world(edit rng, 1 + rng.below(6), registers)
     leaks = List.filled_by(4, _ => {
       zone = zone_name(1 + rng.below(world.gauges.size - 1))
       Fault { ..world.random_fault(edit rng, 6), cause: :leak(zone) }
@@ -179,8 +189,9 @@ test "if there are only leaks, no finding blames instruments alone" (seed: Int) 
 
 test "causes that can give the same readings are always in one group" (seed: Int) {
   var rng = random.new(seed)
+  registers = each(register_shares)
   for silence in [0.0, 0.1, 0.4] {
-    trial = run_trial(edit rng, 1 + rng.below(3), silence)
+    trial = run_trial(edit rng, registers, 1 + rng.below(3), silence)
     flows = trial.world.unseen_flows()
     for group in trial.findings.flat_map(finding => finding.ranking) {
       causes = group.map(explanation => explanation.cause)
@@ -193,8 +204,9 @@ test "causes that can give the same readings are always in one group" (seed: Int
 
 test "causes that silence has made alike are in one group, with one size" (seed: Int) {
   var rng = random.new(seed)
+  registers = each(register_shares)
   for silence in [0.1, 0.25, 0.4] {
-    trial = run_trial(edit rng, 1 + rng.below(3), silence)
+    trial = run_trial(edit rng, registers, 1 + rng.below(3), silence)
     models = windows(trial.world, trial.history)
     patterns = Map.of_pairs(trial.world.unseen_flows()
       .map((cause, flow) => { (cause, models.map(model => model.pattern(flow))) }))
@@ -212,7 +224,8 @@ test "causes that silence has made alike are in one group, with one size" (seed:
 
 test "readings that make no sense at all are still explained" (seed: Int) {
   var rng = random.new(seed)
-  world = random_world(edit rng, 1 + rng.below(6))
+  registers = each(register_shares)
+  world = random_world(edit rng, 1 + rng.below(6), registers)
   var monitor = world.monitor(world.arbitrary_interval(edit rng, 0.2))
   for _ in 0..6 {
     world.record(edit monitor, world.arbitrary_interval(edit rng, 0.2))

@@ -3,13 +3,20 @@
 import flowbalance { Cause, Monitor, Network, Percent, Reading, Tolerance, outside }
 import random { Rng }
 
-pub data Pipe { from: Size, to: Size, tolerance: Tolerance }
+// Only a register has a rollover.
+pub data Pipe {
+  from: Size,
+  to: Size,
+  tolerance: Tolerance,
+  is_register: Bool = false,
+  rollover: Int? = none,
+}
 
 // Zone 0 is the outside, and a zone with a gauge is a store. The first pipes make a tree, in which
 // pipe i joins zone i + 1 to an earlier zone.
 pub data World { gauges: List<Tolerance?>, pipes: List<Pipe> }
 
-// An amount for each pipe, and a level for each zone at the end of the interval.
+// An amount or a running total for each pipe, and a level for each zone at the end of the interval.
 pub data Interval { amounts: List<Int?>, levels: List<Int?> }
 
 pub fn zone_name(zone: Size) -> Text {
@@ -18,7 +25,10 @@ pub fn zone_name(zone: Size) -> Text {
 
 pub fn meter_name(pipe: Size) -> Text { "m{pipe}" }
 
-pub fn random_world(edit rng: Rng, zone_count: Size) -> World {
+// Each random test is run with no registers, with some, and with all its meters registers.
+pub const register_shares: List<F64> = [0.0, 0.5, 1.0]
+
+pub fn random_world(edit rng: Rng, zone_count: Size, registers: F64) -> World {
   var gauges: List<Tolerance?> = [none], pipes = List<Pipe>()
   for zone in 1..=zone_count {
     gauges.push(if rng.chance(0.4) { random_tolerance(edit rng) } else { none })
@@ -33,6 +43,12 @@ pub fn random_world(edit rng: Rng, zone_count: Size) -> World {
     if from != to {
       pipes.push(Pipe { from, to, tolerance: random_tolerance(edit rng) })
     }
+  }
+
+  // This rollover is more than twice any amount. Totals start near 0, so they often pass it.
+  for edit pipe in pipes {
+    pipe.is_register = rng.chance(registers)
+    if pipe.is_register and rng.chance(0.5) { pipe.rollover = 10_000_000 }
   }
 
   World { gauges, pipes }
@@ -53,11 +69,20 @@ pub fn World.monitor(self, opening: Interval) -> Monitor {
   }
 
   for index, pipe in @pipes {
-    network.add_meter(meter_name(index), zone_name(pipe.from), zone_name(pipe.to), pipe.tolerance)
+    (name, from, to) = (meter_name(index), zone_name(pipe.from), zone_name(pipe.to))
+    if pipe.is_register {
+      network.add_register(name, from, to, pipe.tolerance, pipe.rollover)
+    } else {
+      network.add_meter(name, from, to, pipe.tolerance)
+    }
   }
 
-  levels = @named(Interval { ..opening, amounts: [] })
-  Monitor(network, levels.map(((name, value)) => (name[..], value)))
+  var given = @named(Interval { ..opening, amounts: [] })
+  for index, pipe in @pipes {
+    if pipe.is_register { given.push((meter_name(index), opening.amounts[index])) }
+  }
+
+  Monitor(network, given.map(((name, value)) => (name[..], value)))
 }
 
 pub fn World.record(self, edit monitor: Monitor, interval: Interval) {
@@ -65,26 +90,33 @@ pub fn World.record(self, edit monitor: Monitor, interval: Interval) {
   monitor.record(readings.map(((name, value)) => (name[..], value)))
 }
 
-// Restarts with a random level, or none, for some of the stores. Returns the levels that the
-// monitor should now open on.
+// Restarts with a random reading, or none, for some of the stores and registers. Returns the
+// readings that the monitor should now open on.
 pub fn World.restart_with_levels(
   self,
   edit rng: Rng,
   edit monitor: Monitor,
   last: Interval,
 ) -> Interval {
-  var levels = copy last.levels, given = List<(Text, Int?)>()
-  for zone, level in reverse @arbitrary_interval(edit rng, 0.3).levels {
+  var opening = copy last, given = List<(Text, Int?)>()
+  offered = @arbitrary_interval(edit rng, 0.3)
+  for zone, level in reverse offered.levels {
     if @gauges[zone] is none or rng.chance(0.5) { continue }
-    levels[zone] = level
+    opening.levels[zone] = level
     given.push((zone_name(zone), level))
   }
 
+  for pipe, total in offered.amounts {
+    if not @pipes[pipe].is_register or rng.chance(0.5) { continue }
+    opening.amounts[pipe] = total
+    given.push((meter_name(pipe), total))
+  }
+
   monitor.restart(given.map(((name, value)) => (name[..], value)))
-  Interval { ..last, levels }
+  opening
 }
 
-// A monitor that opened on the levels in history[0], and has recorded the rest.
+// A monitor that opened on the levels and totals in history[0], and has recorded the rest.
 pub fn World.watch(self, history: [Interval]) -> Monitor {
   var monitor = @monitor(history[0])
   for interval in history[1..] { @record(edit monitor, interval) }
@@ -104,16 +136,26 @@ fn World.named(self, interval: Interval) -> List<(Text, Int?)> {
 // Readings that needn't add up at all. Each is missing with the given probability.
 pub fn World.arbitrary_interval(self, edit rng: Rng, silence: F64) -> Interval {
   Interval {
-    amounts: @pipes.map(_ => if rng.chance(silence) { none } else { rng.below(2000) - 500 }),
+    amounts: @pipes.map(pipe => if rng.chance(silence) {
+      none
+    } else {
+      pipe.shown(rng.below(2000) - 500)
+    }),
     levels: @gauges.map(_ => if rng.chance(silence) { none } else { rng.below(2000) }),
   }
 }
+
+fn Pipe.shown(self, total: Int) -> Int { total.floor_mod(@rollover else return total) }
 
 // The same network, measured in a unit that's `factor` times smaller.
 pub fn World.scaled(self, factor: Size) -> World {
   World {
     gauges: @gauges.map(gauge => scaled_tolerance(try gauge, factor)),
-    pipes: @pipes.map(pipe => Pipe { ..pipe, tolerance: scaled_tolerance(pipe.tolerance, factor) }),
+    pipes: @pipes.map(pipe => Pipe {
+      ..pipe,
+      tolerance: scaled_tolerance(pipe.tolerance, factor),
+      rollover: pipe.rollover.map(rollover => rollover * factor),
+    }),
   }
 }
 
@@ -173,8 +215,8 @@ pub fn World.random_fault(self, edit rng: Rng, intervals: Size) -> Fault {
   Fault { cause: causes[rng.below(causes.size)], sizes }
 }
 
-// The opening levels, and then each interval's readings. Apart from the faults, everything adds up
-// and every instrument is within its tolerance, though most of them stay at the very edge of it.
+// The opening readings, and then each interval's readings. Apart from the faults, everything adds
+// up and every instrument is within its tolerance, though most of them stay at the very edge of it.
 pub fn World.history(
   self,
   edit rng: Rng,
@@ -185,8 +227,16 @@ pub fn World.history(
   meter_leans = @pipes.map(_ => rng.below(3) - 1)
   gauge_leans = @gauges.map(_ => rng.below(3) - 1)
   var levels = @gauges.map(_ => 0), drifts = @gauges.map(_ => 0)
-  opening = @read_levels(edit rng, levels, gauge_leans, silence)
-  var history: List<Interval> = [Interval { amounts: [], levels: opening }]
+  var dials = @pipes.map(_ => Dial { total: rng.below(2000) - 1000 })
+  var history: List<Interval> = [
+    Interval {
+      amounts: List<Int?>.filled_by(@pipes.size, pipe => {
+        if rng.chance(silence) { none } else { @pipes[pipe].shown(dials[pipe].total) }
+      }),
+      levels: @read_levels(edit rng, levels, gauge_leans, silence),
+    },
+  ]
+
   for at in 0..intervals {
     var needs = List<Int>()
     for zone, gauge in @gauges {
@@ -201,7 +251,13 @@ pub fn World.history(
     for pipe, amount in @flows_that_supply(edit rng, needs) {
       name = meter_name(pipe)
       shown = amount + net(faults, at, :meter_reads_high(name), :meter_reads_low(name))
-      amounts.push(measure(edit rng, shown, @pipes[pipe].tolerance, meter_leans[pipe], silence))
+      amounts.push(
+        if @pipes[pipe].is_register {
+          dials[pipe].read(edit rng, shown, @pipes[pipe], meter_leans[pipe], silence)
+        } else {
+          measure(edit rng, shown, @pipes[pipe].tolerance, meter_leans[pipe], silence)
+        }
+      )
     }
 
     shown = List.filled_by(levels.size, zone => levels[zone] + drifts[zone])
@@ -210,6 +266,19 @@ pub fn World.history(
   }
 
   history
+}
+
+// A register's total when it was last read, and what has passed it in how many intervals since.
+data Dial { total: Int, passed: Int = 0, intervals: Size = 0 }
+
+// It errs within the tolerance of the whole stretch.
+fn Dial.read(edit self, edit rng: Rng, amount: Int, pipe: Pipe, lean: Int, silence: F64) -> Int? {
+  @passed += amount
+  @intervals += 1
+  measured =
+    try measure(edit rng, @passed, scaled_tolerance(pipe.tolerance, @intervals), lean, silence)
+  self = Dial { total: @total + measured }
+  pipe.shown(@total)
 }
 
 fn net(faults: [Fault], at: Size, plus: Cause, minus: Cause) -> Int {

@@ -1,5 +1,6 @@
 // Times the package on a square grid of zones. Its arguments are the grid's width, the number of
-// intervals, the number of leaks, and the percentage of the readings that are missing.
+// intervals, the number of leaks, and the percentage of the readings that are missing. With the
+// word `registers` after those, every meter is a register. With `stalled` too, one is never read.
 
 import flowbalance { Monitor, Network, Reading, Tolerance, outside }
 import random
@@ -38,27 +39,37 @@ fn grid(width: Int, leaks: [(Int, Int)]) -> List<Pipe> {
 fn main() -> u8 {
   numbers = Env.args().filter_map(arg => arg.to_int()).filter(n => n > 0)
   [width, intervals, leak_count, percent_missing] = numbers else {
-    Log.line("usage: bench WIDTH INTERVALS LEAKS PERCENT_MISSING")
+    Log.line("usage: bench WIDTH INTERVALS LEAKS PERCENT_MISSING [registers [stalled]]")
     return 2
   }
 
+  has_registers = Env.args().any(arg => arg == "registers")
+  is_stalled = Env.args().any(arg => arg == "stalled")
   var rng = random.new(1)
   leaks = List.filled_by(leak_count, _ => (rng.below(width), rng.below(width)))
   pipes = grid(width, leaks)
   var network = Network()
   for zone in 0..width * width { network.add_junction(zone_name(zone / width, zone % width)) }
+  var opening = List<Reading>()
   for pipe in pipes {
-    network.add_meter(pipe.name, pipe.from, pipe.to, Tolerance { percent: 2 })
+    if has_registers {
+      network.add_register(pipe.name, pipe.from, pipe.to, Tolerance { percent: 2 })
+      opening.push((pipe.name, 0))
+    } else {
+      network.add_meter(pipe.name, pipe.from, pipe.to, Tolerance { percent: 2 })
+    }
   }
 
-  var monitor = Monitor(network)
+  var monitor = Monitor(network, opening), totals = pipes.map(_ => 0)
   started = Clock.monotonic()
   for _ in 0..intervals {
     var readings = List<Reading>()
-    for pipe in pipes {
-      if not rng.chance(F64(percent_missing) / 100.0) {
-        readings.push((pipe.name, pipe.amount + rng.below(31) - 15))
-      }
+    for index, pipe in pipes {
+      is_missed = rng.chance(F64(percent_missing) / 100.0)
+      amount = pipe.amount + if is_missed { 0 } else { rng.below(31) - 15 }
+      totals[index] += amount
+      if is_missed or (is_stalled and index == pipes.size / 2) { continue }
+      readings.push((pipe.name, if has_registers { totals[index] } else { amount }))
     }
 
     monitor.record(readings)

@@ -24,6 +24,10 @@ expect_quick 12 1000 20 10 # Many different pools, from a long time with patchy 
 expect_quick 48 100 20 1   # Many zones
 expect_quick 48 100 2 1    # Many zones, and a pair to find among them
 
+expect_quick 16 168 40 10 registers
+expect_quick 48 100 20 1 registers
+expect_quick 24 999 20 1 registers stalled # As many intervals are held back as there can be
+
 # The arguments are the mains, the zones along each, and how many pairs there should be.
 expect_pairs() {
   if ! output=$(ulimit -t 30 && tmp/pairs "$1" "$2"); then

@@ -72,9 +72,19 @@ pub fn Monitor.record(edit self, readings: [Reading]) fails Problem {
 
   claim if succeeds { are_levels_given(@backlog.latest.levels, @network, readings) }
 
-  for interval in @backlog.add(@network, arrange(@network, readings)) {
-    @history.record(@network, interval)
+  // The history gets just what the backlog releases.
+  claim if succeeds {
+    Backlog.release.calls.size == 1 and History.record_all.calls.size == 1
   }
+
+  claim before History.record_all(_, watched, given) {
+    identical(watched, old @network)
+      and last Backlog.release returned released
+      and given == released
+  }
+
+  @backlog.add(@network, arrange(@network, readings))
+  @history.record_all(@network, @backlog.release())
 }
 
 // Forgets every interval, as after a repair. A store or a register that's named opens at the
@@ -96,6 +106,7 @@ pub fn Monitor.restart(edit self, new_levels: [Reading] = []) fails Problem {
 pub fn Monitor.balances(self) -> Balances {
   // The zones' imbalances add up exactly to that of the whole network.
   claim result.pools.sum(pool => books.missing(pool.balance)) == books.missing(result.whole)
+  claim before History.books(_, _, later) { later == @backlog.intervals }
 
   @history.books(@network, @backlog.intervals).balances(@network)
 }
@@ -113,4 +124,8 @@ pub fn Monitor.diagnose(self) -> Diagnosis {
   diagnosis.diagnose(@network, @windows())
 }
 
-fn Monitor.windows(self) -> List<books.Books> { @history.windows(@network, @backlog.intervals) }
+fn Monitor.windows(self) -> List<books.Books> {
+  claim before History.windows(_, _, later) { later == @backlog.intervals }
+
+  @history.windows(@network, @backlog.intervals)
+}

@@ -5,7 +5,7 @@
 // undo that when the reading comes, so it's only given an interval once that can't happen.
 
 import ./ledger { Interval, Stretch }
-import ./network { Network, Readings, Rollover }
+import ./network { Kind, Network, Readings, Rollover }
 
 // A register is silent through a longer stretch. Otherwise one that's never read again would hold
 // back every interval from then on. README.md gives this limit.
@@ -23,6 +23,12 @@ pub type Backlog {
 }
 
 pub fn Backlog.new(network: Network, take opening: Readings) -> Backlog {
+  claim result.latest == opening and result.intervals == []
+  claim result.marks.size == network.meters.size
+  claim every index, meter in network.meters {
+    if meter.kind is not :ordinary { is_marked(result.marks[index], none, opening.amounts[index]) }
+  }
+
   marks = List<Mark?>.filled_by(network.meters.size, index => {
     if network.meters[index].kind is :ordinary { return none }
     Mark { total: try opening.amounts[index], missed: 0 }
@@ -31,10 +37,63 @@ pub fn Backlog.new(network: Network, take opening: Readings) -> Backlog {
   Backlog { intervals: [], latest: opening, marks }
 }
 
-// Adds an interval, and returns those that no later reading can change, with the oldest first.
-pub fn Backlog.add(edit self, network: Network, take readings: Readings) -> List<Interval> {
+pub fn Backlog.add(edit self, network: Network, readings: Readings) {
+  require readings.amounts.size == network.meters.size, @marks.size == network.meters.size
+  require every interval in @intervals { interval.stretches.size == network.meters.size }
+
+  spec before = old @intervals
+
+  claim @latest == readings
+
+  // No interval is lost or repeated, and each keeps its levels.
+  claim @intervals.map(each => each.levels) == before.map(each => each.levels) + [readings.levels]
+
+  // A stretch that ends now is put in its first interval, and nothing else is put anywhere.
+  claim every at, interval in @intervals {
+    interval.stretches.size == network.meters.size and every index, meter in network.meters {
+      is_entered(
+        interval.stretches[index],
+        if at < before.size { before[at].stretches[index] } else { none },
+        @intervals.size - at,
+        meter.kind,
+        (old @marks)[index],
+        readings.amounts[index],
+      )
+    }
+  }
+
+  claim every index, meter in network.meters {
+    if meter.kind is not :ordinary {
+      is_marked(@marks[index], (old @marks)[index], readings.amounts[index])
+    }
+  }
+
   @intervals.push(Interval { stretches: network.meters.map(_ => none), levels: readings.levels })
+  spec pushed = @intervals
   for index, meter in network.meters {
+    invariant @intervals.size == pushed.size and @marks.size == network.meters.size
+    invariant every at, interval in @intervals {
+      interval.levels == pushed[at].levels and interval.stretches.size == network.meters.size
+    }
+
+    invariant every i in index..network.meters.size {
+      @marks[i] == (old @marks)[i]
+        and every at, interval in @intervals { interval.stretches[i] == pushed[at].stretches[i] }
+    }
+
+    invariant every i in 0..index {
+      every at, interval in @intervals {
+        is_entered(
+          interval.stretches[i],
+          pushed[at].stretches[i],
+          pushed.size - at,
+          network.meters[i].kind,
+          (old @marks)[i],
+          readings.amounts[i],
+        )
+      }
+    }
+
     reading = readings.amounts[index]
     ended = match meter.kind {
       :ordinary => reading.map(amount => Stretch { amount, intervals: 1 })
@@ -47,6 +106,18 @@ pub fn Backlog.add(edit self, network: Network, take readings: Readings) -> List
   }
 
   @latest = readings
+}
+
+// Removes the intervals that no later reading can change, and returns them with the oldest first.
+pub fn Backlog.release(edit self) -> List<Interval> {
+  claim result + @intervals == old @intervals
+  claim @latest == old @latest and @marks == old @marks
+
+  // A stretch that's still open has all its intervals here.
+  claim every mark in @marks {
+    if mark is some(last) { last.missed <= @intervals.size }
+  }
+
   held = @marks.filter_map(mark => mark?.missed).max() else 0
   rest = @intervals.split_off(@intervals.size - held)
   replace(edit @intervals, rest)
@@ -67,8 +138,62 @@ fn read_register(edit mark: Mark?, reading: Int?, rollover: Rollover?) -> Stretc
 
 // With a rollover, this is the shorter way round, and forward on a tie.
 fn amount_between(earlier: Int, later: Int, rollover: Rollover?) -> i128 {
+  claim is_amount(result, earlier, later, rollover)
+
   difference = i128(later) - earlier
   turn = i128(rollover else return difference)
   forward = if difference < 0 { difference + turn } else { difference }
   if 2 * forward <= turn { forward } else { forward - turn }
+}
+
+// A register's mark is its latest reading, until it has missed 1,000 intervals.
+spec fn is_marked(mark: Mark?, earlier: Mark?, reading: Int?) -> Bool {
+  if reading is some(total) { return mark == Mark { total, missed: 0 } }
+  last = earlier else return mark is none
+  if last.missed >= 999 { return mark is none }
+  mark is some(kept) and kept.total == last.total and kept.missed == last.missed + 1
+}
+
+// What a meter has in the interval that's `age` from the end, counting the latest as 1. That's the
+// stretch that its reading ends, if it began there, and otherwise what it had before.
+spec fn is_entered(
+  entry: Stretch?,
+  before: Stretch?,
+  age: Int,
+  kind: Kind,
+  mark: Mark?,
+  reading: Int?,
+) -> Bool {
+  value = reading else return entry == before
+  match kind {
+    :ordinary if age == 1 =>
+      entry is some(stretch) and stretch.intervals == 1 and stretch.amount == value
+    :register(rollover) if mark is some(last) and age == last.missed + 1 => {
+      entry is some(stretch)
+        and stretch.intervals == age
+        and is_amount(stretch.amount, last.total, value, rollover)
+    }
+    else => entry == before
+  }
+}
+
+// The amount takes the register from one reading to the other, by no more than half a turn.
+spec fn is_amount(amount: Int, earlier: Int, later: Int, rollover: Rollover?) -> Bool {
+  turn = rollover else return earlier + amount == later
+  if 0 <= earlier < turn and 0 <= later < turn {
+    -turn < 2 * amount <= turn and [later - turn, later, later + turn].has(earlier + amount)
+  }
+}
+
+// Whatever really passed is what's counted, unless it's beyond half a turn.
+pub proof fn no_flow_is_lost_at_a_rollover(
+  earlier: Int,
+  flow: Int,
+  later: Int,
+  rollover: Rollover,
+) {
+  require 0 <= earlier < rollover, -rollover < 2 * flow <= rollover
+  require later == (earlier + flow).floor_mod(rollover)
+
+  claim amount_between(earlier, later, rollover) == flow
 }

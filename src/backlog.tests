@@ -10,7 +10,8 @@ fn street() -> Network {
 }
 
 fn Backlog.released_by(edit self, amounts: [Int?]) -> Size {
-  @add(street(), Readings { amounts, levels: [] }).size
+  @add(street(), Readings { amounts, levels: [] })
+  @release().size
 }
 
 test "an interval is only held while a register's next reading could change it" {

@@ -21,6 +21,10 @@ pub fn History.new(take levels: List<Int?>) -> History {
 
 pub fn History.record(edit self, network: Network, readings: Interval) {
   claim Ledger.record.calls.size == @ledgers.size
+  claim before Ledger.record(_, watched, given) {
+    identical(watched, network) and given == readings
+  }
+
   claim @levels == readings.levels
 
   recorded = @ledgers[0].intervals
@@ -33,6 +37,16 @@ pub fn History.record(edit self, network: Network, readings: Interval) {
   @levels = readings.levels
 }
 
+// Records each interval once, in order.
+pub fn History.record_all(edit self, network: Network, intervals: [Interval]) {
+  claim History.record.calls.size == intervals.size
+  claim before History.record(_, watched, given) {
+    identical(watched, network) and intervals.get(History.record.calls.size) == given
+  }
+
+  for interval in intervals { @record(network, interval) }
+}
+
 // A ledger that was opened after an odd multiple of 2^k intervals is kept for 2^(k+1) more. That
 // leaves one for each k, and closes at most one at a time.
 fn is_due_to_close(recorded: Int, age: Int) -> Bool {
@@ -42,6 +56,11 @@ fn is_due_to_close(recorded: Int, age: Int) -> Bool {
 
 // The books of every interval that was recorded, and of some later ones that may yet change.
 pub fn History.books(self, network: Network, later: [Interval]) -> Books {
+  claim Ledger.record.calls.size == later.size
+  claim before Ledger.record(_, watched, given) {
+    identical(watched, network) and later.get(Ledger.record.calls.size) == given
+  }
+
   if later.is_empty() { return @ledgers[0].books(network) }
   var ledger = copy @ledgers[0]
   for interval in later { ledger.record(network, interval) }
@@ -50,9 +69,14 @@ pub fn History.books(self, network: Network, later: [Interval]) -> Books {
 
 // The books of each window, with the shortest first, if the later intervals were recorded too.
 pub fn History.windows(self, network: Network, later: [Interval] = []) -> List<Books> {
+  claim History.record_all.calls.size == Int(not later.is_empty())
+  claim before History.record_all(_, watched, given) {
+    identical(watched, network) and given == later
+  }
+
   if later.is_empty() { return @recorded_windows(network) }
   var history = copy self
-  for interval in later { history.record(network, interval) }
+  history.record_all(network, later)
   history.recorded_windows(network)
 }
 

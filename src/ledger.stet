@@ -35,7 +35,7 @@ data Tallies { settled: Map<Route, Tally> = Map(), held: Map<Route, Tally> = Map
 data Stock { place: Place, level: Int? }
 
 // A stretch that isn't over: how many intervals it has left, and the places that its ends were in.
-data Span { left: Size, from: Place, to: Place }
+data Span { left: Size, from: Place, to: Place } where left > 0
 
 // Its size depends on how many different pools there have been, and not on how many intervals.
 pub type Ledger {
@@ -55,9 +55,16 @@ pub type Ledger {
 // The levels that the next interval opens on.
 pub spec fn Ledger.levels(self) -> [Int?] { @stocks.map(stock => stock.level) }
 
+// How many of the next intervals are covered by a meter's stretch.
+pub spec fn Ledger.left_of(self, meter: Size) -> Int { @spans.get(meter)?.left else 0 }
+
+// The same, counting an interval in which a stretch may begin.
+spec fn covered(begun: Stretch?, left: Int) -> Int { begun?.intervals else left }
+
 // Opens a ledger on the stores' levels before its first interval.
 pub fn Ledger.new(levels: [Int?]) -> Ledger {
   claim result.levels() == levels
+  claim every meter: Size { result.left_of(meter) == 0 }
 
   Ledger { stocks: levels.map(level => Stock { place: outside, level }) }
 }
@@ -71,20 +78,21 @@ pub fn Ledger.record(edit self, network: Network, readings: Interval) {
 
   claim @levels() == readings.levels
 
+  // A stretch covers just as many intervals as it has.
+  claim every index in 0..network.meters.size {
+    @left_of(index) == max(covered(readings.stretches[index], (old self).left_of(index)) - 1, 0)
+  }
+
   places = @assign_places(network, readings)
   moves = places[network.zones.size..]
   @tallies.move_held(moves)
 
-  @spans.retain((_, span) => span.left > 1)
-  for _, edit span in @spans {
-    span = Span { left: span.left - 1, from: span.from.moved(moves), to: span.to.moved(moves) }
-  }
+  @spans = spans_after(network, readings, @spans, places)
 
   for index, meter in network.meters {
     Stretch { amount, intervals } = readings.stretches[index] else continue
-    (from, to) = (places[meter.from], places[meter.to])
-    @tallies.post(Route { meter: index, from, to }, Tally.of(amount, meter.tolerance, intervals))
-    if intervals > 1 { @spans[index] = Span { left: intervals - 1, from, to } }
+    route = Route { meter: index, from: places[meter.from], to: places[meter.to] }
+    @tallies.post(route, Tally.of(amount, meter.tolerance, intervals))
   }
 
   for index, store in network.stores {
@@ -130,6 +138,12 @@ fn Ledger.assign_places(edit self, network: Network, readings: Interval) -> List
     if stock.place is :waiting(index) { index < @waiting.size }
   }
 
+  require every index, span in @spans {
+    index < network.meters.size
+      and (if span.from is :waiting(pool) { pool < @waiting.size })
+      and (if span.to is :waiting(pool) { pool < @waiting.size })
+  }
+
   claim result[0] == outside
 
   // No balance needs a reading that's missing. A silent meter has both its ends in one place,
@@ -154,6 +168,19 @@ fn Ledger.assign_places(edit self, network: Network, readings: Interval) -> List
     }
   }
 
+  // Likewise, neither end of a stretch is settled before its last interval,
+  claim every index, meter in network.meters {
+    if covered(readings.stretches[index], (old self).left_of(index)) > 1 {
+      is_unsettled(result[meter.from]) and is_unsettled(result[meter.to])
+    }
+  }
+
+  // and each stays with the pool that it was in.
+  claim every index, span in @spans {
+    result[network.meters[index].from] == result[span.from.number(network.zones.size)]
+      and result[network.meters[index].to] == result[span.to.number(network.zones.size)]
+  }
+
   zone_count = network.zones.size
   links = missing_links(network, readings, @stocks, @spans)
   labels = pool_labels(zone_count + @waiting.size, links)
@@ -163,7 +190,12 @@ fn Ledger.assign_places(edit self, network: Network, readings: Interval) -> List
   for index, pool in @waiting { add_intervals(edit pools[labels[zone_count + index]], pool) }
 
   var must_wait = List.filled(labels.size, false)
-  for zone in unfinished_zones(network, readings, @spans) { must_wait[labels[zone]] = true }
+  unfinished = unfinished_zones(network, readings, @spans)
+  for at, zone in unfinished {
+    invariant every done in unfinished[..at] { done < labels.size and must_wait[labels[done]] }
+
+    must_wait[labels[zone]] = true
+  }
 
   // Label 0 is skipped, since those zones are joined to the outside.
   var places = List.filled(labels.size, outside)
@@ -184,6 +216,8 @@ fn Ledger.assign_places(edit self, network: Network, readings: Interval) -> List
   labels.map(label => places[label])
 }
 
+spec fn is_unsettled(place: Place) -> Bool { place is :waiting(_) or place == outside }
+
 // The two sides of each reading that's missing, with the waiting pools numbered after the zones.
 fn missing_links(
   network: Network,
@@ -192,6 +226,7 @@ fn missing_links(
   spans: Map<Size, Span>,
 ) -> List<(Size, Size)> {
   require readings.stretches.size == network.meters.size, stocks.size == network.stores.size
+  require every index, _ in spans { index < network.meters.size }
 
   claim every index, meter in network.meters {
     if readings.stretches[index] is none and not spans.has(index) {
@@ -203,6 +238,11 @@ fn missing_links(
     if stock.level is none {
       result.has((stock.place.number(network.zones.size), network.stores[index].zone))
     }
+  }
+
+  claim every index, span in spans {
+    result.has((span.from.number(network.zones.size), network.meters[index].from))
+      and result.has((span.to.number(network.zones.size), network.meters[index].to))
   }
 
   var links = List<(Size, Size)>()
@@ -227,17 +267,70 @@ fn missing_links(
 
 // The zones that can't be balanced without the next interval.
 fn unfinished_zones(network: Network, readings: Interval, spans: Map<Size, Span>) -> List<Size> {
+  require readings.stretches.size == network.meters.size,
+    readings.levels.size == network.stores.size
+
+  claim every index, store in network.stores {
+    if readings.levels[index] is none { result.has(store.zone) }
+  }
+
+  claim every index, meter in network.meters {
+    if covered(readings.stretches[index], spans.get(index)?.left else 0) > 1 {
+      result.has(meter.from) and result.has(meter.to)
+    }
+  }
+
   var zones = List<Size>()
   for index, store in network.stores {
     if readings.levels[index] is none { zones.push(store.zone) }
   }
 
   for index, meter in network.meters {
-    left = readings.stretches[index]?.intervals else spans.get(index)?.left else 0
-    if left > 1 { zones.extend([meter.from, meter.to]) }
+    if intervals_to_come(index, readings, spans) > 0 { zones.extend([meter.from, meter.to]) }
   }
 
   zones
+}
+
+// The stretches that go on after this interval, by their meters.
+fn spans_after(
+  network: Network,
+  readings: Interval,
+  spans: Map<Size, Span>,
+  places: [Place],
+) -> Map<Size, Span> {
+  require readings.stretches.size == network.meters.size
+
+  claim every index in 0..network.meters.size {
+    (result.get(index)?.left else 0)
+      == max(covered(readings.stretches[index], spans.get(index)?.left else 0) - 1, 0)
+  }
+
+  claim every index, span in result {
+    network.meters.get(index) is some(meter)
+      and places.get(meter.from) == span.from
+      and places.get(meter.to) == span.to
+  }
+
+  var going_on = Map<Size, Span>()
+  for index, meter in network.meters {
+    invariant every i in 0..network.meters.size {
+      (going_on.get(i)?.left else 0)
+        == if i < index { intervals_to_come(i, readings, spans) } else { 0 }
+    }
+
+    left = intervals_to_come(index, readings, spans)
+    if left > 0 {
+      going_on[index] = Span { left, from: places[meter.from], to: places[meter.to] }
+    }
+  }
+
+  going_on
+}
+
+// How many more intervals a meter's stretch has after this one.
+fn intervals_to_come(meter: Size, readings: Interval, spans: Map<Size, Span>) -> Size {
+  (readings.stretches[meter]?.intervals else spans.get(meter)?.left else 1) - 1
 }
 
 // Labels each number with the smallest one that it's linked to, directly or through others. With

@@ -71,11 +71,6 @@ pub fn Backlog.add(edit self, network: Network, readings: Readings) {
   @intervals.push(Interval { stretches: network.meters.map(_ => none), levels: readings.levels })
   spec pushed = @intervals
   for index, meter in network.meters {
-    invariant @intervals.size == pushed.size and @marks.size == network.meters.size
-    invariant every at, interval in @intervals {
-      interval.levels == pushed[at].levels and interval.stretches.size == network.meters.size
-    }
-
     invariant every i in index..network.meters.size {
       @marks[i] == (old @marks)[i]
         and every at, interval in @intervals { interval.stretches[i] == pushed[at].stretches[i] }

@@ -8,6 +8,7 @@ import ./src/books
 import ./src/diagnosis
 import ./src/estimate
 import ./src/history { History }
+import ./src/ledger { Ledger }
 import ./src/network {
   are_amounts_given, are_levels_given, are_revised, arrange, arrange_opening, revise,
 }
@@ -72,7 +73,8 @@ pub fn Monitor.record(edit self, readings: [Reading]) fails Problem {
 
   claim if succeeds { are_levels_given(@backlog.latest.levels, @network, readings) }
 
-  // The history gets just what the backlog releases.
+  // The ledgers get just what the backlog releases.
+  claim never uses Ledger.record except [History.record_all]
   claim if succeeds {
     Backlog.release.calls.size == 1 and History.record_all.calls.size == 1
   }

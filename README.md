@@ -56,10 +56,44 @@ demo/main.stet is a longer program, with five days in the life of a town's water
 - **A tolerance** is the most that a good instrument is ever out by: `units`, plus `percent` of its reading. Allow in `units` for rounding, and for meters that aren't read at quite the same moment.
 - **Readings** are whole numbers, all in one unit. For fractions, pick a smaller unit. A flow that runs backward is negative. A reading that's `none`, or is left out, is missing. An unknown or repeated name fails with a `Problem`.
 
+## Registers
+A register is a meter that shows a running total. Its reading is the total at the end of the interval, so a missed reading loses nothing: the next one has the sum. Registers, ordinary meters and stores may be mixed.
+
+```stet
+var network = Network()
+network.add_junction("street")
+network.add_meter("main", outside, "street", Tolerance { percent: 1 })
+network.add_register("homes", "street", outside, Tolerance { units: 1 }, rollover: 10_000)
+
+var monitor = Monitor(network, [("homes", 9900)])
+monitor.record([("main", 100), ("homes", none)])
+monitor.record([("main", 120), ("homes", none)])
+Console.print("Unchecked for {monitor.balances().gaps[0].intervals} intervals")
+
+monitor.record([("main", 80), ("homes", 170)])
+whole = monitor.balances().whole
+Console.print("{whole.entered} entered and {whole.left} left, give or take {whole.tolerance}")
+```
+```text
+Unchecked for 2 intervals
+300 entered and 270 left, give or take 6
+```
+- The intervals from one reading to the next are a *stretch*. Its amount is the later reading less the earlier, and its tolerance is `units` for each interval, plus `percent` of the amount.
+- Leave out `rollover` if the total never starts again, and any whole number is a reading. A rollover is 2 or more. With 10,000, the register shows 0 to 9,999, and the amount is the shorter way round, or forward on a tie. Any other rollover or reading fails with a `Problem`.
+- Before its first reading, and since its latest, a register is silent, just like an ordinary meter. Give it an opening reading so that it counts from the start.
+- Once it's read again, the zone at each end is balanced over the stretch as a whole. An amount is never shared out, so stretches that overlap at a zone are balanced together. If silence cuts the zone off in any of those intervals, it's a gap for all of them.
+- Each window uses only the stretches that lie wholly inside it, and the register is silent in the rest.
+
+Registers have these limits:
+- **Half a rollover or more between readings is misread.** More than half looks like a smaller flow, or one the other way, and so does just half going backward. That can show as a fault, so read the register before it has gone half way round.
+- **A flow that reverses within a stretch gets too little tolerance,** since the percent is of the net amount. A good register may then be reported. Allow for that in `units`.
+- **Registers that are never all read together can leave a zone unchecked for ever.** While a register at the edge is silent, its zone is a gap all the way back through the stretches that overlap. So read all of a zone's registers in the same interval now and then.
+- **The longest stretch is 1,000 intervals.** A register stays silent through a longer one, and counts on from the reading that ends it.
+
 ## What you get
 `balances()` has what entered, left and was stored, and the imbalance, for the whole network and for each pool. Totals are i128s.
 - A pool is one zone, or several while the meters between them were silent.
-- A store whose level is missing is balanced once its level is read again.
+- A store whose level is missing is balanced once its level is read again. So are the zones at the ends of a register.
 - A zone that's cut off by a silent meter at the edge, or is waiting for a level, is in no balance for those intervals, not even the whole network's. It's listed under `gaps`, since a leak there would go unseen.
 
 `diagnose()` has findings that between them explain what the tolerances can't. It judges totals over a few windows, described below, and not single readings.
@@ -79,19 +113,20 @@ demo/main.stet is a longer program, with five days in the life of a town's water
 
 Several windows are tried, so that a long good run doesn't hide a new leak. Each ends with the latest interval. One covers them all, and for each power of two, one starts after the last odd multiple of it that's less than the number of intervals. So after 10 intervals, the windows have the last 1, 2, 4, 6 and 10. None is more than three times as long as the one before.
 
-After a repair, `restart()` forgets the past and keeps the stores' levels. If you've mended a gauge, give its true level, as in `restart([("tower", 5400)])`. Otherwise its last wrong level is kept, and the correction is reported as a new fault. A store that's given `none` is balanced from its first reading on. An unknown name, a meter's name or a repeated name fails with a `Problem`.
+After a repair, `restart()` forgets the past, and keeps the stores' levels and the registers' totals from the last interval, even those that were missing. If you've mended a gauge, give its true level, as in `restart([("tower", 5400)])`. Otherwise its last wrong level is kept, and the correction is reported as a new fault. Likewise, give the total of a register that you've replaced. A store or a register that's given `none` counts from its first reading on. An unknown name, an ordinary meter's name, a repeated name or a total that the register can't show fails with a `Problem`.
 
 ## What's proved, and what's tested
 Proved, for every call that returns:
 - The pools' imbalances add up exactly to the whole network's. That each of them matches the readings is only tested.
-- The pools are formed from just the readings that you gave. Each value goes to the meter or store of that name, and one that's `none` or left out stays missing. That holds in every window, and for opening levels.
-- After a restart, each store that you named has the level that you gave, and every other has its last one. A restart is refused if it repeats a name, or has one that isn't a store's, and never otherwise. One that's refused leaves the monitor as it was. That a restart forgets the past is only tested.
-- The two sides of a missing reading are put in the same pool, and a store's pool isn't settled while its level is missing. So no balance needs a value for that reading. The proof stops once the pools are formed. That they're no larger than they have to be, and that the other readings are posted to the right ones, is only tested.
+- The pools are formed from just the readings that you gave. Each value goes to the meter or store of that name, and one that's `none` or left out stays missing. That holds in every window, and for opening readings.
+- A register's reading ends a stretch that goes back to its last reading, unless it had none or that would be more than 1,000 intervals. The amount is their difference. With a rollover, it's just what passed, if that was less than half a turn either way, or half a turn forward.
+- After a restart, each store or register that you named has the reading that you gave, and every other has its last one. A restart is refused if it repeats a name, has one that isn't a store's or a register's, or has a total that its register can't show, and never otherwise. One that's refused leaves the monitor as it was. That a restart forgets the past is only tested.
+- The two ends of a silent meter are put in the same pool, and a store's pool isn't settled while its level is missing. The zone at each end of a stretch stays with its pool, which isn't settled before the stretch's last interval. So no balance needs a value for a missing reading. The proof stops once the pools are formed. That they're no larger than they have to be, and that the other readings are posted to the right ones, is only tested.
 - A group that `diagnose()` reports has, with each cause, every other that could move amounts between just the same pools, in the same direction, in every window. That includes causes that only silence makes alike. The same goes for each side of a pair. The proof takes each window's accounts as they are, and doesn't say which groups or pairs should be reported. Those are only tested, and so is the listing together of pairs that are alike only as wholes.
 - With fewer than two findings, no pairs are listed, and there are never said to be too many.
-- An interval is refused if it repeats a name, or has one that isn't a meter's or a store's, and never otherwise. One that's refused leaves the monitor as it was.
+- An interval is refused if it repeats a name, has one that isn't a meter's or a store's, or has a total that its register can't show, and never otherwise. One that's refused leaves the monitor as it was.
 
-Only tested, on random networks of up to six zones, with missing readings:
+Only tested, on random networks of up to six zones, with missing readings, and with none, some or all of their meters registers:
 - Every figure in `balances()` matches a slow model that keeps every reading, after each interval and each restart.
 - The diagnosis matches a slow model that tries every group of pools in every window, with up to three faults. There's a finding just when some group doesn't add up. The findings explain everything between them, and each has just the causes that fit every window, in the right order.
 - With two or more findings, the pairs are just those that the model finds by trying every two causes, each once. So pairs that would give the same readings are listed together.
@@ -101,7 +136,9 @@ Only tested, on random networks of up to six zones, with missing readings:
 - If there are only leaks, however many, each finding lists a leak.
 - A size's range is no wider than the readings make it. For a meter that had different pools at both its ends at different times, that's only tested on examples.
 - The same causes are found and ranked, whatever unit the readings are in.
-- After a restart, the diagnosis is that of a new monitor with the same opening levels.
+- After a restart, the diagnosis is that of a new monitor with the same opening readings.
+- Missed register readings change no zone's imbalance, if nothing else is missing, and every register was read at the opening and in the latest interval.
+- A register that's always read gives the same answers as an ordinary meter that's given the differences. Before its first reading and since its latest, it gives those of a silent one.
 
 Nothing is proved about the flow solver, the search for pairs, the tolerances or the sizes, or that a diagnosis finishes. Indexes and sums that aren't proved safe are checked at run time.
 
@@ -118,5 +155,9 @@ bench/main.stet times a grid of zones.
 | 10,000 | 100 | 20 | 1% | 13 ms | 7 s | 340 MB |
 
 A diagnosis takes longer the more findings it has, and the more causes fit each of them. Tolerances that are too tight give a finding for nearly every zone, so they're as slow as the row with 2,000 leaks.
+
+With registers for all their meters, those networks take about as long to record, and a third of the time or less to diagnose, since missed readings leave fewer pools.
+
+While any register is waiting for its next reading, the intervals since its last are held back, up to 999 of them. Each `balances()` or `diagnose()` goes through those again, and the `record()` that ends the wait catches up on them all. With 999 held, a diagnosis took 1.1 s and 90 MB for 1,024 zones, and 21 s and 750 MB for 10,000.
 
 Looking for pairs adds little to those times, but each pair that fits takes time to list. So there's a limit, of 20 million divided by the number of totals in the windows that don't add up, and never less than 100. A window has a total for each meter and two for each store, and more if silence has put them between different pools at different times. A pair counts once, however many causes are on its sides. For instance, 200 meters that were read once allow 100,000 pairs, and 2,000 meters that are out in each of 8 windows allow 1,250. Listing nearly as many as the limit took from 5 to 25 s, and finding that there were too many took up to 12 s. bench/pairs.stet times both.

@@ -1,7 +1,7 @@
 # Notes
 
 ## Open questions about the spec
-None.
+- What should a swap with no final reading count? The ticket allows one, and doesn't say. What the old register counted since its last reading is unknown, and rule 2 forbids taking it as zero. So the register is silent through that whole stretch, and counts on from the reading that ends it.
 
 ## Rules that must always hold
 1. The zones' imbalances add up exactly to the imbalance of the whole network.
@@ -13,9 +13,12 @@ None.
 7. A restart that's refused changes nothing.
 8. If just two things are wrong, each always in the same direction, and there are two or more findings, then the real pair is listed, unless the answer says that there were too many. The part of each that silence didn't hide has a size in its range.
 9. Pairs that my meters can't tell apart are always reported together.
-10. A missed register reading loses no flow and invents none. If nothing else is missing, and every register was read at the opening and in the latest interval, then each zone's imbalance is what it would have been with none missed, within the limits on rollover and stretch.
-11. A register that's always read gives the same answers as an ordinary meter that's given the differences.
-12. Rules 1 to 9 hold with registers too. A register is within its tolerance if each of its stretches is.
+10. A missed register reading loses no flow and invents none. If nothing else is missing, not even a swap's final reading, and every register was read at the opening and in the latest interval, then each zone's imbalance is what it would have been with none missed, within the limits on rollover and stretch.
+11. A register that's always read gives the same answers as an ordinary meter that's given the differences. Across a swap, that's what the old register counted plus what the new one did, and it's missing if the final reading is.
+12. Rules 1 to 9 hold with registers and swaps too. A register is within its tolerance if each of its stretches is, taken as a whole.
+13. Given its final and starting readings, a swapped register gives the same answers as one that counted the same flow and was never swapped, within the limit on rollover.
+14. A swap that's refused changes nothing.
+15. A swap changes no answer until that register is next read.
 
 ## Other rules that a user would notice
 - Only whole numbers are taken, so a user with fractions picks a smaller unit.
@@ -38,3 +41,5 @@ None.
 - A store or a register that a restart doesn't name keeps its reading from the last interval, even if that was missing. If there's been no interval since the opening, it keeps its opening one.
 - The longest stretch is 1,000 intervals, and isn't a caller's option.
 - A stretch that a register is silent through adds nothing to any tolerance.
+- A swap's readings are taken partway through an interval, so neither begins or ends a stretch. A register that had no stretch under way is still silent until it's read, and a swap doesn't lengthen the 1,000 intervals.
+- A restart that gives a register `none` names it, and so cancels its swaps since the last interval.

@@ -1,37 +1,7 @@
 // Meters that show a running total. Every instrument is exact unless a test says otherwise.
 
-import flowbalance { Balance, Balances, Gap, Monitor, Network, Reading, Tolerance, outside }
-
-const exact = Tolerance {}
-
-// outside -main-> street -homes-> outside, in which homes is a register.
-fn street(homes: Tolerance = exact, rollover: Int? = none) -> Network {
-  var network = Network()
-  network.add_junction("street")
-  network.add_meter("main", outside, "street", exact)
-  network.add_register("homes", "street", outside, homes, rollover)
-  network
-}
-
-fn record_all(edit monitor: Monitor, intervals: [(Int?, Int?)]) {
-  for (main, homes) in intervals { monitor.record([("main", main), ("homes", homes)]) }
-}
-
-// The street, after homes opened at 5,000.
-fn street_after(intervals: [(Int?, Int?)]) -> Monitor {
-  var monitor = Monitor(street(), [("homes", 5000)])
-  record_all(edit monitor, intervals)
-  monitor
-}
-
-// Each finding's intervals and explanations.
-fn findings(monitor: Monitor) -> List<Text> {
-  monitor.diagnose().findings.map(finding => {
-    "{finding.intervals}: {finding.ranking.join([]).map(each => "{each}").join("; ")}"
-  })
-}
-
-fn gap_of(intervals: Int) -> List<Gap> { [Gap { zone: "street", intervals }] }
+import flowbalance { Balance, Monitor, Network, Reading, Tolerance, outside }
+import ./street { exact, findings, gap_of, record_all, street, street_after, summary }
 
 test "a register with no opening reading is silent until it's read" {
   var monitor = Monitor(street())
@@ -75,14 +45,6 @@ fn row_after(intervals: [(Int?, Int?, Int?)]) -> Monitor {
   var monitor = Monitor(network, [("ab", 0)])
   for (first, ab, last) in intervals { monitor.record([("in", first), ("ab", ab), ("out", last)]) }
   monitor
-}
-
-// Each pool's zones, imbalance and intervals, and then each gap.
-fn summary(monitor: Monitor) -> Text {
-  Balances { pools, gaps, .. } = monitor.balances()
-  balanced =
-    pools.map(pool => "{pool.zones.join("+")} {pool.balance.imbalance()} in {pool.intervals}")
-  (balanced + gaps.map(gap => "{gap.zone} gap of {gap.intervals}")).join(", ")
 }
 
 test "a register pools its zones only until it's read again" {

@@ -10,7 +10,8 @@ import ./src/estimate
 import ./src/history { History }
 import ./src/ledger { Ledger }
 import ./src/network {
-  are_amounts_given, are_levels_given, are_revised, arrange, arrange_opening, revise,
+  Swap, are_amounts_given, are_levels_given, are_revised, arrange, arrange_opening, arrange_swap,
+  revise,
 }
 import ./src/pairs
 import ./src/suspects
@@ -36,8 +37,9 @@ pub type Finding = diagnosis.Finding
 pub type Pair = pairs.Pair
 pub type Pairs = pairs.Pairs
 
-// Each interval goes through the backlog, and then into the history.
-pub type Monitor { network: Network, backlog: Backlog, history: History }
+// Each interval goes through the backlog, and then into the history. Swaps wait, in the order that
+// they were reported, for the interval that they fall within.
+pub type Monitor { network: Network, swaps: List<Swap> = [], backlog: Backlog, history: History }
 
 // Starts watching a network, given its stores' levels and its registers' totals before the first
 // interval. One that has no opening reading counts from its first reading on.
@@ -85,8 +87,17 @@ pub fn Monitor.record(edit self, readings: [Reading]) fails Problem {
       and given == released
   }
 
-  @backlog.add(@network, arrange(@network, readings))
+  checked = arrange(@network, readings)
+  for swap in @swaps { @backlog.swap(@network, swap) }
+  @swaps.clear()
+  @backlog.add(@network, checked)
   @history.record_all(@network, @backlog.release())
+}
+
+// Reports that a register is replaced within the next interval, given the old one's final reading
+// and the new one's starting reading. That interval's reading, and later ones, are the new one's.
+pub fn Monitor.swap(edit self, name: Str, final: Int, starting: Int) fails Problem {
+  @swaps.push(arrange_swap(@network, name, final, starting))
 }
 
 // Forgets every interval, as after a repair. A store or a register that's named opens at the

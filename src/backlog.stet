@@ -5,14 +5,16 @@
 // undo that when the reading comes, so it's only given an interval once that can't happen.
 
 import ./ledger { Interval, Stretch }
-import ./network { Kind, Network, Readings, Rollover }
+import ./network { Kind, Network, Readings, Rollover, Swap }
 
 // A register is silent through a longer stretch. Otherwise one that's never read again would hold
 // back every interval from then on. README.md gives this limit.
 const longest_stretch = 1000
 
-// A register's latest total, and how many intervals it has missed since.
-data Mark { total: Int, missed: Size }
+// A register's latest total, and how many intervals it has missed since it was read. After a swap,
+// the total is the new register's starting one, and `carried` is what the old ones counted in this
+// stretch.
+data Mark { total: Int, missed: Size, carried: i128 = 0 }
 
 // The intervals have the oldest first, and are as they stand: a stretch is only in them once it has
 // ended. There's a mark for each register whose next reading would end one.
@@ -103,6 +105,12 @@ pub fn Backlog.add(edit self, network: Network, readings: Readings) {
   @latest = readings
 }
 
+// Carries a register's stretch on through a swap that falls within the next interval.
+pub fn Backlog.swap(edit self, network: Network, swap: Swap) {
+  :register(rollover) = network.meters[swap.meter].kind else panic("only a register is swapped")
+  @marks[swap.meter] = after_swap(@marks[swap.meter], swap, rollover)
+}
+
 // Removes the intervals that no later reading can change, and returns them with the oldest first.
 pub fn Backlog.release(edit self) -> List<Interval> {
   claim result + @intervals == old @intervals
@@ -128,7 +136,17 @@ fn read_register(edit mark: Mark?, reading: Int?, rollover: Rollover?) -> Stretc
   }
 
   last = try replace(edit mark, Mark { total, missed: 0 })
-  Stretch { amount: amount_between(last.total, total, rollover), intervals: last.missed + 1 }
+  Stretch { amount: last.counted_to(total, rollover), intervals: last.missed + 1 }
+}
+
+fn after_swap(mark: Mark?, swap: Swap, rollover: Rollover?) -> Mark? {
+  last = try mark
+  Mark { ..last, total: swap.starting, carried: last.counted_to(swap.final, rollover) }
+}
+
+// What has passed since the stretch began, if the register now shows this total.
+fn Mark.counted_to(self, total: Int, rollover: Rollover?) -> i128 {
+  @carried + amount_between(@total, total, rollover)
 }
 
 // With a rollover, this is the shorter way round, and forward on a tie.

@@ -20,6 +20,7 @@ pub type Problem =
   | not_a_store(Text)
   | rollover_too_small(Text)
   | out_of_range(Text)
+  | not_a_register(Text)
 
 Problem is Shown {
   fn text(self) -> Text {
@@ -33,6 +34,7 @@ Problem is Shown {
       :rollover_too_small(name) => "the rollover of \"{name}\" has to be 2 or more"
       :out_of_range(name) =>
         "the reading for \"{name}\" has to be 0 or more, and under its rollover"
+      :not_a_register(name) => "there's no register named \"{name}\""
     }
   }
 }
@@ -78,6 +80,9 @@ pub type Network {
 // One interval's readings, in the order of the network's meters and stores. A register's amount is
 // its running total.
 pub data Readings { amounts: List<Int?>, levels: List<Int?> }
+
+// A register's position among the meters, the old one's last total, and the new one's first.
+pub data Swap { meter: Size, final: Int, starting: Int }
 
 pub fn Network.new() -> Network {
   var parts = Map<Text, Part>()
@@ -216,6 +221,15 @@ pub fn revise(network: Network, earlier: Readings, named: [Reading]) -> Readings
       }
     }),
   }
+}
+
+// Finds the register that's being swapped, and checks that it can show both readings.
+pub fn arrange_swap(network: Network, name: Str, final: Int, starting: Int) -> Swap fails Problem {
+  some(:meter(index)) = network.parts.get(name) else fail :not_a_register(name)
+  meter = network.meters[index]
+  if meter.kind is :ordinary { fail :not_a_register(name) }
+  if not (meter.can_show(final) and meter.can_show(starting)) { fail :out_of_range(name) }
+  Swap { meter: index, final, starting }
 }
 
 // Every reading names a meter or a store that could show it, and no two name the same one.

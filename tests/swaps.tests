@@ -1,0 +1,114 @@
+// Registers that are replaced. Every instrument is exact unless a test says otherwise.
+
+import flowbalance { Balance, Monitor, Problem, Tolerance }
+import ./street { exact, findings, gap_of, record_all, street, street_after, summary }
+
+fn street_balance(monitor: Monitor) -> Balance {
+  [pool] = monitor.balances().pools else panic("there's one pool")
+  pool.balance
+}
+
+test "a stretch's amount is what the old register counted, plus what the new one has" {
+  var monitor = street_after([(100, 5090)])
+  monitor.swap("homes", 5130, 0)
+  record_all(edit monitor, [(100, 50)])
+  expect street_balance(monitor) == Balance { entered: 200, left: 180 }
+  expect monitor.balances().gaps == []
+  expect findings(monitor) == [
+    "2: a leak in street, of exactly 20; meter main reading high, of exactly 20; "
+      + "meter homes reading low, of exactly 20",
+  ]
+}
+
+test "a swap changes no answer until the register is next read" {
+  var monitor = street_after([(100, 5100), (120, none)])
+  expect monitor.balances().gaps == gap_of(1)
+  monitor.swap("homes", 5250, 7)
+  expect monitor.balances().gaps == gap_of(1)
+  record_all(edit monitor, [(80, none)])
+  expect monitor.balances().gaps == gap_of(2)
+
+  record_all(edit monitor, [(100, 157)])
+  expect monitor.balances().gaps == [] and findings(monitor) == []
+  expect street_balance(monitor) == Balance { entered: 400, left: 400 }
+}
+
+test "with a rollover, each part goes the shorter way round by itself" {
+  var monitor = Monitor(street(rollover: 10_000), [("homes", 9950)])
+  monitor.swap("homes", 30, 9990)
+  record_all(edit monitor, [(100, 10)])
+  expect summary(monitor) == "street 0 in 1"
+
+  monitor.swap("homes", 4010, 0)
+  record_all(edit monitor, [(8000, 4000)])
+  expect street_balance(monitor) == Balance { entered: 8100, left: 8100 }
+}
+
+test "a register may be swapped more than once before it's next read" {
+  var monitor = street_after([])
+  monitor.swap("homes", 5030, 0)
+  monitor.swap("homes", 20, 700)
+  record_all(edit monitor, [(100, 750)])
+  expect street_balance(monitor) == Balance { entered: 100, left: 100 }
+}
+
+test "a swapped stretch's tolerance is worked out from its whole amount" {
+  for (reading, imbalance, count) in [(146, 4, 0), (145, 5, 1)] {
+    var monitor = Monitor(street(Tolerance { units: 2, percent: 1 }), [("homes", 5000)])
+    monitor.swap("homes", 5150, 0)
+    record_all(edit monitor, [(300, reading)])
+    expect street_balance(monitor).imbalance() == imbalance
+    expect street_balance(monitor).tolerance == 4 and findings(monitor).size == count
+  }
+}
+
+test "a swap that's refused changes nothing" {
+  var network = street(rollover: 10_000)
+  network.add_store("tank", exact)
+  var monitor = Monitor(network, [("homes", 5000), ("tank", 0)])
+  for name in ["main", "street", "nowhere", "tank", "outside"] {
+    expect monitor.swap(name, 5050, 0) fails :not_a_register(refused) and refused == name
+  }
+
+  for (final, starting) in [(10_000, 0), (5050, -1), (-1, 0), (5050, 10_000)] {
+    expect monitor.swap("homes", final, starting) fails :out_of_range("homes")
+  }
+
+  monitor.record([("main", 100), ("homes", 5100), ("tank", 0)])
+  expect summary(monitor) == "street 0 in 1, tank 0 in 1"
+  expect "{Problem.not_a_register("main")}" == `there's no register named "main"`
+}
+
+test "a swap waits through an interval that's refused" {
+  var monitor = street_after([])
+  monitor.swap("homes", 5040, 0)
+  expect monitor.record([("homes", 60), ("nowhere", 0)]) fails :nothing_to_read("nowhere")
+  record_all(edit monitor, [(100, 60)])
+  expect summary(monitor) == "street 0 in 1"
+}
+
+test "a swap doesn't begin a stretch for a register that has never been read" {
+  var monitor = Monitor(street())
+  monitor.swap("homes", 5040, 0)
+  record_all(edit monitor, [(100, 60), (100, 150)])
+  expect summary(monitor) == "street 10 in 1, street gap of 1"
+}
+
+test "a swap doesn't change the longest stretch" {
+  for (missed, expected) in [(999, "street 0 in 1000"), (1000, "street gap of 1001")] {
+    var monitor = street_after(List.filled(missed, (1, none)))
+    monitor.swap("homes", 5000 + missed, 0)
+    record_all(edit monitor, [(1, 1)])
+    expect summary(monitor) == expected
+  }
+}
+
+test "with no rollover, any whole numbers are a swap's readings" {
+  (least, most) = (Int.min_value(), Int.max_value())
+  var monitor = Monitor(street(), [("homes", least)])
+  for _ in 0..3 { monitor.swap("homes", most, least) }
+  record_all(edit monitor, [(0, most)])
+  amount = 4 * ((i128(1) << 64) - 1)
+  expect street_balance(monitor).left == amount
+  expect monitor.diagnose().findings[0].ranking[0][0].size.at_least == amount
+}

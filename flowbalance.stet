@@ -96,7 +96,8 @@ pub fn Monitor.record(edit self, readings: [Reading]) fails Problem {
 
 // Reports that a register is replaced within the next interval, given the old one's final reading
 // and the new one's starting reading. That interval's reading, and later ones, are the new one's.
-pub fn Monitor.swap(edit self, name: Str, final: Int, starting: Int) fails Problem {
+// If the final reading is none, the register is silent from its last reading to its next.
+pub fn Monitor.swap(edit self, name: Str, final: Int?, starting: Int) fails Problem {
   @swaps.push(arrange_swap(@network, name, final, starting))
 }
 

@@ -139,9 +139,11 @@ fn read_register(edit mark: Mark?, reading: Int?, rollover: Rollover?) -> Stretc
   Stretch { amount: last.counted_to(total, rollover), intervals: last.missed + 1 }
 }
 
+// With no final reading, part of the stretch's amount is unknown. So the mark is dropped, which
+// leaves the register silent until the stretch is over.
 fn after_swap(mark: Mark?, swap: Swap, rollover: Rollover?) -> Mark? {
   last = try mark
-  Mark { ..last, total: swap.starting, carried: last.counted_to(swap.final, rollover) }
+  Mark { ..last, total: swap.starting, carried: last.counted_to(try swap.final, rollover) }
 }
 
 // What has passed since the stretch began, if the register now shows this total.

@@ -82,7 +82,7 @@ pub type Network {
 pub data Readings { amounts: List<Int?>, levels: List<Int?> }
 
 // A register's position among the meters, the old one's last total, and the new one's first.
-pub data Swap { meter: Size, final: Int, starting: Int }
+pub data Swap { meter: Size, final: Int?, starting: Int }
 
 pub fn Network.new() -> Network {
   var parts = Map<Text, Part>()
@@ -224,7 +224,7 @@ pub fn revise(network: Network, earlier: Readings, named: [Reading]) -> Readings
 }
 
 // Finds the register that's being swapped, and checks that it can show both readings.
-pub fn arrange_swap(network: Network, name: Str, final: Int, starting: Int) -> Swap fails Problem {
+pub fn arrange_swap(network: Network, name: Str, final: Int?, starting: Int) -> Swap fails Problem {
   some(:meter(index)) = network.parts.get(name) else fail :not_a_register(name)
   meter = network.meters[index]
   if meter.kind is :ordinary { fail :not_a_register(name) }

@@ -74,6 +74,7 @@ test "a swap that's refused changes nothing" {
     expect monitor.swap("homes", final, starting) fails :out_of_range("homes")
   }
 
+  expect monitor.swap("homes", none, 10_000) fails :out_of_range("homes")
   monitor.record([("main", 100), ("homes", 5100), ("tank", 0)])
   expect summary(monitor) == "street 0 in 1, tank 0 in 1"
   expect "{Problem.not_a_register("main")}" == `there's no register named "main"`
@@ -111,4 +112,26 @@ test "with no rollover, any whole numbers are a swap's readings" {
   amount = 4 * ((i128(1) << 64) - 1)
   expect street_balance(monitor).left == amount
   expect monitor.diagnose().findings[0].ranking[0][0].size.at_least == amount
+}
+
+test "with no final reading, the register is silent through that stretch, and keeps the past" {
+  var monitor = street_after([(100, 5090), (100, none)])
+  monitor.swap("homes", none, 0)
+  expect summary(monitor) == "street 10 in 1, street gap of 1"
+  record_all(edit monitor, [(100, none), (100, 150)])
+  expect summary(monitor) == "street 10 in 1, street gap of 3"
+
+  record_all(edit monitor, [(100, 245)])
+  expect summary(monitor) == "street 15 in 2, street gap of 3"
+}
+
+test "one missing final reading silences the stretch, whatever other swaps it has" {
+  finals: List<(Int?, Int?)> = [(none, 20), (5030, none)]
+  for (first, second) in finals {
+    var monitor = street_after([])
+    monitor.swap("homes", first, 0)
+    monitor.swap("homes", second, 700)
+    record_all(edit monitor, [(100, 750), (100, 850)])
+    expect summary(monitor) == "street 0 in 1, street gap of 1" and findings(monitor) == []
+  }
 }

@@ -11,7 +11,7 @@ import ./src/history { History }
 import ./src/ledger { Ledger }
 import ./src/network {
   Swap, are_amounts_given, are_levels_given, are_revised, arrange, arrange_opening, arrange_swap,
-  revise,
+  cancel_swaps, revise,
 }
 import ./src/pairs
 import ./src/suspects
@@ -103,6 +103,7 @@ pub fn Monitor.swap(edit self, name: Str, final: Int?, starting: Int) fails Prob
 
 // Forgets every interval, as after a repair. A store or a register that's named opens at the
 // reading that it's given, or with none. The others open at their readings in the last interval.
+// A register's swaps since the last interval are canceled if it's named, and otherwise still stand.
 pub fn Monitor.restart(edit self, new_levels: [Reading] = []) fails Problem {
   claim succeeds == (old @network).can_open_on(new_levels)
   claim if fails { identical(self, old self) }
@@ -114,6 +115,7 @@ pub fn Monitor.restart(edit self, new_levels: [Reading] = []) fails Problem {
   opening = revise(@network, @backlog.latest, new_levels)
   @history = History(opening.levels)
   @backlog = Backlog(@network, opening)
+  cancel_swaps(@network, edit @swaps, new_levels)
 }
 
 // The running balances over every interval since the monitor was started or restarted.

@@ -232,6 +232,12 @@ pub fn arrange_swap(network: Network, name: Str, final: Int?, starting: Int) -> 
   Swap { meter: index, final, starting }
 }
 
+// Removes the swaps of the registers that are named, and keeps the rest in order.
+pub fn cancel_swaps(network: Network, edit swaps: List<Swap>, named: [Reading]) {
+  names = Set.of(named.map(reading => reading.0))
+  swaps.retain(swap => not names.has(network.meters[swap.meter].name))
+}
+
 // Every reading names a meter or a store that could show it, and no two name the same one.
 pub spec fn Network.can_read(self, named: [Reading]) -> Bool {
   every at, reading in named {

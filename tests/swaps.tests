@@ -1,6 +1,6 @@
 // Registers that are replaced. Every instrument is exact unless a test says otherwise.
 
-import flowbalance { Balance, Monitor, Problem, Tolerance }
+import flowbalance { Balance, Monitor, Problem, Tolerance, outside }
 import ./street { exact, findings, gap_of, record_all, street, street_after, summary }
 
 fn street_balance(monitor: Monitor) -> Balance {
@@ -133,5 +133,67 @@ test "one missing final reading silences the stretch, whatever other swaps it ha
     monitor.swap("homes", second, 700)
     record_all(edit monitor, [(100, 750), (100, 850)])
     expect summary(monitor) == "street 0 in 1, street gap of 1" and findings(monitor) == []
+  }
+}
+
+// The street after one interval, with a swap since.
+fn just_swapped(final: Int? = 5140) -> Monitor {
+  var monitor = street_after([(100, 5100)])
+  monitor.swap("homes", final, 0)
+  monitor
+}
+
+test "a restart that doesn't name the register leaves its swap in place" {
+  var monitor = just_swapped()
+  for _ in 0..each(1, 2) { monitor.restart() }
+  record_all(edit monitor, [(100, 60)])
+  expect street_balance(monitor) == Balance { entered: 100, left: 100 }
+  expect summary(monitor) == "street 0 in 1"
+}
+
+test "a swap with no final reading stays in place too" {
+  var monitor = just_swapped(none)
+  monitor.restart()
+  record_all(edit monitor, [(100, 60)])
+  expect summary(monitor) == "street gap of 1"
+}
+
+test "a restart that names the register cancels its swaps, even with the total that it had" {
+  finals: List<Int?> = [5140, none]
+  var monitor = just_swapped(each(finals))
+  if each(false, true) { monitor.swap("homes", 5, 900) }
+  total = each(10, 5100)
+  monitor.restart([("homes", total)])
+  record_all(edit monitor, [(100, total + 100)])
+  expect street_balance(monitor) == Balance { entered: 100, left: 100 }
+  expect summary(monitor) == "street 0 in 1"
+}
+
+test "a restart that's refused cancels no swap" {
+  var monitor = just_swapped()
+  expect monitor.restart([("homes", 10), ("main", 0)]) fails :not_a_store("main")
+  record_all(edit monitor, [(100, 60)])
+  expect summary(monitor) == "street 0 in 2"
+}
+
+test "a restart cancels the swaps of just the registers that it names" {
+  var network = street()
+  network.add_register("shops", "street", outside, exact)
+  var monitor = Monitor(network, [("homes", 5000), ("shops", 300)])
+  monitor.swap("homes", 5040, 0)
+  monitor.swap("shops", 310, 0)
+  monitor.restart([("shops", 5)])
+  monitor.record([("main", 100), ("homes", 30), ("shops", 35)])
+  expect summary(monitor) == "street 0 in 1"
+}
+
+test "after a swap's interval, a restart keeps the new register's reading, or that it was missing" {
+  readings: List<(Int?, Text)> = [(60, "street 0 in 1"), (none, "street gap of 1")]
+  for (reading, expected) in readings {
+    var monitor = just_swapped()
+    record_all(edit monitor, [(100, reading)])
+    monitor.restart()
+    record_all(edit monitor, [(100, 160)])
+    expect summary(monitor) == expected
   }
 }

@@ -3,7 +3,7 @@
 import flowbalance { Balances, Gap, PoolBalance }
 import random
 import ./model { Model }
-import ./world { Interval, World, random_world, register_shares, zone_name }
+import ./world { Interval, Swap, World, random_world, register_shares, zone_name }
 
 fn expect_agreement(balances: Balances, world: World, history: [Interval]) {
   model = Model(world, history)
@@ -36,16 +36,28 @@ test "the balances agree with a model that keeps every reading" (seed: Int) {
   var history: List<Interval> = [world.arbitrary_interval(edit rng, silence)]
   var monitor = world.monitor(history[0])
   expect_agreement(monitor.balances(), world, history)
+  has_swaps = registers > 0.0 and each(false, true)
+  var waiting = List<Swap>()
   for _ in 0..12 {
+    if has_swaps {
+      for swap in world.arbitrary_swaps(edit rng, silence) {
+        swap.report(edit monitor)
+        waiting.push(swap)
+      }
+
+      expect_agreement(monitor.balances(), world, history)
+    }
+
     if rng.chance(0.1) {
       monitor.restart()
       history = copy history.last_items(1)
     } else if rng.chance(0.1) {
-      history = [world.restart_with_levels(edit rng, edit monitor, history[history.size - 1])]
+      last = history[history.size - 1]
+      history = [world.restart_with_levels(edit rng, edit monitor, last, edit waiting)]
     } else {
       interval = world.arbitrary_interval(edit rng, silence)
       world.record(edit monitor, interval)
-      history.push(interval)
+      history.push(Interval { ..interval, swaps: replace(edit waiting, []) })
     }
 
     expect_agreement(monitor.balances(), world, history)

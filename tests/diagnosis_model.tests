@@ -251,7 +251,15 @@ test "after a restart with levels, the diagnosis is that of a new monitor with t
   history = world.history(edit rng, 12, 0.1, [world.random_fault(edit rng, 12)])
   restart_at = rng.below(history.size)
   var monitor = world.watch(history[..=restart_at])
-  opening = world.restart_with_levels(edit rng, edit monitor, history[restart_at])
-  for interval in history[restart_at + 1..] { world.record(edit monitor, interval) }
-  expect monitor.diagnose() == world.watch([opening] + history[restart_at + 1..]).diagnose()
+  var waiting = if each(false, true) { world.arbitrary_swaps(edit rng, 0.2) } else { [] }
+  for swap in waiting { swap.report(edit monitor) }
+  opening = world.restart_with_levels(edit rng, edit monitor, history[restart_at], edit waiting)
+  var fresh = world.monitor(opening)
+  for swap in waiting { swap.report(edit fresh) }
+  for interval in history[restart_at + 1..] {
+    world.record(edit monitor, interval)
+    world.record(edit fresh, interval)
+  }
+
+  expect monitor.diagnose() == fresh.diagnose()
 }

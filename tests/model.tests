@@ -1,7 +1,7 @@
 // A slow model of the balances. It keeps every reading, and uses none of the package's code.
 
 import flowbalance { Balance, Tolerance }
-import ./world { Interval, Pipe, World }
+import ./world { Interval, Pipe, Swap, World }
 
 // A zone in one interval. Zone 0 in interval 0 stands for the outside at all times.
 pub data Cell { zone: Size, interval: Size }
@@ -75,9 +75,10 @@ fn passages(world: World, history: [Interval]) -> List<Passage> {
   all
 }
 
-// A register is silent in an interval unless it was read before it, and in it or after. Then the
-// zone at each end is tied to its next interval until the last, which has the whole amount. These
-// histories are too short for the limit on a stretch.
+// A register is silent in an interval unless it was read before it, and in it or after, and each
+// swap between those readings has its final one. Then the zone at each end is tied to its next
+// interval until the last, which has the whole amount. These histories are too short for the limit
+// on a stretch.
 fn register_passages(register: Pipe, pipe: Size, at: Size, history: [Interval]) -> List<Passage> {
   Pipe { from, to, tolerance, rollover, .. } = register
   silent = Passage {
@@ -90,7 +91,9 @@ fn register_passages(register: Pipe, pipe: Size, at: Size, history: [Interval]) 
 
   totals = history.map(interval => interval.amounts[pipe])
   start = totals[..at].find_last_where(total => total is not none) else return [silent]
-  if totals[at..].all(total => total is none) { return [silent] }
+  end = at + (totals[at..].find_where(total => total is not none) else return [silent])
+  swaps = history[start + 1..=end].flat_map(each => each.swaps).filter(swap => swap.pipe == pipe)
+  if swaps.any(swap => swap.final is none) { return [silent] }
   later = totals[at]
     else return [from, to].map(zone => Passage {
       ..silent,
@@ -98,9 +101,7 @@ fn register_passages(register: Pipe, pipe: Size, at: Size, history: [Interval]) 
       to: cell(zone, at + 1, history),
     })[..]
 
-  difference = later - (totals[start] else panic("it was read then"))
-  turn = rollover else 0
-  value = [difference - turn, difference, difference + turn].min_by(way => (way.abs(), -way))
+  value = counted(totals[start] else panic("it was read then"), swaps, later, rollover)
   [
     Passage {
       ..silent,
@@ -108,6 +109,20 @@ fn register_passages(register: Pipe, pipe: Size, at: Size, history: [Interval]) 
       tolerance: Tolerance { ..tolerance, units: tolerance.units * (at - start) },
     },
   ]
+}
+
+// What each register in turn counted from its first reading to its last, the shorter way round.
+fn counted(earlier: Int, swaps: [Swap], later: Int, rollover: Int?) -> Int {
+  firsts = [earlier] + swaps.map(swap => swap.starting)
+  lasts = swaps.filter_map(swap => swap.final) + [later]
+  turn = rollover else 0
+  var total = 0
+  for at, first in firsts {
+    ways = [-turn, 0, turn].map(turns => lasts[at] - first + turns)
+    total += ways.min_by(way => (way.abs(), -way)) else panic("there are three ways")
+  }
+
+  total
 }
 
 fn cell(zone: Size, interval: Size, history: [Interval]) -> Cell {

@@ -16,8 +16,11 @@ pub data Pipe {
 // pipe i joins zone i + 1 to an earlier zone.
 pub data World { gauges: List<Tolerance?>, pipes: List<Pipe> }
 
+pub data Swap { pipe: Size, final: Int?, starting: Int }
+
 // An amount or a running total for each pipe, and a level for each zone at the end of the interval.
-pub data Interval { amounts: List<Int?>, levels: List<Int?> }
+// The swaps fell within it, in this order.
+pub data Interval { amounts: List<Int?>, levels: List<Int?>, swaps: List<Swap> = [] }
 
 pub fn zone_name(zone: Size) -> Text {
   if zone == 0 { outside } else { "z{zone}" }
@@ -86,17 +89,23 @@ pub fn World.monitor(self, opening: Interval) -> Monitor {
 }
 
 pub fn World.record(self, edit monitor: Monitor, interval: Interval) {
+  for swap in interval.swaps { swap.report(edit monitor) }
   readings = @named(interval)
   monitor.record(readings.map(((name, value)) => (name[..], value)))
 }
 
+pub fn Swap.report(self, edit monitor: Monitor) {
+  monitor.swap(meter_name(@pipe), @final, @starting)
+}
+
 // Restarts with a random reading, or none, for some of the stores and registers. Returns the
-// readings that the monitor should now open on.
+// readings that the monitor should now open on, and removes the swaps that it should have canceled.
 pub fn World.restart_with_levels(
   self,
   edit rng: Rng,
   edit monitor: Monitor,
   last: Interval,
+  edit waiting: List<Swap>,
 ) -> Interval {
   var opening = copy last, given = List<(Text, Int?)>()
   offered = @arbitrary_interval(edit rng, 0.3)
@@ -109,6 +118,7 @@ pub fn World.restart_with_levels(
   for pipe, total in offered.amounts {
     if not @pipes[pipe].is_register or rng.chance(0.5) { continue }
     opening.amounts[pipe] = total
+    waiting.retain(swap => swap.pipe != pipe)
     given.push((meter_name(pipe), total))
   }
 
@@ -145,6 +155,21 @@ pub fn World.arbitrary_interval(self, edit rng: Rng, silence: F64) -> Interval {
   }
 }
 
+// Swaps for some of the registers, with readings from anywhere on their dials.
+pub fn World.arbitrary_swaps(self, edit rng: Rng, silence: F64) -> List<Swap> {
+  var swaps = List<Swap>()
+  for index, pipe in @pipes {
+    while pipe.is_register and rng.chance(0.3) {
+      final: Int? = if rng.chance(silence) { none } else { pipe.any_total(edit rng) }
+      swaps.push(Swap { pipe: index, final, starting: pipe.any_total(edit rng) })
+    }
+  }
+
+  swaps
+}
+
+fn Pipe.any_total(self, edit rng: Rng) -> Int { @shown(rng.below(20_000_000) - 10_000_000) }
+
 fn Pipe.shown(self, total: Int) -> Int { total.floor_mod(@rollover else return total) }
 
 // The same network, measured in a unit that's `factor` times smaller.
@@ -167,6 +192,11 @@ pub fn Interval.scaled(self, factor: Size) -> Interval {
   Interval {
     amounts: @amounts.map(amount => amount.map(value => value * factor)),
     levels: @levels.map(level => level.map(value => value * factor)),
+    swaps: @swaps.map(swap => Swap {
+      ..swap,
+      final: swap.final.map(value => value * factor),
+      starting: swap.starting * factor,
+    }),
   }
 }
 

@@ -185,7 +185,8 @@ fn expect_agreement(
 ) {
   world = random_world(edit rng, zones, registers)
   faults = List.filled_by(fault_count, _ => world.random_fault(edit rng, intervals))
-  history = world.history(edit rng, intervals, silence, faults)
+  var history = world.history(edit rng, intervals, silence, faults)
+  if rng.chance(0.5) { history = world.with_swaps(edit rng, history, silence) }
   monitor = world.watch(history)
   Diagnosis { findings, pairs, gaps } = monitor.diagnose()
   case = Case(world, history)

@@ -17,7 +17,9 @@ fn run_trial(edit rng: Rng, registers: F64, fault_count: Size, silence: F64) -> 
   world = random_world(edit rng, 1 + rng.below(6), registers)
   intervals = 1 + rng.below(12)
   faults = List.filled_by(fault_count, _ => world.random_fault(edit rng, intervals))
-  Trial.of(world, faults, world.history(edit rng, intervals, silence, faults))
+  var history = world.history(edit rng, intervals, silence, faults)
+  if rng.chance(0.5) { history = world.with_swaps(edit rng, history, silence) }
+  Trial.of(world, faults, history)
 }
 
 fn Trial.of(world: World, faults: [Fault], history: [Interval]) -> Trial {

@@ -168,6 +168,28 @@ pub fn World.arbitrary_swaps(self, edit rng: Rng, silence: F64) -> List<Swap> {
   swaps
 }
 
+// The readings that the same flows would give if registers were swapped now and then. Each final
+// reading is missing with the given probability.
+pub fn World.with_swaps(self, edit rng: Rng, history: [Interval], silence: F64) -> List<Interval> {
+  // How far each register is ahead of one that was never swapped.
+  var leads = @pipes.map(_ => 0), swapped = copy history
+  for edit interval in swapped[1..] {
+    for swap in @arbitrary_swaps(edit rng, silence) {
+      // What the first register would have shown just then. Like all its totals, that's near 0.
+      total = rng.below(4000) - 2000
+      final = swap.final.map(_ => @pipes[swap.pipe].shown(total + leads[swap.pipe]))
+      interval.swaps.push(Swap { ..swap, final })
+      leads[swap.pipe] = swap.starting - total
+    }
+
+    for pipe, edit amount in interval.amounts {
+      amount = amount.map(total => @pipes[pipe].shown(total + leads[pipe]))
+    }
+  }
+
+  swapped
+}
+
 fn Pipe.any_total(self, edit rng: Rng) -> Int { @shown(rng.below(20_000_000) - 10_000_000) }
 
 fn Pipe.shown(self, total: Int) -> Int { total.floor_mod(@rollover else return total) }

@@ -11,7 +11,7 @@ import ./src/history { History }
 import ./src/ledger { Ledger }
 import ./src/network {
   Swap, are_amounts_given, are_levels_given, are_revised, arrange, arrange_opening, arrange_swap,
-  cancel_swaps, revise,
+  cancel_swaps, is_swap_given, revise, uncanceled,
 }
 import ./src/pairs
 import ./src/suspects
@@ -45,6 +45,7 @@ pub type Monitor { network: Network, swaps: List<Swap> = [], backlog: Backlog, h
 // interval. One that has no opening reading counts from its first reading on.
 pub fn Monitor.new(take watched: Network, opening_levels: [Reading] = []) -> Monitor fails Problem {
   claim succeeds == watched.can_open_on(opening_levels)
+  claim if succeeds { result.swaps == [] }
   claim if succeeds {
     are_levels_given(result.history.levels, result.network, opening_levels)
       and are_levels_given(result.backlog.latest.levels, result.network, opening_levels)
@@ -75,6 +76,17 @@ pub fn Monitor.record(edit self, readings: [Reading]) fails Problem {
 
   claim if succeeds { are_levels_given(@backlog.latest.levels, @network, readings) }
 
+  // Each swap since the last interval reaches the backlog once, in order, and before this interval.
+  claim if succeeds {
+    Backlog.swap.calls.size == (old @swaps).size and @swaps == []
+  }
+
+  claim before Backlog.swap(_, watched, given) {
+    identical(watched, old @network)
+      and (old @swaps).get(Backlog.swap.calls.size) == given
+      and Backlog.add never called
+  }
+
   // The ledgers get just what the backlog releases.
   claim never uses Ledger.record except [History.record_all]
   claim if succeeds {
@@ -98,6 +110,17 @@ pub fn Monitor.record(edit self, readings: [Reading]) fails Problem {
 // and the new one's starting reading. That interval's reading, and later ones, are the new one's.
 // If the final reading is none, the register is silent from its last reading to its next.
 pub fn Monitor.swap(edit self, name: Str, final: Int?, starting: Int) fails Problem {
+  claim succeeds == (old @network).can_swap(name, final, starting)
+  claim if fails { identical(self, old self) }
+
+  // The swap only waits its turn, so nothing that an answer is worked out from has changed.
+  claim identical(self, Monitor { ..old self, swaps: @swaps })
+  claim if succeeds {
+    @swaps.last() is some(added)
+      and @swaps == old @swaps + [added]
+      and is_swap_given(added, @network, name, final, starting)
+  }
+
   @swaps.push(arrange_swap(@network, name, final, starting))
 }
 
@@ -111,6 +134,8 @@ pub fn Monitor.restart(edit self, new_levels: [Reading] = []) fails Problem {
     are_revised(@backlog.latest, old @backlog.latest, @network, new_levels)
       and @history.levels == @backlog.latest.levels
   }
+
+  claim if succeeds { @swaps == uncanceled(old @swaps, @network, new_levels) }
 
   opening = revise(@network, @backlog.latest, new_levels)
   @history = History(opening.levels)

@@ -107,6 +107,15 @@ pub fn Backlog.add(edit self, network: Network, readings: Readings) {
 
 // Carries a register's stretch on through a swap that falls within the next interval.
 pub fn Backlog.swap(edit self, network: Network, swap: Swap) {
+  claim @intervals == old @intervals and @latest == old @latest
+  claim @marks.size == (old @marks).size
+  claim every index, mark in @marks {
+    if index != swap.meter { mark == (old @marks)[index] }
+  }
+
+  claim network.meters[swap.meter].kind is :register(turn)
+    and is_swapped(@marks[swap.meter], (old @marks)[swap.meter], swap, turn)
+
   :register(rollover) = network.meters[swap.meter].kind else panic("only a register is swapped")
   @marks[swap.meter] = after_swap(@marks[swap.meter], swap, rollover)
 }
@@ -166,7 +175,20 @@ spec fn is_marked(mark: Mark?, earlier: Mark?, reading: Int?) -> Bool {
   if reading is some(total) { return mark == Mark { total, missed: 0 } }
   last = earlier else return mark is none
   if last.missed >= 999 { return mark is none }
-  mark is some(kept) and kept.total == last.total and kept.missed == last.missed + 1
+  mark is some(kept)
+    and kept.total == last.total
+    and kept.carried == last.carried
+    and kept.missed == last.missed + 1
+}
+
+// The stretch keeps its beginning, gains what the old register counted, and goes on from the new
+// one's starting reading. A swap begins no stretch, and one with no final reading leaves none.
+spec fn is_swapped(mark: Mark?, earlier: Mark?, swap: Swap, rollover: Rollover?) -> Bool {
+  (some(last), some(final)) = (earlier, swap.final) else return mark is none
+  mark is some(kept)
+    and kept.total == swap.starting
+    and kept.missed == last.missed
+    and is_amount(kept.carried - last.carried, last.total, final, rollover)
 }
 
 // What a meter has in the interval that's `age` from the end, counting the latest as 1. That's the
@@ -186,7 +208,7 @@ spec fn is_entered(
     :register(rollover) if mark is some(last) and age == last.missed + 1 => {
       entry is some(stretch)
         and stretch.intervals == age
-        and is_amount(stretch.amount, last.total, value, rollover)
+        and is_amount(stretch.amount - last.carried, last.total, value, rollover)
     }
     else => entry == before
   }
@@ -211,4 +233,27 @@ pub proof fn no_flow_is_lost_at_a_rollover(
   require later == (earlier + flow).floor_mod(rollover)
 
   claim amount_between(earlier, later, rollover) == flow
+}
+
+// Whatever really passed the old register and the new one is what's counted, wherever the new one
+// starts, unless one of the two parts is beyond half a turn.
+pub proof fn no_flow_is_lost_at_a_swap(
+  earlier: Int,
+  old_flow: Int,
+  swap: Swap,
+  new_flow: Int,
+  later: Int,
+  rollover: Rollover?,
+) {
+  require swap.final is some(final) and has_counted(earlier, old_flow, final, rollover)
+  require has_counted(swap.starting, new_flow, later, rollover)
+
+  claim after_swap(Mark { total: earlier, missed: 0 }, swap, rollover) is some(mark)
+    and mark.counted_to(later, rollover) == old_flow + new_flow
+}
+
+// A flow that's within the limit on rollover took a register from one total to the other.
+spec fn has_counted(earlier: Int, flow: Int, later: Int, rollover: Rollover?) -> Bool {
+  turn = rollover else return later == earlier + flow
+  0 <= earlier < turn and -turn < 2 * flow <= turn and later == (earlier + flow).floor_mod(turn)
 }

@@ -225,6 +225,9 @@ pub fn revise(network: Network, earlier: Readings, named: [Reading]) -> Readings
 
 // Finds the register that's being swapped, and checks that it can show both readings.
 pub fn arrange_swap(network: Network, name: Str, final: Int?, starting: Int) -> Swap fails Problem {
+  claim succeeds == network.can_swap(name, final, starting)
+  claim if succeeds { is_swap_given(result, network, name, final, starting) }
+
   some(:meter(index)) = network.parts.get(name) else fail :not_a_register(name)
   meter = network.meters[index]
   if meter.kind is :ordinary { fail :not_a_register(name) }
@@ -234,7 +237,10 @@ pub fn arrange_swap(network: Network, name: Str, final: Int?, starting: Int) -> 
 
 // Removes the swaps of the registers that are named, and keeps the rest in order.
 pub fn cancel_swaps(network: Network, edit swaps: List<Swap>, named: [Reading]) {
+  claim swaps == uncanceled(old swaps, network, named)
+
   names = Set.of(named.map(reading => reading.0))
+  prove every name: Text { names.has(name) == named.any(reading => reading.0 == name) }
   swaps.retain(swap => not names.has(network.meters[swap.meter].name))
 }
 
@@ -259,6 +265,27 @@ spec fn Network.is_off_the_dial(self, reading: Reading) -> Bool {
 // Besides that, none names an ordinary meter.
 pub spec fn Network.can_open_on(self, named: [Reading]) -> Bool {
   @can_read(named) and named.all(reading => @has_store(reading.0) or @has_register(reading.0))
+}
+
+// The name is a register's, and it could show both readings.
+pub spec fn Network.can_swap(self, name: Str, final: Int?, starting: Int) -> Bool {
+  @has_register(name)
+    and not @is_off_the_dial((name, final))
+    and not @is_off_the_dial((name, starting))
+}
+
+pub spec fn is_swap_given(
+  swap: Swap,
+  network: Network,
+  name: Str,
+  final: Int?,
+  starting: Int,
+) -> Bool {
+  network.meters.get(swap.meter)?.name == name and swap.final == final and swap.starting == starting
+}
+
+pub spec fn uncanceled(swaps: [Swap], network: Network, named: [Reading]) -> [Swap] {
+  swaps.filter(swap => not named.any(reading => network.meters.get(swap.meter)?.name == reading.0))
 }
 
 spec fn Network.has_register(self, name: Str) -> Bool {

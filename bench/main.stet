@@ -1,6 +1,7 @@
 // Times the package on a square grid of zones. Its arguments are the grid's width, the number of
 // intervals, the number of leaks, and the percentage of the readings that are missing. With the
-// word `registers` after those, every meter is a register. With `stalled` too, one is never read.
+// word `registers` after those, every meter is a register. With `stalled` too, one is never read,
+// and with `swapped`, each is swapped in every interval.
 
 import flowbalance { Monitor, Network, Reading, Tolerance, outside }
 import random
@@ -39,12 +40,13 @@ fn grid(width: Int, leaks: [(Int, Int)]) -> List<Pipe> {
 fn main() -> u8 {
   numbers = Env.args().filter_map(arg => arg.to_int()).filter(n => n > 0)
   [width, intervals, leak_count, percent_missing] = numbers else {
-    Log.line("usage: bench WIDTH INTERVALS LEAKS PERCENT_MISSING [registers [stalled]]")
+    Log.line("usage: bench WIDTH INTERVALS LEAKS PERCENT_MISSING [registers [stalled] [swapped]]")
     return 2
   }
 
   has_registers = Env.args().any(arg => arg == "registers")
   is_stalled = Env.args().any(arg => arg == "stalled")
+  is_swapped = Env.args().any(arg => arg == "swapped")
   var rng = random.new(1)
   leaks = List.filled_by(leak_count, _ => (rng.below(width), rng.below(width)))
   pipes = grid(width, leaks)
@@ -67,6 +69,7 @@ fn main() -> u8 {
     for index, pipe in pipes {
       is_missed = rng.chance(F64(percent_missing) / 100.0)
       amount = pipe.amount + if is_missed { 0 } else { rng.below(31) - 15 }
+      if is_swapped { monitor.swap(pipe.name, replace(edit totals[index], 0), 0) }
       totals[index] += amount
       if is_missed or (is_stalled and index == pipes.size / 2) { continue }
       readings.push((pipe.name, if has_registers { totals[index] } else { amount }))

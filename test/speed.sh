@@ -27,6 +27,7 @@ expect_quick 48 100 2 1    # Many zones, and a pair to find among them
 expect_quick 16 168 40 10 registers
 expect_quick 48 100 20 1 registers
 expect_quick 24 999 20 1 registers stalled # As many intervals are held back as there can be
+expect_quick 48 100 20 1 registers swapped # Every register is swapped in every interval
 
 # The arguments are the mains, the zones along each, and how many pairs there should be.
 expect_pairs() {

@@ -78,7 +78,7 @@ Console.print("{whole.entered} entered and {whole.left} left, give or take {whol
 Unchecked for 2 intervals
 300 entered and 270 left, give or take 6
 ```
-- The intervals from one reading to the next are a *stretch*. Its amount is the later reading less the earlier, and its tolerance is `units` for each interval, plus `percent` of the amount.
+- The intervals from one reading to the next are a *stretch*. Unless the register was swapped, its amount is the later reading less the earlier. Its tolerance is `units` for each interval, plus `percent` of the amount.
 - Leave out `rollover` if the total never starts again, and any whole number is a reading. A rollover is 2 or more. With 10,000, the register shows 0 to 9,999, and the amount is the shorter way round, or forward on a tie. Any other rollover or reading fails with a `Problem`.
 - Before its first reading, and since its latest, a register is silent, just like an ordinary meter. Give it an opening reading so that it counts from the start.
 - Once it's read again, the zone at each end is balanced over the stretch as a whole. An amount is never shared out, so stretches that overlap at a zone are balanced together. If silence cuts the zone off in any of those intervals, it's a gap for all of them.
@@ -89,6 +89,33 @@ Registers have these limits:
 - **A flow that reverses within a stretch gets too little tolerance,** since the percent is of the net amount. A good register may then be reported. Allow for that in `units`.
 - **Registers that are never all read together can leave a zone unchecked for ever.** While a register at the edge is silent, its zone is a gap all the way back through the stretches that overlap. So read all of a zone's registers in the same interval now and then.
 - **The longest stretch is 1,000 intervals.** A register stays silent through a longer one, and counts on from the reading that ends it.
+
+## Swapping a register
+When a register is replaced, report the swap before you record the interval that it fell within. Give its name, the old one's final reading and the new one's starting reading. Unlike a restart, that keeps every zone's history.
+
+```stet
+// The street above.
+var monitor = Monitor(network, [("homes", 5000)])
+monitor.record([("main", 100), ("homes", 5090)])
+monitor.swap("homes", 5130, 0)
+monitor.record([("main", 100), ("homes", 50)])
+whole = monitor.balances().whole
+Console.print("{whole.entered} entered and {whole.left} left")
+
+// This fitter's card has no final reading.
+monitor.swap("homes", none, 7)
+monitor.record([("main", 100), ("homes", 60)])
+Console.print("Unchecked for {monitor.balances().gaps[0].intervals} interval")
+```
+```text
+200 entered and 180 left
+Unchecked for 1 interval
+```
+- That interval's reading, and later ones, are the new register's. The name, ends, tolerance and rollover stay as they were, and no answer changes until the register is next read.
+- The stretch runs on through the swap, or through several. Its amount is what the old register counted plus what the new one has counted. With a rollover, each part goes the shorter way round by itself. The tolerance is worked out from the whole amount, and a swap adds nothing to it.
+- **With `none` for the final reading, the register is silent from its last reading to its next,** since what the old one counted is unknown. It counts on from there, and earlier stretches are kept.
+- A restart that names the register cancels its swaps since the last interval. One that doesn't name it leaves them in place.
+- A name that isn't a register's, or a reading that the register can't show, fails with a `Problem` and changes nothing.
 
 ## What you get
 `balances()` has what entered, left and was stored, and the imbalance, for the whole network and for each pool. Totals are i128s.
@@ -113,13 +140,15 @@ Registers have these limits:
 
 Several windows are tried, so that a long good run doesn't hide a new leak. Each ends with the latest interval. One covers them all, and for each power of two, one starts after the last odd multiple of it that's less than the number of intervals. So after 10 intervals, the windows have the last 1, 2, 4, 6 and 10. None is more than three times as long as the one before.
 
-After a repair, `restart()` forgets the past, and keeps the stores' levels and the registers' totals from the last interval, even those that were missing. If you've mended a gauge, give its true level, as in `restart([("tower", 5400)])`. Otherwise its last wrong level is kept, and the correction is reported as a new fault. Likewise, give the total of a register that you've replaced. A store or a register that's given `none` counts from its first reading on. An unknown name, an ordinary meter's name, a repeated name or a total that the register can't show fails with a `Problem`.
+After a repair, `restart()` forgets the past, and keeps the stores' levels and the registers' totals from the last interval, even those that were missing. If you've mended a gauge, give its true level, as in `restart([("tower", 5400)])`. Otherwise its last wrong level is kept, and the correction is reported as a new fault. Likewise, give the total of a register that you've replaced, unless you've reported the swap. A store or a register that's given `none` counts from its first reading on. An unknown name, an ordinary meter's name, a repeated name or a total that the register can't show fails with a `Problem`.
 
 ## What's proved, and what's tested
 Proved, for every call that returns:
 - The pools' imbalances add up exactly to the whole network's. That each of them matches the readings is only tested.
 - The pools are formed from just the readings that you gave. Each value goes to the meter or store of that name, and one that's `none` or left out stays missing. That holds in every window, and for opening readings.
-- A register's reading ends a stretch that goes back to its last reading, unless it had none or that would be more than 1,000 intervals. The amount is their difference. With a rollover, it's just what passed, if that was less than half a turn either way, or half a turn forward.
+- With no swap in between, a register's reading ends a stretch that goes back to its last reading, unless it had none or that would be more than 1,000 intervals. The amount is their difference. With a rollover, it's just what passed, if that was less than half a turn either way, or half a turn forward.
+- A swap carries the stretch on from the new register's starting reading, and adds what the old one counted up to its final reading. So the amount is just what passed the two, if each part is within that limit on rollover. With no final reading, the register's next reading ends no stretch.
+- A swap is refused if the name isn't a register's or the register can't show one of the readings, and never otherwise. One that's refused leaves the monitor as it was. One that's accepted only joins the swaps that are waiting, and the next interval applies each of those once, in order, before its own readings. A restart cancels just the waiting swaps of the registers that it names.
 - After a restart, each store or register that you named has the reading that you gave, and every other has its last one. A restart is refused if it repeats a name, has one that isn't a store's or a register's, or has a total that its register can't show, and never otherwise. One that's refused leaves the monitor as it was. That a restart forgets the past is only tested.
 - The two ends of a silent meter are put in the same pool, and a store's pool isn't settled while its level is missing. The zone at each end of a stretch stays with its pool, which isn't settled before the stretch's last interval. So no balance needs a value for a missing reading. The proof stops once the pools are formed. That they're no larger than they have to be, and that the other readings are posted to the right ones, is only tested.
 - A group that `diagnose()` reports has, with each cause, every other that could move amounts between just the same pools, in the same direction, in every window. That includes causes that only silence makes alike. The same goes for each side of a pair. The proof takes each window's accounts as they are, and doesn't say which groups or pairs should be reported. Those are only tested, and so is the listing together of pairs that are alike only as wholes.
@@ -127,7 +156,7 @@ Proved, for every call that returns:
 - An interval is refused if it repeats a name, has one that isn't a meter's or a store's, or has a total that its register can't show, and never otherwise. One that's refused leaves the monitor as it was.
 
 Only tested, on random networks of up to six zones, with missing readings, and with none, some or all of their meters registers:
-- Every figure in `balances()` matches a slow model that keeps every reading, after each interval and each restart.
+- Every figure in `balances()` matches a slow model that keeps every reading, after each interval and each restart, with and without swaps.
 - The diagnosis matches a slow model that tries every group of pools in every window, with up to three faults. There's a finding just when some group doesn't add up. The findings explain everything between them, and each has just the causes that fit every window, in the right order.
 - With two or more findings, the pairs are just those that the model finds by trying every two causes, each once. So pairs that would give the same readings are listed together.
 - Nothing is reported while nothing leaks and every instrument is within its tolerance, even at its very edge.
@@ -137,8 +166,9 @@ Only tested, on random networks of up to six zones, with missing readings, and w
 - A size's range is no wider than the readings make it. For a meter that had different pools at both its ends at different times, that's only tested on examples.
 - The same causes are found and ranked, whatever unit the readings are in.
 - After a restart, the diagnosis is that of a new monitor with the same opening readings.
-- Missed register readings change no zone's imbalance, if nothing else is missing, and every register was read at the opening and in the latest interval.
-- A register that's always read gives the same answers as an ordinary meter that's given the differences. Before its first reading and since its latest, it gives those of a silent one.
+- Given its final and starting readings, a swapped register gives the same answers as one that counted the same flow and was never swapped. With or without the final one, a swap changes no answer until the register is next read. The tests above of the diagnosis against its model, of good instruments and of one or two faults have swaps in about half their runs that have registers.
+- Missed register readings change no zone's imbalance, if nothing else is missing or swapped, and every register was read at the opening and in the latest interval.
+- A register that's always read and never swapped gives the same answers as an ordinary meter that's given the differences. Before its first reading and since its latest, it gives those of a silent one.
 
 Nothing is proved about the flow solver, the search for pairs, the tolerances or the sizes, or that a diagnosis finishes. Indexes and sums that aren't proved safe are checked at run time.
 
@@ -156,7 +186,7 @@ bench/main.stet times a grid of zones.
 
 A diagnosis takes longer the more findings it has, and the more causes fit each of them. Tolerances that are too tight give a finding for nearly every zone, so they're as slow as the row with 2,000 leaks.
 
-With registers for all their meters, those networks take about as long to record, and a third of the time or less to diagnose, since missed readings leave fewer pools.
+With registers for all their meters, those networks take about as long to record, and a third of the time or less to diagnose, since missed readings leave fewer pools. Swapping every register in every interval adds little to that.
 
 While any register is waiting for its next reading, the intervals since its last are held back, up to 999 of them. Each `balances()` or `diagnose()` goes through those again, and the `record()` that ends the wait catches up on them all. With 999 held, a diagnosis took 1.1 s and 90 MB for 1,024 zones, and 21 s and 750 MB for 10,000.
 

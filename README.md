@@ -143,17 +143,22 @@ Several windows are tried, so that a long good run doesn't hide a new leak. Each
 After a repair, `restart()` forgets the past, and keeps the stores' levels and the registers' totals from the last interval, even those that were missing. If you've mended a gauge, give its true level, as in `restart([("tower", 5400)])`. Otherwise its last wrong level is kept, and the correction is reported as a new fault. Likewise, give the total of a register that you've replaced, unless you've reported the swap. A store or a register that's given `none` counts from its first reading on. An unknown name, an ordinary meter's name, a repeated name or a total that the register can't show fails with a `Problem`.
 
 ## What's proved, and what's tested
-Proved, for every call that returns:
-- The pools' imbalances add up exactly to the whole network's. That each of them matches the readings is only tested.
-- The pools are formed from just the readings that you gave. Each value goes to the meter or store of that name, and one that's `none` or left out stays missing. That holds in every window, and for opening readings.
-- With no swap in between, a register's reading ends a stretch that goes back to its last reading, unless it had none or that would be more than 1,000 intervals. The amount is their difference. With a rollover, it's just what passed, if that was less than half a turn either way, or half a turn forward.
-- A swap carries the stretch on from the new register's starting reading, and adds what the old one counted up to its final reading. So the amount is just what passed the two, if each part is within that limit on rollover. With no final reading, the register's next reading ends no stretch.
-- A swap is refused if the name isn't a register's or the register can't show one of the readings, and never otherwise. One that's refused leaves the monitor as it was. One that's accepted only joins the swaps that are waiting, and the next interval applies each of those once, in order, before its own readings. A restart cancels just the waiting swaps of the registers that it names.
-- After a restart, each store or register that you named has the reading that you gave, and every other has its last one. A restart is refused if it repeats a name, has one that isn't a store's or a register's, or has a total that its register can't show, and never otherwise. One that's refused leaves the monitor as it was. That a restart forgets the past is only tested.
-- The two ends of a silent meter are put in the same pool, and a store's pool isn't settled while its level is missing. The zone at each end of a stretch stays with its pool, which isn't settled before the stretch's last interval. So no balance needs a value for a missing reading. The proof stops once the pools are formed. That they're no larger than they have to be, and that the other readings are posted to the right ones, is only tested.
-- A group that `diagnose()` reports has, with each cause, every other that could move amounts between just the same pools, in the same direction, in every window. That includes causes that only silence makes alike. The same goes for each side of a pair. The proof takes each window's accounts as they are, and doesn't say which groups or pairs should be reported. Those are only tested, and so is the listing together of pairs that are alike only as wholes.
-- With fewer than two findings, no pairs are listed, and there are never said to be too many.
-- An interval is refused if it repeats a name, has one that isn't a meter's or a store's, or has a total that its register can't show, and never otherwise. One that's refused leaves the monitor as it was.
+The proofs take the network as it's stored. That it has the ends, tolerances and rollovers that you gave is only tested.
+
+Proved, for every call that finishes:
+- **The pools' imbalances add up exactly to the whole network's.** That each of them matches the readings is only tested.
+- **Pools are formed from just the readings that you gave.** Each value goes to the meter or store of that name, and one that's `none` or left out stays missing. That holds in every window, and for opening readings.
+- **A missing reading is never treated as zero. Only the forming of each interval's pools is proved.** A silent meter's two zones go in the same pool. A pool isn't balanced in an interval that ends with one of its levels missing, or one of its stretches unfinished. The rest is only tested: that a waiting pool is carried on to the next interval, that no pool is larger than it has to be, that the right readings are added to each, and that whatever is still waiting is left out of the answers and listed under `gaps`.
+- **A register's reading ends a stretch that goes back to its last reading,** unless it had none or that would be more than 1,000 intervals. With no swap, the amount is their difference. With a rollover, it's just what passed, if that was less than half a turn either way, or half a turn forward.
+- **A stretch runs on through a swap.** Its amount is just what passed the old register and the new one, if each part is within that limit on rollover. With no final reading, the register's next reading ends no stretch.
+- **A swap waits for the next interval,** which applies each one once, in order, before its own readings. A restart cancels just the waiting swaps of the registers that it names.
+- **After a restart, each store or register that you named has the reading that you gave.** Every other has its reading from the last interval, even if that was missing, or its opening one if there's been no interval since. That a restart forgets the past is only tested.
+- **Causes that the meters can't tell apart are reported together,** in one group of a finding, or on one side of a pair. Two causes are alike if they could move amounts between just the same pools, in the same direction, in every window, even if only silence makes it so. The proof takes each window's pools and totals as they are. Which groups and pairs are reported is only tested, and so is listing two pairs together when they're alike but their sides aren't.
+- **With fewer than two findings, no pairs are listed,** and `pairs` is never `:too_many`.
+- **An interval, a restart or a swap that's refused leaves the monitor as it was.** Each is refused if it has a total that its register can't show. Otherwise, it's refused just in these cases:
+  - An interval repeats a name, or has one that isn't a meter's or a store's.
+  - A restart repeats a name, or has one that isn't a store's or a register's.
+  - A swap's name isn't a register's.
 
 Only tested, on random networks of up to six zones, with missing readings, and with none, some or all of their meters registers:
 - Every figure in `balances()` matches a slow model that keeps every reading, after each interval and each restart, with and without swaps.

@@ -5,6 +5,7 @@ set -e
 mkdir -p tmp
 stet build bench/main.stet -o tmp/bench >/dev/null
 stet build bench/pairs.stet -o tmp/pairs >/dev/null
+stet build bench/shapes.stet -o tmp/shapes >/dev/null
 status=0
 
 # The arguments are the benchmark's: width, intervals, leaks, and percent of readings missing.
@@ -43,5 +44,22 @@ expect_pairs() {
 expect_pairs 2 100 10000       # Many pairs fit
 expect_pairs 2 1000 "too many" # A million do
 expect_pairs 3 1000 0          # Many causes fit each finding, and no pair is enough
+
+# The first argument is what should be found, and the rest are those of bench/shapes.stet.
+expect_shape() {
+  found=$1
+  shift
+  if ! output=$(ulimit -t 20 && tmp/shapes "$@"); then
+    echo "shapes $*: failed, or took more than 20 s"
+    status=1
+  elif ! echo "$output" | grep -q "^$found"; then
+    echo "shapes $*: expected $found: $output"
+    status=1
+  fi
+}
+
+expect_shape "1 findings, with 2002 causes" pipe 2000 720 1 # Many causes, along one long path
+expect_shape "20 findings" trunk 200 8760 1                 # Millions of totals
+expect_shape "8 findings" grid 40 24 0                      # Many causes that are all as good
 
 exit $status

@@ -64,6 +64,73 @@ fn meters_along(
   })
 }
 
+// Zones that are fed in a row, from a few hubs, as a tree or as a mesh, and are listed in any
+// order. The inner meters are loose or precise. What's lost, or gained, goes at a few places or all
+// over.
+pub fn drawn(edit rng: Rng, size: Size) -> Layout {
+  shape = Shape.all[rng.below(Shape.all.size)]
+  inner = Tolerance { units: [5, 100, 500][rng.below(3)] }
+  sign = if rng.chance(0.5) { 1 } else { -1 }
+  var needs = List.filled(size, 0)
+  if inner.units > 5 and rng.chance(0.5) {
+    needs.fill(2 * sign)
+  } else {
+    for _ in 0..1 + rng.below(6) { needs[rng.below(size)] += 400 * sign }
+  }
+
+  var zones = List.filled_by(size, number => "zone {number}"), meters = List<Meter>()
+  at_edge = Tolerance { units: 5 }
+  for number, zone in reverse zones {
+    if number == size - 1 or rng.below(size) < 10 {
+      needs[number] += 1000
+      meters.push(Meter {
+        name: "out of {number}",
+        from: zone,
+        to: outside,
+        tolerance: at_edge,
+        amount: 1000,
+      })
+    }
+
+    for feeder in shape.feeders(edit rng, number) {
+      amount = replace(edit needs[number], 0)
+      needs[feeder] += amount
+      meters.push(Meter {
+        name: "meter {meters.size}",
+        from: zones[feeder],
+        to: zone,
+        tolerance: inner,
+        amount,
+      })
+    }
+  }
+
+  meters.push(Meter {
+    name: "main",
+    from: outside,
+    to: zones[0],
+    tolerance: at_edge,
+    amount: needs[0],
+  })
+
+  rng.shuffle(edit zones)
+  rng.shuffle(edit meters)
+  Layout { zones, meters, noise: 2 }
+}
+
+type Shape = row | hubs | tree | mesh
+
+// The earlier zones that have a meter into this one.
+fn Shape.feeders(self, edit rng: Rng, zone: Size) -> List<Size> {
+  if zone == 0 { return [] }
+  match self {
+    :row => [zone - 1]
+    :hubs => [rng.below(min(zone, 5))]
+    :tree => [rng.below(zone)]
+    :mesh => if zone < 30 { [zone - 1] } else { [zone - 1, zone - 30] }
+  }
+}
+
 pub fn Layout.monitor(self) -> Monitor {
   var network = Network()
   for zone in @zones { network.add_junction(zone) }

@@ -3,6 +3,7 @@
 import ./books { Books, Gap }
 import ./estimate { Estimate, Estimator }
 import ./evidence { Evidence }
+import ./flow { unlimited }
 import ./lookalikes { is_complete }
 import ./network { Network }
 import ./pairs { Pairs, list_pairs }
@@ -39,11 +40,11 @@ pub fn diagnose(network: Network, windows: [Books]) -> Diagnosis {
   claim pairs_keep_lookalikes_together(result.pairs, network, windows)
   claim if result.findings.size < 2 { result.pairs is :listed(listed) and listed.is_empty() }
 
-  evidence = Evidence.of(windows)
+  var evidence = Evidence.of(windows), strict = Map<Size, Evidence>()
   all = suspects(network, windows)
-  blamed = choose_faults(evidence, all)
+  blamed = choose_faults(edit evidence, all)
   var findings = List.filled_by(blamed.size, index => {
-    examine(windows, evidence, all, all_but(blamed, index))
+    examine(windows, edit evidence, edit strict, all, all_but(blamed, index))
   })
 
   findings.sort_by(finding => -finding.ranking[0][0].size.likely)
@@ -55,28 +56,35 @@ pub fn diagnose(network: Network, windows: [Books]) -> Diagnosis {
     whole_suspects_are_complete(group, all, network, windows)
   }
 
-  pairs = if findings.size >= 2 { list_pairs(windows, evidence, all) } else { Pairs.listed([]) }
+  pairs = if findings.size >= 2 {
+    list_pairs(windows, edit evidence, all)
+  } else {
+    Pairs.listed([])
+  }
+
   Diagnosis { findings, pairs, gaps: windows[windows.size - 1].gaps(network) }
 }
 
 // Finds every suspect that could explain what the other faults leave.
 fn examine(
   windows: [Books],
-  evidence: Evidence,
+  edit evidence: Evidence,
+  edit strict_by_window: Map<Size, Evidence>,
   all: [Suspect],
   other_faults: [Suspect],
 ) -> Finding {
   claim every group in result.ranking { keeps_together(group, all) }
 
-  rest = evidence.allowing(other_faults)
-  fitting = rest.leads(all).filter(suspect => rest.is_explained_by([suspect]))
-  window = rest.clearest_window()
+  evidence.assume_only(other_faults)
+  fitting = evidence.leads(all).filter(suspect => evidence.is_explained_by([suspect]))
+  window = evidence.clearest_window()
   estimator = Estimator(windows[window], other_faults.map(fault => fault.patterns[window]))
-  strict = Evidence.strict(windows, window, other_faults)
+  edit strict = strict_by_window.get_or_insert_by(window, () => Evidence.strict(windows, window))
+  strict.assume_only(other_faults)
   verdicts = fitting.map(suspect => Verdict {
     causes: suspect.causes,
     size: estimator.size(suspect.patterns[window]),
-    strain: strict.allowing([suspect]).unexplained(),
+    strain: strict.left_by(suspect, window),
   })
 
   Finding { intervals: windows[window].intervals, ranking: rank(verdicts) }
@@ -113,14 +121,17 @@ fn explanations_with(strain: i128, verdicts: [Verdict]) -> List<Explanation> {
 
 // Returns suspects that explain all the evidence between them, none of which could be left out. If
 // one is enough, it returns one.
-fn choose_faults(evidence: Evidence, all: [Suspect]) -> List<Suspect> {
-  var blamed = List<Suspect>(), rest = evidence
+fn choose_faults(edit evidence: Evidence, all: [Suspect]) -> List<Suspect> {
+  // The leads come from a copy in which nothing is tried, so that they don't depend on the trials.
+  var blamed = List<Suspect>(), rest = copy evidence
   while not rest.is_explained() {
-    best = best_lead(rest, all)
-    rest = rest.allowing([best])
+    best = best_lead(edit evidence, rest.leads(all))
+    rest.assume(best)
+    evidence.assume(best)
     blamed.push(best)
   }
 
+  evidence.assume_only([])
   for index in reverse 0..blamed.size {
     others = all_but(blamed, index)
     if evidence.is_explained_by(others) { blamed = others }
@@ -129,23 +140,25 @@ fn choose_faults(evidence: Evidence, all: [Suspect]) -> List<Suspect> {
   blamed
 }
 
-// The suspect that explains the most in the clearest window. The other windows only break a tie.
-fn best_lead(evidence: Evidence, all: [Suspect]) -> Suspect {
-  clearest = evidence.in_window(evidence.clearest_window())
-  finalists = explaining_most(clearest, evidence.leads(all))
-  if finalists.size == 1 { finalists[0] } else { explaining_most(evidence, finalists)[0] }
+// The lead that explains the most in the clearest window. The other windows only break a tie.
+fn best_lead(edit evidence: Evidence, leads: [Suspect]) -> Suspect {
+  finalists = explaining_most(edit evidence, leads, evidence.clearest_window())
+  if finalists.size == 1 {
+    finalists[0]
+  } else {
+    explaining_most(edit evidence, finalists, none)[0]
+  }
 }
 
 // Tries the most promising leads first, and stops when none of the rest could do as well.
-fn explaining_most(evidence: Evidence, leads: [Suspect]) -> List<Suspect> {
-  limits = evidence.most_explained_by_each(leads)
-  unexplained = evidence.unexplained()
-  var best = List<Size>(), most = i128(0)
-  for index in List.filled_by(leads.size, index => index).sorted_by(index => -limits[index]) {
-    if limits[index] < most { break }
-    explained = unexplained - evidence.allowing([leads[index]]).unexplained()
-    if explained > most { (best, most) = ([], explained) }
-    if explained == most { best.push(index) }
+fn explaining_most(edit evidence: Evidence, leads: [Suspect], window: Size?) -> List<Suspect> {
+  limits = evidence.least_left_by_each(leads, window)
+  var best = List<Size>(), least = unlimited
+  for index in List.filled_by(leads.size, index => index).sorted_by(index => limits[index]) {
+    if limits[index] > least { break }
+    left = evidence.left_by(leads[index], window)
+    if left < least { (best, least) = ([], left) }
+    if left == least { best.push(index) }
   }
 
   best.sorted().map(index => leads[index])

@@ -14,86 +14,165 @@ import ./suspects { Pattern, Suspect }
 // Losses and gains are checked separately. For gains, every sign and direction is reversed.
 type Side = loss | gain
 
-type Check { window: Size, side: Side, flow: Flow }
+// `unexplained` is what's stuck with the faults that are assumed. A trial leaves the flow as it
+// ended, less the ways that it tried, so the flow needs a `drain` before it's read.
+type Check { window: Size, side: Side, flow: Flow, bare: Size, unexplained: i128 }
 
-// The checks that have failed. Allowing for a suspect can only help, so the others aren't kept.
+// The checks that fail if nothing is assumed. Allowing for a suspect can only help, so the others
+// aren't kept.
 pub type Evidence { checks: List<Check> }
 
 pub fn Evidence.of(windows: [Books]) -> Evidence {
   var checks = List<Check>()
-  for window, books in windows { checks.append(checks_of(books, window)) }
-  still_failing(checks, [])
+  for window, books in windows { checks.append(failing_checks(books, window)) }
+  Evidence { checks }
 }
 
-// The evidence that one window would give, apart from some known faults, if the instruments were
-// twice as good as they're said to be.
-pub fn Evidence.strict(windows: [Books], window: Size, faults: [Suspect]) -> Evidence {
-  still_failing(checks_of(windows[window].with_half_the_tolerance(), window), faults)
+// The evidence that one window would give if the instruments were twice as good as they're said to
+// be.
+pub fn Evidence.strict(windows: [Books], window: Size) -> Evidence {
+  Evidence { checks: failing_checks(windows[window].with_half_the_tolerance(), window) }
 }
 
-fn checks_of(books: Books, window: Size) -> List<Check> {
+fn failing_checks(books: Books, window: Size) -> List<Check> {
   imbalances = books.imbalances_in_millionths()
-  Side.all.map(side => {
+  Side.all.filter_map(side => {
     var excess = imbalances.map(imbalance => if side is :loss { imbalance } else { -imbalance })
     excess[0] = -unlimited
     var flow = Flow(excess)
     for transfer in books.transfers { flow.connect(transfer.from, transfer.to, transfer.tolerance) }
-    Check { window, side, flow }
+    flow.drain()
+    unexplained = flow.stuck()
+    if unexplained == 0 { return none }
+    Check { window, side, bare: flow.mark(), unexplained, flow }
   })
 }
 
-// The evidence that's left if these suspects are at fault, each by as much as helps.
-pub fn Evidence.allowing(self, faults: [Suspect]) -> Evidence {
-  still_failing(copy @checks, faults)
+// Assumes that this suspect is at fault too, by as much as helps.
+pub fn Evidence.assume(edit self, fault: Suspect) {
+  for edit check in @checks {
+    if check.unexplained > 0 { check.unexplained = check.drain_with([fault]) }
+  }
 }
 
-fn still_failing(take checks: List<Check>, faults: [Suspect]) -> Evidence {
-  for edit check in checks {
-    for fault in faults {
-      for (from, to) in check.pattern_of(fault) { check.flow.open(from, to) }
-    }
+// Assumes that just these suspects are at fault.
+pub fn Evidence.assume_only(edit self, faults: [Suspect]) {
+  for edit check in @checks {
+    check.flow.close_since(check.bare)
+    check.unexplained = check.drain_with(faults)
+  }
+}
 
-    check.flow.drain()
+pub fn Evidence.is_explained(self) -> Bool { @checks.all(check => check.unexplained == 0) }
+
+// Whether these faults would explain what the assumed ones leave. Most suspects fail in a short
+// window, which saves trying the long ones.
+pub fn Evidence.is_explained_by(edit self, faults: [Suspect]) -> Bool {
+  for edit check in @checks {
+    if check.left_by(faults) > 0 { return false }
   }
 
-  checks.retain(check => check.flow.stuck() > 0)
-  Evidence { checks }
+  true
 }
 
-pub fn Evidence.in_window(self, window: Size) -> Evidence {
-  Evidence { checks: @checks.filter(check => check.window == window) }
+// What would be unexplained with this fault too, in one window or else in them all.
+pub fn Evidence.left_by(edit self, fault: Suspect, window: Size?) -> i128 {
+  var total = i128(0)
+  for edit check in @checks {
+    if check.is_in(window) { total += check.left_by([fault]) }
+  }
+
+  total
 }
 
-pub fn Evidence.is_explained_by(self, faults: [Suspect]) -> Bool {
-  @first_objection_to(faults) is none
+// For each suspect, a lower limit on that, which is much quicker to find.
+pub fn Evidence.least_left_by_each(edit self, suspects: [Suspect], window: Size?) -> List<i128> {
+  var totals = List.filled(suspects.size, i128(0))
+  for edit check in @checks {
+    if check.unexplained == 0 or not check.is_in(window) { continue }
+    limits = check.flow.limits()
+    for index, suspect in suspects {
+      totals[index] += check.unexplained - limits.most_freed_by(check.pattern_of(suspect))
+    }
+  }
+
+  totals
 }
 
-// The first check that still fails with these faults. Most suspects fail in a short window, which
-// saves trying the long ones.
-pub fn Evidence.first_objection_to(self, faults: [Suspect]) -> Evidence? {
-  for check in @checks {
-    rest = still_failing([check], faults)
-    if not rest.is_explained() { return rest }
+// The suspects that could relieve the worst imbalance. No other can explain the evidence by itself.
+// Which imbalance that is can depend on what has been tried.
+pub fn Evidence.leads(edit self, suspects: [Suspect]) -> List<Suspect> {
+  @lead_positions(suspects).list().map(index => suspects[index])
+}
+
+pub fn Evidence.lead_positions(edit self, suspects: [Suspect]) -> BitSet {
+  @checks[@worst()].leads_with([], suspects) else panic("the worst check has failed")
+}
+
+// The leads in the first check that would still fail with these faults, or none if no check would.
+pub fn Evidence.objection_to(edit self, faults: [Suspect], suspects: [Suspect]) -> BitSet? {
+  for edit check in @checks {
+    if check.leads_with(faults, suspects) is some(leads) { return leads }
   }
 
   none
 }
 
-pub fn Evidence.is_explained(self) -> Bool { @checks.is_empty() }
+// Rules out two suspects that are too small for the evidence, without solving a flow.
+pub type Screen { checks: List<(Size, Side, Limits)> }
 
-pub fn Evidence.unexplained(self) -> i128 { @checks.sum(check => check.flow.stuck()) }
-
-// The suspects that could relieve the worst imbalance. No other can explain the evidence by itself.
-pub fn Evidence.leads(self, suspects: [Suspect]) -> List<Suspect> {
-  @lead_positions(suspects).list().map(index => suspects[index])
+pub fn Evidence.screen(edit self) -> Screen {
+  var checks = List<(Size, Side, Limits)>()
+  for edit check in @checks { checks.push((check.window, check.side, check.flow.limits())) }
+  Screen { checks }
 }
 
-pub fn Evidence.lead_positions(self, suspects: [Suspect]) -> BitSet {
-  worst = @worst()
-  is_stuck = worst.flow.stuck_region()
+pub fn Screen.passes(self, first: Suspect, second: Suspect) -> Bool {
+  @checks.all(((window, side, limits)) => {
+    limits.could_free_all(side.ways(first.patterns[window] + second.patterns[window]))
+  })
+}
+
+// The largest loss or gain that's unexplained in each window.
+pub fn Evidence.worst_in_each(self, window_count: Size) -> List<i128> {
+  var amounts = List.filled(window_count, i128(0))
+  for check in @checks {
+    amounts[check.window] = max(amounts[check.window], check.unexplained)
+  }
+
+  amounts
+}
+
+// The window in which the most is unexplained. If several tie, it's the first.
+pub fn Evidence.clearest_window(self) -> Size { @checks[@worst()].window }
+
+fn Evidence.worst(self) -> Size {
+  require not @is_explained()
+
+  @checks.find_max_by(check => check.unexplained) else panic("a check has failed")
+}
+
+fn Check.is_in(self, window: Size?) -> Bool { window is none or window == @window }
+
+fn Check.left_by(edit self, faults: [Suspect]) -> i128 {
+  if @unexplained == 0 { return 0 }
+  mark = @flow.mark()
+  left = @drain_with(faults)
+  @flow.close_since(mark)
+  left
+}
+
+// The suspects that could relieve what these faults would leave, or none if they'd leave nothing.
+fn Check.leads_with(edit self, faults: [Suspect], suspects: [Suspect]) -> BitSet? {
+  mark = @flow.mark()
+  _ = @drain_with(faults)
+  is_stuck = @flow.stuck_region()
+  @flow.close_since(mark)
+  if not is_stuck.has(true) { return none }
+
   var positions = BitSet()
   for index, suspect in suspects {
-    if worst.pattern_of(suspect).any(((from, to)) => is_stuck[from] and not is_stuck[to]) {
+    if @pattern_of(suspect).any(((from, to)) => is_stuck[from] and not is_stuck[to]) {
       positions.add(index)
     }
   }
@@ -101,59 +180,20 @@ pub fn Evidence.lead_positions(self, suspects: [Suspect]) -> BitSet {
   positions
 }
 
-// Rules out two suspects that are too small for the evidence, without solving a flow.
-pub type Screen { evidence: read Evidence, limits: List<Limits> }
-
-pub fn Evidence.screen(self) -> Screen {
-  Screen { evidence: self, limits: @checks.map(check => check.flow.limits()) }
-}
-
-pub fn Screen.passes(self, first: Suspect, second: Suspect) -> Bool {
-  for index, check in @evidence.checks {
-    if not @limits[index].could_free_all(check.pattern_of(first) + check.pattern_of(second)) {
-      return false
-    }
+// Opens these faults' ways, and returns what's still stuck.
+fn Check.drain_with(edit self, faults: [Suspect]) -> i128 {
+  for fault in faults {
+    for (from, to) in @pattern_of(fault) { @flow.open(from, to) }
   }
 
-  true
+  @flow.drain()
+  @flow.stuck()
 }
 
-// For each suspect, a limit on what it could explain, which is much quicker to find than the
-// answer.
-pub fn Evidence.most_explained_by_each(self, suspects: [Suspect]) -> List<i128> {
-  var totals = List.filled(suspects.size, i128(0))
-  for check in @checks {
-    limits = check.flow.limits()
-    for index, suspect in suspects {
-      totals[index] += limits.most_freed_by(check.pattern_of(suspect))
-    }
-  }
+fn Check.pattern_of(self, suspect: Suspect) -> Pattern { @side.ways(suspect.patterns[@window]) }
 
-  totals
-}
-
-// The largest loss or gain that's unexplained in each window.
-pub fn Evidence.worst_in_each(self, window_count: Size) -> List<i128> {
-  var amounts = List.filled(window_count, i128(0))
-  for check in @checks {
-    amounts[check.window] = max(amounts[check.window], check.flow.stuck())
-  }
-
-  amounts
-}
-
-// The window in which the most is unexplained. If several tie, it's the first.
-pub fn Evidence.clearest_window(self) -> Size { @worst().window }
-
-fn Evidence.worst(self) -> read Check {
-  require not @is_explained()
-
-  @checks.max_by(check => check.flow.stuck()) else panic("a check has failed")
-}
-
-fn Check.pattern_of(self, suspect: Suspect) -> Pattern {
-  pattern = suspect.patterns[@window]
-  match @side {
+fn Side.ways(self, pattern: Pattern) -> Pattern {
+  match self {
     :loss => pattern
     :gain => pattern.map(((from, to)) => (to, from))
   }

@@ -54,6 +54,25 @@ pub fn Flow.open_with_toll(edit self, from: Size, to: Size, room: i128) {
   @add_arc(to, from, 0, -1)
 }
 
+// Stands for the ways that are open now, once every two nodes that will be are connected.
+pub fn Flow.mark(self) -> Size { @arcs.size }
+
+// Closes the ways that were opened since a mark, and takes back what moved along them. All else
+// stays where it has got to, so the next `drain` has little to do if a nearby way is opened. Where
+// it starts from makes no difference to how much is stuck, or to what's spent.
+pub fn Flow.close_since(edit self, mark: Size) {
+  for index in reverse mark..@arcs.size {
+    @first_arcs[@arcs[opposite(index)].to] = @arcs[index].next
+  }
+
+  for index in mark..@arcs.size by 2 {
+    back = @arcs[opposite(index)]
+    @shift(@arcs[index].to, back.to, back.room)
+  }
+
+  @arcs.truncate(mark)
+}
+
 // Moves an amount without using any arc.
 pub fn Flow.shift(edit self, from: Size, to: Size, amount: i128) {
   @excess[from] -= amount
@@ -97,10 +116,11 @@ pub fn Flow.stuck_region(self) -> List<Bool> {
 // The most of what's stuck that could be taken from each node, and that could be left at each.
 pub type Limits { stuck: i128, supply: List<i128>, outlet: List<i128> }
 
-// After a `drain` with no tolls, a node that's reached by what's stuck can supply its own excess
-// and what its arcs can bring. Any other is an outlet for what it lacks and what its arcs can carry
-// on.
-pub fn Flow.limits(self) -> Limits {
+// Drains a flow that has no tolls. Then a node that's reached by what's stuck can supply its own
+// excess and what its arcs can bring. Any other is an outlet for what it lacks and what its arcs
+// can carry on.
+pub fn Flow.limits(edit self) -> Limits {
+  @drain()
   stuck = @stuck()
   is_reached = @search(@sources()).depths.map(depth => depth != unreached)
   var supply = @excess.map(excess => max(excess, 0))

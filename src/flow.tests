@@ -22,6 +22,28 @@ test "what's stuck is the overflow of the worst of all groups of nodes" (puzzle:
   expect puzzle.overflow(flow.stuck_region()) is some(amount) and (amount > 0) == (worst > 0)
 }
 
+test "ways that were opened and closed make no difference to what's stuck" (
+  puzzle: Puzzle,
+  trials: List<List<(Node, Node)>>,
+) {
+  var fresh = Flow(puzzle.excess.map(excess => i128(excess)))
+  for (a, b, room) in puzzle.links { fresh.connect(a, b, room / 8) }
+  for (from, to) in puzzle.openings.first_items(1) { fresh.open(from, to) }
+  var used = copy fresh
+  for ways in trials + [[]] {
+    var expected = copy fresh
+    for (from, to) in ways.first_items(3) {
+      expected.open(from, to)
+      used.open(from, to)
+    }
+
+    expected.drain()
+    used.drain()
+    expect used.stuck() == expected.stuck()
+    used.close_since(fresh.mark())
+  }
+}
+
 test "opening more ways never frees more than their limit" (
   puzzle: Puzzle,
   ways: List<(Node, Node)>,

@@ -10,7 +10,7 @@ import ./suspects { Suspect }
 
 // Returns the positions of the suspects, in order, or none if more than `limit` pairs fit. No one
 // suspect may be enough by itself.
-pub fn fitting_pairs(evidence: Evidence, all: [Suspect], limit: Size) -> List<(Size, Size)>? {
+pub fn fitting_pairs(edit evidence: Evidence, all: [Suspect], limit: Size) -> List<(Size, Size)>? {
   screen = evidence.screen()
   var fitting = List<(Size, Size)>(), breaches = List<BitSet>()
   var untried = BitSet().complement(all.size)
@@ -19,8 +19,7 @@ pub fn fitting_pairs(evidence: Evidence, all: [Suspect], limit: Size) -> List<(S
 
     // Its partner has to account for each breach that it can't, so at least one of those is needed.
     if breaches.all(leads => leads.has(first)) {
-      objection = evidence.first_objection_to([all[first]]) else panic("one suspect isn't enough")
-      breaches.push(objection.lead_positions(all))
+      breaches.push(evidence.objection_to([all[first]], all) else panic("one suspect isn't enough"))
     }
 
     var partners = copy untried
@@ -30,8 +29,7 @@ pub fn fitting_pairs(evidence: Evidence, all: [Suspect], limit: Size) -> List<(S
 
     for second in partners.list() {
       if not partners.has(second) or not screen.passes(all[first], all[second]) { continue }
-      if evidence.first_objection_to([all[first], all[second]]) is some(objection) {
-        leads = objection.lead_positions(all)
+      if evidence.objection_to([all[first], all[second]], all) is some(leads) {
         partners.retain_all(leads)
         breaches.push(leads)
       } else if fitting.size == limit {

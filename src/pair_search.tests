@@ -21,9 +21,9 @@ fn by_trying_all(evidence: Evidence, all: [Suspect]) -> List<(Size, Size)> {
   var fitting = List<(Size, Size)>()
   for first in 0..all.size {
     for second in first + 1..all.size {
-      if evidence.allowing([all[first], all[second]]).is_explained() {
-        fitting.push((first, second))
-      }
+      var rest = copy evidence
+      rest.assume_only([all[first], all[second]])
+      if rest.is_explained() { fitting.push((first, second)) }
     }
   }
 
@@ -34,7 +34,7 @@ test "the search finds the same pairs as trying them all, or none past its limit
   var rng = random.new(seed)
   accounts = 3 + rng.below(12)
   windows = List.filled_by(1 + rng.below(2), _ => random_books(edit rng, accounts))
-  evidence = Evidence.of(windows)
+  var evidence = Evidence.of(windows)
   all = List
     .filled_by(30, _ => Suspect {
       causes: [],
@@ -44,8 +44,8 @@ test "the search finds the same pairs as trying them all, or none past its limit
 
   if evidence.is_explained() { return }
   expected = by_trying_all(evidence, all)
-  expect fitting_pairs(evidence, all, expected.size) == expected
+  expect fitting_pairs(edit evidence, all, expected.size) == expected
   if expected.size > 0 {
-    expect fitting_pairs(evidence, all, expected.size - 1) is none
+    expect fitting_pairs(edit evidence, all, expected.size - 1) is none
   }
 }

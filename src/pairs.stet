@@ -21,18 +21,20 @@ pub data Pair {
 pub type Pairs = listed(List<Pair>) | too_many
 
 // No one suspect may explain the evidence by itself.
-pub fn list_pairs(windows: [Books], evidence: Evidence, all: [Suspect]) -> Pairs {
+pub fn list_pairs(windows: [Books], edit evidence: Evidence, all: [Suspect]) -> Pairs {
   claim if result is :listed(pairs) {
     every pair in pairs {
       keeps_together(pair.first, all) and keeps_together(pair.second, all)
     }
   }
 
-  fitting = fitting_pairs(evidence, all, most_pairs(windows, evidence)) else return :too_many
+  evidence.assume_only([])
+  fitting = fitting_pairs(edit evidence, all, most_pairs(windows, evidence)) else return :too_many
 
   // What each suspect leaves for another to explain, in each window. Many pairs may share one.
   left_by = Map.of(Set.of(fitting.flat_map(pair => [pair.0, pair.1])).keys(), index => {
-    (index, evidence.allowing([all[index]]).worst_in_each(windows.size))
+    evidence.assume_only([all[index]])
+    (index, evidence.worst_in_each(windows.size))
   })
 
   :listed(fitting.map(((first, second)) => {

@@ -1,7 +1,7 @@
 // Finds a small set of faults that accounts for the books, and what else each of them could be.
 
 import ./books { Books, Gap }
-import ./estimate { Estimate, Estimator }
+import ./estimate { Estimate, Estimators }
 import ./evidence { Evidence }
 import ./flow { unlimited }
 import ./lookalikes { is_complete }
@@ -40,11 +40,13 @@ pub fn diagnose(network: Network, windows: [Books]) -> Diagnosis {
   claim pairs_keep_lookalikes_together(result.pairs, network, windows)
   claim if result.findings.size < 2 { result.pairs is :listed(listed) and listed.is_empty() }
 
-  var evidence = Evidence.of(windows), strict = Map<Size, Evidence>()
+  var evidence = Evidence.of(windows)
+  var strict = Map<Size, Evidence>()
+  var estimators = Estimators(windows)
   all = suspects(network, windows)
   blamed = choose_faults(edit evidence, all)
   var findings = List.filled_by(blamed.size, index => {
-    examine(windows, edit evidence, edit strict, all, all_but(blamed, index))
+    examine(windows, edit evidence, edit strict, edit estimators, all, all_but(blamed, index))
   })
 
   findings.sort_by(finding => -finding.ranking[0][0].size.likely)
@@ -57,7 +59,7 @@ pub fn diagnose(network: Network, windows: [Books]) -> Diagnosis {
   }
 
   pairs = if findings.size >= 2 {
-    list_pairs(windows, edit evidence, all)
+    list_pairs(windows, edit evidence, edit estimators, all)
   } else {
     Pairs.listed([])
   }
@@ -70,6 +72,7 @@ fn examine(
   windows: [Books],
   edit evidence: Evidence,
   edit strict_by_window: Map<Size, Evidence>,
+  edit estimators: Estimators,
   all: [Suspect],
   other_faults: [Suspect],
 ) -> Finding {
@@ -78,13 +81,13 @@ fn examine(
   evidence.assume_only(other_faults)
   fitting = evidence.leads(all).filter(suspect => evidence.is_explained_by([suspect]))
   window = evidence.clearest_window()
-  estimator = Estimator(windows[window], other_faults.map(fault => fault.patterns[window]))
+  sizes = estimators.sizes(window, fitting, other_faults)
   edit strict = strict_by_window.get_or_insert_by(window, () => Evidence.strict(windows, window))
   strict.assume_only(other_faults)
-  verdicts = fitting.map(suspect => Verdict {
-    causes: suspect.causes,
-    size: estimator.size(suspect.patterns[window]),
-    strain: strict.left_by(suspect, window),
+  verdicts = List.filled_by(fitting.size, index => Verdict {
+    causes: fitting[index].causes,
+    size: sizes[index],
+    strain: strict.left_by([fitting[index]], window),
   })
 
   Finding { intervals: windows[window].intervals, ranking: rank(verdicts) }
@@ -126,8 +129,8 @@ fn choose_faults(edit evidence: Evidence, all: [Suspect]) -> List<Suspect> {
   var blamed = List<Suspect>(), rest = copy evidence
   while not rest.is_explained() {
     best = best_lead(edit evidence, rest.leads(all))
-    rest.assume(best)
-    evidence.assume(best)
+    rest.assume([best])
+    evidence.assume([best])
     blamed.push(best)
   }
 
@@ -156,7 +159,7 @@ fn explaining_most(edit evidence: Evidence, leads: [Suspect], window: Size?) -> 
   var best = List<Size>(), least = unlimited
   for index in List.filled_by(leads.size, index => index).sorted_by(index => limits[index]) {
     if limits[index] > least { break }
-    left = evidence.left_by(leads[index], window)
+    left = evidence.left_by([leads[index]], window)
     if left < least { (best, least) = ([], left) }
     if left == least { best.push(index) }
   }

@@ -2,7 +2,7 @@
 
 import ./books { Books, million }
 import ./flow { Flow }
-import ./suspects { Pattern }
+import ./suspects { Pattern, Suspect, Way, backward }
 
 // A total over a finding's or a pair's intervals, in the readings' unit. If the explanation is
 // right and nothing else is wrong, the real size is in this range. A finding's range assumes one of
@@ -26,12 +26,42 @@ Estimate is Shown {
   }
 }
 
-// The imbalance that's left for one fault to explain, in millionths. `ceiling` is more than all the
-// imbalances and tolerances together, so only a fault that's being cancelled out can carry that
-// much between one pair of accounts.
-pub type Estimator { flow: Flow, ceiling: i128 }
+// Each window's estimator is made when it's first needed, and then kept.
+pub type Estimators { windows: [Books], made: Map<Size, Estimator> }
 
-pub fn Estimator.new(books: Books, other_faults: [Pattern]) -> Estimator {
+pub fn Estimators.new(windows: [Books]) -> Estimators { Estimators { windows, made: Map() } }
+
+// The size in a window of each of these suspects, any of which explains all that the other faults
+// leave.
+pub fn Estimators.sizes(
+  edit self,
+  window: Size,
+  suspects: [Suspect],
+  other_faults: [Suspect],
+) -> List<Estimate> {
+  edit estimator = @made.get_or_insert_by(window, () => Estimator(@windows[window]))
+  estimator.assume_only(other_faults.flat_map(fault => fault.patterns[window]))
+
+  // One fault's least is much like the next one's, and far from its own most.
+  leasts = suspects.map(suspect => estimator.least(suspect.patterns[window]))
+  mosts = suspects.map(suspect => estimator.most(suspect.patterns[window]))
+  List.filled_by(suspects.size, index => Estimate.of(leasts[index], mosts[index]))
+}
+
+// The range is rounded outward from millionths, since what really passed needn't be a whole number.
+fn Estimate.of(least: i128, most: i128?) -> Estimate {
+  at_least = least / million
+  upper = most else return Estimate { likely: at_least, at_least, at_most: none }
+  at_most = (upper + million - 1) / million
+  Estimate { likely: (at_least + at_most) / 2, at_least, at_most }
+}
+
+// One window's imbalances, in millionths. `ceiling` is more than all the imbalances and tolerances
+// together, so only a fault that's being cancelled out can carry that much between one pair of
+// accounts. The flow is left as each estimate ends, which saves most of the next one's work.
+type Estimator { flow: Flow, bare: Size, ceiling: i128 }
+
+fn Estimator.new(books: Books) -> Estimator {
   imbalances = books.imbalances_in_millionths()
   ceiling = 1
     + imbalances.sum(imbalance => imbalance.abs())
@@ -39,45 +69,33 @@ pub fn Estimator.new(books: Books, other_faults: [Pattern]) -> Estimator {
 
   var flow = Flow(imbalances)
   for transfer in books.transfers { flow.connect(transfer.from, transfer.to, transfer.tolerance) }
-  for pattern in other_faults {
-    for (from, to) in pattern { flow.open(from, to) }
-  }
-
-  flow.drain()
-  Estimator { flow, ceiling }
+  Estimator { bare: flow.mark(), flow, ceiling }
 }
 
-// The size of a fault whose pattern explains all that's left. The range is rounded outward, since
-// what really passed needn't be a whole number.
-pub fn Estimator.size(self, pattern: Pattern) -> Estimate {
-  at_least = @least(pattern) / million
-  most = @most(pattern) else return Estimate { likely: at_least, at_least, at_most: none }
-  at_most = (most + million - 1) / million
-  Estimate { likely: (at_least + at_most) / 2, at_least, at_most }
+fn Estimator.assume_only(edit self, ways: [Way]) {
+  @flow.close_since(@bare)
+  for (from, to) in ways { @flow.open(from, to) }
 }
 
-fn Estimator.least(self, pattern: Pattern) -> i128 {
-  var flow = copy @flow
-  for (from, to) in pattern { flow.open_with_toll(from, to, @ceiling) }
-  cost_to_balance(flow)
-}
+fn Estimator.least(edit self, pattern: Pattern) -> i128 { @cost_to_balance(pattern, @ceiling) }
 
 // Supposes that the fault is far too large, and finds how little of it has to be taken back.
-fn Estimator.most(self, pattern: Pattern) -> i128? {
+fn Estimator.most(edit self, pattern: Pattern) -> i128? {
   // The same amount may pass between several of the pattern's pairs, and counts for each.
   too_large = @ceiling * pattern.size
-  var flow = copy @flow
-  for (from, to) in pattern {
-    flow.shift(from, to, too_large)
-    flow.open_with_toll(to, from, too_large)
-  }
-
-  most = too_large * pattern.size - cost_to_balance(flow)
+  for (from, to) in pattern { @flow.shift(from, to, too_large) }
+  most = too_large * pattern.size - @cost_to_balance(backward(pattern), too_large)
+  for (from, to) in pattern { @flow.shift(to, from, too_large) }
   if most < too_large { most } else { none }
 }
 
-fn cost_to_balance(take flow: Flow) -> i128 {
-  flow.drain()
-  if flow.stuck() > 0 { panic("only a fault that fits is given a size") }
-  flow.spent
+// The least that has to pass along these ways, if each has this much room.
+fn Estimator.cost_to_balance(edit self, ways: Pattern, room: i128) -> i128 {
+  mark = @flow.mark()
+  for (from, to) in ways { @flow.open_with_toll(from, to, room) }
+  @flow.drain()
+  if @flow.stuck() > 0 { panic("only a fault that fits is given a size") }
+  cost = @flow.spent
+  @flow.close_since(mark)
+  cost
 }

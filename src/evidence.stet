@@ -9,7 +9,7 @@
 import bitset { BitSet }
 import ./books { Books }
 import ./flow { Flow, Limits, unlimited }
-import ./suspects { Pattern, Suspect }
+import ./suspects { Pattern, Suspect, backward }
 
 // Losses and gains are checked separately. For gains, every sign and direction is reversed.
 type Side = loss | gain
@@ -48,10 +48,10 @@ fn failing_checks(books: Books, window: Size) -> List<Check> {
   })
 }
 
-// Assumes that this suspect is at fault too, by as much as helps.
-pub fn Evidence.assume(edit self, fault: Suspect) {
+// Assumes that these suspects are at fault too, each by as much as helps.
+pub fn Evidence.assume(edit self, faults: [Suspect]) {
   for edit check in @checks {
-    if check.unexplained > 0 { check.unexplained = check.drain_with([fault]) }
+    if check.unexplained > 0 { check.unexplained = check.drain_with(faults) }
   }
 }
 
@@ -75,11 +75,11 @@ pub fn Evidence.is_explained_by(edit self, faults: [Suspect]) -> Bool {
   true
 }
 
-// What would be unexplained with this fault too, in one window or else in them all.
-pub fn Evidence.left_by(edit self, fault: Suspect, window: Size?) -> i128 {
+// What would be unexplained with these faults too, in one window or else in them all.
+pub fn Evidence.left_by(edit self, faults: [Suspect], window: Size?) -> i128 {
   var total = i128(0)
   for edit check in @checks {
-    if check.is_in(window) { total += check.left_by([fault]) }
+    if check.is_in(window) { total += check.left_by(faults) }
   }
 
   total
@@ -195,6 +195,6 @@ fn Check.pattern_of(self, suspect: Suspect) -> Pattern { @side.ways(suspect.patt
 fn Side.ways(self, pattern: Pattern) -> Pattern {
   match self {
     :loss => pattern
-    :gain => pattern.map(((from, to)) => (to, from))
+    :gain => backward(pattern)
   }
 }

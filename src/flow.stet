@@ -48,7 +48,7 @@ pub fn Flow.open(edit self, from: Size, to: Size) {
 }
 
 // Allows up to `room` to move one way, at a cost of 1 for each unit. After a `drain` with tolls, no
-// more arcs may be added, since what has moved might no longer have gone the cheapest way.
+// arc may be added until they're closed, since what has moved might not have gone the cheapest way.
 pub fn Flow.open_with_toll(edit self, from: Size, to: Size, room: i128) {
   @add_arc(from, to, room, 1)
   @add_arc(to, from, 0, -1)
@@ -57,9 +57,9 @@ pub fn Flow.open_with_toll(edit self, from: Size, to: Size, room: i128) {
 // Stands for the ways that are open now, once every two nodes that will be are connected.
 pub fn Flow.mark(self) -> Size { @arcs.size }
 
-// Closes the ways that were opened since a mark, and takes back what moved along them. All else
-// stays where it has got to, so the next `drain` has little to do if a nearby way is opened. Where
-// it starts from makes no difference to how much is stuck, or to what's spent.
+// Closes the ways that were opened since a mark, which has to be from before any toll, and takes
+// back what moved along them. All else stays where it has got to, so the next `drain` has little to
+// do if a nearby way is opened. Where it starts makes no difference to what's stuck or spent.
 pub fn Flow.close_since(edit self, mark: Size) {
   for index in reverse mark..@arcs.size {
     @first_arcs[@arcs[opposite(index)].to] = @arcs[index].next
@@ -71,6 +71,8 @@ pub fn Flow.close_since(edit self, mark: Size) {
   }
 
   @arcs.truncate(mark)
+  @heights.fill(0)
+  @spent = 0
 }
 
 // Moves an amount without using any arc.

@@ -125,6 +125,25 @@ test "no way of using the tolls is cheaper" (
   }
 }
 
+test "tolls that were paid and closed make no difference to what's spent" (
+  moves: [(Small, Small, Small); 3],
+  links: [(Small, Small, Small); 3],
+  trials: List<[(Small, Small); 3]>,
+) {
+  var flow = Flow([0, 0, 0, 0])
+  for (from, to, amount) in moves { flow.shift(from, to, amount) }
+  excess = copy flow.excess
+  for (a, b, room) in links { flow.connect(a, b, room) }
+  mark = flow.mark()
+  for tolls in trials.first_items(4) {
+    for (from, to) in tolls { flow.open_with_toll(from, to, 3) }
+    flow.drain()
+    spent: i128? = if flow.stuck() == 0 { flow.spent } else { none }
+    expect spent == least_toll(excess, links, tolls).map(toll => i128(toll))
+    flow.close_since(mark)
+  }
+}
+
 test "tolls that lead only to what's already reached don't keep a drain going" {
   var flow = Flow([-6, 0, 6, 0])
   for _ in 0..3 { flow.connect(1, 2, 2) }

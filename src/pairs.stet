@@ -2,7 +2,7 @@
 
 import ./books { Books }
 import ./diagnosis { Explanation, keeps_together }
-import ./estimate { Estimator }
+import ./estimate { Estimators }
 import ./evidence { Evidence }
 import ./pair_search { fitting_pairs }
 import ./suspects { Suspect }
@@ -21,7 +21,12 @@ pub data Pair {
 pub type Pairs = listed(List<Pair>) | too_many
 
 // No one suspect may explain the evidence by itself.
-pub fn list_pairs(windows: [Books], edit evidence: Evidence, all: [Suspect]) -> Pairs {
+pub fn list_pairs(
+  windows: [Books],
+  edit evidence: Evidence,
+  edit estimators: Estimators,
+  all: [Suspect],
+) -> Pairs {
   claim if result is :listed(pairs) {
     every pair in pairs {
       keeps_together(pair.first, all) and keeps_together(pair.second, all)
@@ -38,7 +43,12 @@ pub fn list_pairs(windows: [Books], edit evidence: Evidence, all: [Suspect]) -> 
   })
 
   :listed(fitting.map(((first, second)) => {
-    with_sizes(windows, window_for_both(left_by[second], left_by[first]), all[first], all[second])
+    window = window_for_both(left_by[second], left_by[first])
+    Pair {
+      intervals: windows[window].intervals,
+      first: explanations(edit estimators, window, all[first], all[second]),
+      second: explanations(edit estimators, window, all[second], all[first]),
+    }
   }))
 }
 
@@ -53,14 +63,6 @@ fn most_pairs(windows: [Books], evidence: Evidence) -> Size {
   max(20_000_000 / transfers, 100)
 }
 
-fn with_sizes(windows: [Books], window: Size, first: Suspect, second: Suspect) -> Pair {
-  Pair {
-    intervals: windows[window].intervals,
-    first: explanations(windows, window, first, second),
-    second: explanations(windows, window, second, first),
-  }
-}
-
 // Given how much each fault has to explain in each window, finds where the less clear one shows
 // best. If no window shows both, it's the longer of their own best ones, which has both in it.
 fn window_for_both(first: [i128], second: [i128]) -> Size {
@@ -73,11 +75,11 @@ fn peak(amounts: [i128]) -> Size {
 }
 
 fn explanations(
-  windows: [Books],
+  edit estimators: Estimators,
   window: Size,
   suspect: Suspect,
   other: Suspect,
 ) -> List<Explanation> {
-  size = Estimator(windows[window], [other.patterns[window]]).size(suspect.patterns[window])
+  size = estimators.sizes(window, [suspect], [other])[0]
   suspect.causes.map(cause => Explanation { cause, size })
 }

@@ -190,7 +190,7 @@ fn Traces.pattern_of(self, cause: Cause) -> Pattern {
 
 fn ways_of(name: Str, ways: Map<Text, Pattern>) -> Pattern { ways.get(name) else [] }
 
-fn backward(pattern: Pattern) -> Pattern { pattern.map(((from, to)) => (to, from)) }
+pub fn backward(pattern: Pattern) -> Pattern { pattern.map(((from, to)) => (to, from)) }
 
 fn in_order(take pattern: Pattern) -> Pattern {
   pattern.sort()

@@ -59,7 +59,7 @@ fn Estimate.of(least: i128, most: i128?) -> Estimate {
 // One window's imbalances, in millionths. `ceiling` is more than all the imbalances and tolerances
 // together, so only a fault that's being cancelled out can carry that much between one pair of
 // accounts. The flow is left as each estimate ends, which saves most of the next one's work.
-type Estimator { flow: Flow, bare: Size, ceiling: i128 }
+type Estimator { flow: Flow, ceiling: i128 }
 
 fn Estimator.new(books: Books) -> Estimator {
   imbalances = books.imbalances_in_millionths()
@@ -69,11 +69,11 @@ fn Estimator.new(books: Books) -> Estimator {
 
   var flow = Flow(imbalances)
   for transfer in books.transfers { flow.connect(transfer.from, transfer.to, transfer.tolerance) }
-  Estimator { bare: flow.mark(), flow, ceiling }
+  Estimator { flow, ceiling }
 }
 
 fn Estimator.assume_only(edit self, ways: [Way]) {
-  @flow.close_since(@bare)
+  @flow.close_since(0)
   for (from, to) in ways { @flow.open(from, to) }
 }
 

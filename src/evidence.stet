@@ -16,7 +16,7 @@ type Side = loss | gain
 
 // `unexplained` is what's stuck with the faults that are assumed. A trial leaves the flow as it
 // ended, less the ways that it tried, so the flow needs a `drain` before it's read.
-type Check { window: Size, side: Side, flow: Flow, bare: Size, unexplained: i128 }
+type Check { window: Size, side: Side, flow: Flow, unexplained: i128 }
 
 // The checks that fail if nothing is assumed. Allowing for a suspect can only help, so the others
 // aren't kept.
@@ -44,7 +44,7 @@ fn failing_checks(books: Books, window: Size) -> List<Check> {
     flow.drain()
     unexplained = flow.stuck()
     if unexplained == 0 { return none }
-    Check { window, side, bare: flow.mark(), unexplained, flow }
+    Check { window, side, unexplained, flow }
   })
 }
 
@@ -58,7 +58,7 @@ pub fn Evidence.assume(edit self, faults: [Suspect]) {
 // Assumes that just these suspects are at fault.
 pub fn Evidence.assume_only(edit self, faults: [Suspect]) {
   for edit check in @checks {
-    check.flow.close_since(check.bare)
+    check.flow.close_since(0)
     check.unexplained = check.drain_with(faults)
   }
 }

@@ -7,15 +7,20 @@
 // More than any total of readings, even in millionths.
 pub const unlimited: i128 = 1 << 126
 
-// Arcs come in pairs, and moving an amount along one makes as much room on the other. `next` is the
-// next arc that leaves the same node.
-type Arc { to: Size, room: i128, cost: Int, next: Size? }
+// An arc that leaves a node, and where it leads.
+data Exit { to: Size, arc: Size }
 
 // A source is a node with a positive excess. A sink has a negative one, and can take in that much.
 pub type Flow {
   excess: List<i128>,
-  arcs: List<Arc>,
-  first_arcs: List<Size?>,
+  // A node's exits are tried from the last to the first. They lie together, apart from the arcs'
+  // rooms and costs, since a search rules most of them out by where they lead.
+  exits: List<List<Exit>>,
+  // Arcs come in pairs, and moving an amount along one makes as much room on the other.
+  rooms: List<i128>,
+  costs: List<i8>,
+  // The ways that are open, in the order that they were opened. They have the last pairs of arcs.
+  ways: List<(Size, Size)>,
   // No arc that has room drops by more than its cost. So a path whose every arc drops by just its
   // cost is a cheapest one.
   heights: List<Int>,
@@ -30,47 +35,43 @@ type Ending = sinks | toll | trapped
 data Search { depths: List<Int>, ending: Ending }
 
 pub fn Flow.new(take excess: List<i128>) -> Flow {
-  first_arcs = List<Size?>.filled(excess.size, none)
+  exits = List<List<Exit>>.filled(excess.size, [])
   heights = List.filled(excess.size, 0)
-  Flow { excess, arcs: [], first_arcs, heights, spent: 0 }
+  Flow { excess, exits, rooms: [], costs: [], ways: [], heights, spent: 0 }
 }
 
-// Allows up to `room` to move between two nodes, either way.
+// Allows up to `room` to move between two nodes, either way, for good.
 pub fn Flow.connect(edit self, a: Size, b: Size, room: i128) {
+  require @ways.is_empty()
+
   @add_arc(a, b, room, 0)
   @add_arc(b, a, room, 0)
 }
 
 // Allows any amount to move one way.
-pub fn Flow.open(edit self, from: Size, to: Size) {
-  @add_arc(from, to, unlimited, 0)
-  @add_arc(to, from, 0, 0)
-}
+pub fn Flow.open(edit self, from: Size, to: Size) { @add_way(from, to, unlimited, 0) }
 
 // Allows up to `room` to move one way, at a cost of 1 for each unit. After a `drain` with tolls, no
 // arc may be added until they're closed, since what has moved might not have gone the cheapest way.
 pub fn Flow.open_with_toll(edit self, from: Size, to: Size, room: i128) {
-  @add_arc(from, to, room, 1)
-  @add_arc(to, from, 0, -1)
+  @add_way(from, to, room, 1)
 }
 
-// Stands for the ways that are open now, once every two nodes that will be are connected.
-pub fn Flow.mark(self) -> Size { @arcs.size }
+// Stands for the ways that are open now.
+pub fn Flow.mark(self) -> Size { @ways.size }
 
 // Closes the ways that were opened since a mark, which has to be from before any toll, and takes
 // back what moved along them. All else stays where it has got to, so the next `drain` has little to
 // do if a nearby way is opened. Where it starts makes no difference to what's stuck or spent.
 pub fn Flow.close_since(edit self, mark: Size) {
-  for index in reverse mark..@arcs.size {
-    @first_arcs[@arcs[opposite(index)].to] = @arcs[index].next
+  for (from, to) in reverse @ways.split_off(mark) {
+    back = @exits[to].pop() else panic("a way has an arc back")
+    _ = @exits[from].pop()
+    @shift(to, from, @rooms[back.arc])
+    @rooms.truncate(opposite(back.arc))
   }
 
-  for index in mark..@arcs.size by 2 {
-    back = @arcs[opposite(index)]
-    @shift(@arcs[index].to, back.to, back.room)
-  }
-
-  @arcs.truncate(mark)
+  @costs.truncate(@rooms.size)
   @heights.fill(0)
   @spent = 0
 }
@@ -81,11 +82,18 @@ pub fn Flow.shift(edit self, from: Size, to: Size, amount: i128) {
   @excess[to] += amount
 }
 
-fn Flow.add_arc(edit self, from: Size, to: Size, room: i128, cost: Int) {
+fn Flow.add_way(edit self, from: Size, to: Size, room: i128, cost: i8) {
+  @add_arc(from, to, room, cost)
+  @add_arc(to, from, 0, -cost)
+  @ways.push((from, to))
+}
+
+fn Flow.add_arc(edit self, from: Size, to: Size, room: i128, cost: i8) {
   require room == 0 or @heights[from] - @heights[to] <= cost
 
-  @arcs.push(Arc { to, room, cost, next: @first_arcs[from] })
-  @first_arcs[from] = @arcs.size - 1
+  @exits[from].push(Exit { to, arc: @rooms.size })
+  @rooms.push(room)
+  @costs.push(cost)
 }
 
 fn opposite(arc: Size) -> Size { arc ^ 1 }
@@ -127,12 +135,13 @@ pub fn Flow.limits(edit self) -> Limits {
   is_reached = @search(@sources()).depths.map(depth => depth != unreached)
   var supply = @excess.map(excess => max(excess, 0))
   var outlet = @excess.map(excess => (-excess).clamp(0, stuck))
-  for index, arc in @arcs {
-    from = @arcs[opposite(index)].to
-    if is_reached[from] {
-      supply[arc.to] = min(supply[arc.to] + arc.room, stuck)
-    } else if not is_reached[arc.to] {
-      outlet[from] = min(outlet[from] + arc.room, stuck)
+  for from, exits in @exits {
+    for Exit { to, arc } in exits {
+      if is_reached[from] {
+        supply[to] = min(supply[to] + @rooms[arc], stuck)
+      } else if not is_reached[to] {
+        outlet[from] = min(outlet[from] + @rooms[arc], stuck)
+      }
     }
   }
 
@@ -166,19 +175,16 @@ fn Flow.search(self, starts: [Size]) -> Search {
   var done = 0, limit: Size? = none, beyond_tolls = List<Size>()
   while queue.get(done) is some(node) and done != limit {
     done += 1
-    var next = @first_arcs[node]
-    while next is some(index) {
-      arc = @arcs[index]
-      next = arc.next
-      if arc.room == 0 or depths[arc.to] != unreached { continue }
-      if not @is_cheapest(node, arc) {
-        beyond_tolls.push(arc.to)
+    for exit in reverse @exits[node] {
+      if depths[exit.to] != unreached or @rooms[exit.arc] == 0 { continue }
+      if not @is_cheapest(node, exit) {
+        beyond_tolls.push(exit.to)
         continue
       }
 
-      depths[arc.to] = depths[node] + 1
-      queue.push(arc.to)
-      if limit is none and @excess[arc.to] < 0 { limit = 2 * queue.size }
+      depths[exit.to] = depths[node] + 1
+      queue.push(exit.to)
+      if limit is none and @excess[exit.to] < 0 { limit = 2 * queue.size }
     }
   }
 
@@ -187,50 +193,58 @@ fn Flow.search(self, starts: [Size]) -> Search {
   Search { depths, ending: if has_way_out { :toll } else { :trapped } }
 }
 
-fn Flow.is_cheapest(self, from: Size, arc: Arc) -> Bool {
-  @heights[from] - @heights[arc.to] == arc.cost
+fn Flow.is_cheapest(self, from: Size, exit: Exit) -> Bool {
+  @heights[from] - @heights[exit.to] == @costs[exit.arc]
 }
 
 fn Flow.move_to_sinks(edit self, sources: [Size], depths: [Int]) {
-  var untried = copy @first_arcs
+  var untried: List<Size> = @exits.map(exits => exits.size), path = List<Exit>()
   for source in sources {
-    while @excess[source] > 0 and @shortest_path(source, depths, edit untried) is some(path) {
+    while @excess[source] > 0 and @find_path(source, depths, edit untried, edit path) {
       @move_along(source, path)
     }
   }
 }
 
-// The arcs from a source to a sink. `untried` has each node's first arc that isn't yet known to
-// lead nowhere.
-fn Flow.shortest_path(self, source: Size, depths: [Int], edit untried: [Size?]) -> List<Size>? {
-  var path = List<Size>(), node = source
+// Puts in `path` a shortest one from a source to a sink, if one is left. `untried` has how many of
+// each node's exits aren't yet known to lead nowhere.
+fn Flow.find_path(
+  self,
+  source: Size,
+  depths: [Int],
+  edit untried: [Size],
+  edit path: List<Exit>,
+) -> Bool {
+  path.clear()
+  var node = source
   while @excess[node] >= 0 {
-    if untried[node] is some(index) {
-      arc = @arcs[index]
-      if arc.room > 0 and depths[arc.to] == depths[node] + 1 and @is_cheapest(node, arc) {
-        path.push(index)
-        node = arc.to
-      } else {
-        untried[node] = arc.next
-      }
+    deeper = depths[node] + 1
+    exits = @exits[node][..untried[node]]
+    if exits.find_last_where(
+      exit => depths[exit.to] == deeper and @rooms[exit.arc] > 0 and @is_cheapest(node, exit)
+    ) is some(index) {
+      untried[node] = index + 1
+      path.push(exits[index])
+      node = exits[index].to
     } else {
-      dead_end = try path.pop()
-      node = @arcs[opposite(dead_end)].to
-      untried[node] = @arcs[dead_end].next
+      untried[node] = 0
+      if path.pop() is none { return false }
+      node = path.last()?.to else source
+      untried[node] -= 1
     }
   }
 
-  path
+  true
 }
 
-fn Flow.move_along(edit self, source: Size, path: [Size]) {
-  sink = @arcs[path[path.size - 1]].to
+fn Flow.move_along(edit self, source: Size, path: [Exit]) {
+  sink = path[path.size - 1].to
   var amount = min(@excess[source], -@excess[sink])
-  for arc in path { amount = min(amount, @arcs[arc].room) }
-  for arc in path {
-    @arcs[arc].room -= amount
-    @arcs[opposite(arc)].room += amount
-    @spent += amount * @arcs[arc].cost
+  for exit in path { amount = min(amount, @rooms[exit.arc]) }
+  for exit in path {
+    @rooms[exit.arc] -= amount
+    @rooms[opposite(exit.arc)] += amount
+    @spent += amount * @costs[exit.arc]
   }
 
   @shift(source, sink, amount)

@@ -83,10 +83,10 @@ test "an amount is moved back to make room for another" {
 
 test "a toll is paid only for what has no free way" {
   var flow = Flow([10, 0, 0, -10])
-  flow.open_with_toll(0, 3, 100)
   flow.connect(0, 1, 7)
   flow.connect(1, 2, 6)
   flow.connect(2, 3, 7)
+  flow.open_with_toll(0, 3, 100)
   flow.drain()
   expect flow.stuck() == 0 and flow.spent == 4
 }

@@ -143,28 +143,25 @@ fn choose_faults(edit evidence: Evidence, all: [Suspect]) -> List<Suspect> {
   blamed
 }
 
-// The lead that explains the most in the clearest window. The other windows only break a tie.
+// The lead that leaves the least in the clearest window. A tie goes by all the windows, and then to
+// the first. The most promising are tried first, until none of the rest could do better.
 fn best_lead(edit evidence: Evidence, leads: [Suspect]) -> Suspect {
-  finalists = explaining_most(edit evidence, leads, evidence.clearest_window())
-  if finalists.size == 1 {
-    finalists[0]
-  } else {
-    explaining_most(edit evidence, finalists, none)[0]
-  }
-}
-
-// Tries the most promising leads first, and stops when none of the rest could do as well.
-fn explaining_most(edit evidence: Evidence, leads: [Suspect], window: Size?) -> List<Suspect> {
-  limits = evidence.least_left_by_each(leads, window)
-  var best = List<Size>(), least = unlimited
-  for index in List.filled_by(leads.size, index => index).sorted_by(index => limits[index]) {
-    if limits[index] > least { break }
-    left = evidence.left_by([leads[index]], window)
-    if left < least { (best, least) = ([], left) }
-    if left == least { best.push(index) }
+  window = evidence.clearest_window()
+  in_clearest = evidence.least_left_by_each(leads, window)
+  in_all = evidence.least_left_by_each(leads, none)
+  var best = (unlimited, unlimited, 0)
+  for hope in List
+      .filled_by(leads.size, index => (in_clearest[index], in_all[index], index))
+      .sorted() {
+    if hope > best { break }
+    lead = leads[hope.2..=hope.2]
+    left = evidence.left_by(lead, window)
+    if (left, hope.1, hope.2) < best {
+      best = min(best, (left, evidence.left_by(lead, none), hope.2))
+    }
   }
 
-  best.sorted().map(index => leads[index])
+  leads[best.2]
 }
 
 fn all_but(blamed: [Suspect], index: Size) -> List<Suspect> {

@@ -1,0 +1,24 @@
+import random
+import ./drawn { random_books, random_suspects }
+
+// What a suspect leaves in one window or in all, from a flow in which nothing else was tried.
+fn left_afresh(windows: [Books], suspect: Suspect, window: Size?) -> i128 {
+  var evidence = Evidence.of(windows)
+  evidence.left_by([suspect], window)
+}
+
+test "the best lead is the one that trying them all would find" (seed: Int) {
+  var rng = random.new(seed)
+  accounts = 3 + rng.below(12)
+  windows = List.filled_by(1 + rng.below(3), _ => random_books(edit rng, accounts))
+  var evidence = Evidence.of(windows)
+  if evidence.is_explained() { return }
+
+  leads = random_suspects(edit rng, windows)
+  clearest = evidence.clearest_window()
+  expected = leads.min_by(lead => {
+    (left_afresh(windows, lead, clearest), left_afresh(windows, lead, none))
+  })
+
+  expect best_lead(edit evidence, leads) == expected
+}

@@ -8,6 +8,7 @@ import ./lookalikes { is_complete }
 import ./network { Network }
 import ./pairs { Pairs, list_pairs }
 import ./suspects { Cause, Suspect, suspects }
+import ./tour { tour_of }
 
 pub data Explanation { cause: Cause, size: Estimate }
 
@@ -34,21 +35,32 @@ pub data Diagnosis { findings: List<Finding>, pairs: Pairs, gaps: List<Gap> }
 // halved, so it's higher if it needs other instruments to be near their limits.
 data Verdict { causes: List<Cause>, size: Estimate, strain: i128 }
 
+// What's kept from one finding to the next. The tour has the order in which to try the suspects.
+type Inquiry {
+  windows: [Books],
+  tour: List<Size>,
+  evidence: Evidence,
+  estimators: Estimators,
+  strict: Map<Size, Evidence>,
+}
+
 // The windows have the shortest first, and the last covers every interval.
 pub fn diagnose(network: Network, windows: [Books]) -> Diagnosis {
   claim keeps_lookalikes_together(result.findings, network, windows)
   claim pairs_keep_lookalikes_together(result.pairs, network, windows)
   claim if result.findings.size < 2 { result.pairs is :listed(listed) and listed.is_empty() }
 
-  var evidence = Evidence.of(windows)
-  var strict = Map<Size, Evidence>()
-  var estimators = Estimators(windows)
   all = suspects(network, windows)
-  blamed = choose_faults(edit evidence, all)
-  var findings = List.filled_by(blamed.size, index => {
-    examine(windows, edit evidence, edit strict, edit estimators, all, all_but(blamed, index))
-  })
+  var inquiry = Inquiry {
+    windows,
+    tour: tour_of(network, all),
+    evidence: Evidence.of(windows),
+    estimators: Estimators(windows),
+    strict: Map(),
+  }
 
+  blamed = choose_faults(edit inquiry.evidence, all, inquiry.tour)
+  var findings = List.filled_by(blamed.size, index => inquiry.examine(all, all_but(blamed, index)))
   findings.sort_by(finding => -finding.ranking[0][0].size.likely)
 
   // A group is made of whole suspects, and each of those has all its lookalikes.
@@ -59,7 +71,7 @@ pub fn diagnose(network: Network, windows: [Books]) -> Diagnosis {
   }
 
   pairs = if findings.size >= 2 {
-    list_pairs(windows, edit evidence, edit estimators, all)
+    list_pairs(windows, edit inquiry.evidence, edit inquiry.estimators, all)
   } else {
     Pairs.listed([])
   }
@@ -68,29 +80,28 @@ pub fn diagnose(network: Network, windows: [Books]) -> Diagnosis {
 }
 
 // Finds every suspect that could explain what the other faults leave.
-fn examine(
-  windows: [Books],
-  edit evidence: Evidence,
-  edit strict_by_window: Map<Size, Evidence>,
-  edit estimators: Estimators,
-  all: [Suspect],
-  other_faults: [Suspect],
-) -> Finding {
+fn Inquiry.examine(edit self, all: [Suspect], other_faults: [Suspect]) -> Finding {
   claim every group in result.ranking { keeps_together(group, all) }
 
-  evidence.assume_only(other_faults)
-  fitting = evidence.leads(all).filter(suspect => evidence.is_explained_by([suspect]))
-  window = evidence.clearest_window()
-  sizes = estimators.sizes(window, fitting, other_faults)
-  edit strict = strict_by_window.get_or_insert_by(window, () => Evidence.strict(windows, window))
+  @evidence.assume_only(other_faults)
+  leads = @evidence.leads(all)
+  positions = @tour.filter(at => leads.has(at) and @evidence.is_explained_by(all[at..=at]))
+  fitting = positions.map(at => all[at])
+  window = @evidence.clearest_window()
+  sizes = @estimators.sizes(window, fitting, other_faults)
+  edit strict = @strict.get_or_insert_by(window, () => Evidence.strict(@windows, window))
   strict.assume_only(other_faults)
-  verdicts = List.filled_by(fitting.size, index => Verdict {
-    causes: fitting[index].causes,
-    size: sizes[index],
-    strain: strict.left_by([fitting[index]], window),
-  })
+  strains = fitting.map(suspect => strict.left_by([suspect], window))
+  verdicts = List
+    .filled_by(fitting.size, index => index)
+    .sorted_by(index => positions[index])
+    .map(index => Verdict {
+      causes: fitting[index].causes,
+      size: sizes[index],
+      strain: strains[index],
+    })
 
-  Finding { intervals: windows[window].intervals, ranking: rank(verdicts) }
+  Finding { intervals: @windows[window].intervals, ranking: rank(verdicts) }
 }
 
 fn rank(verdicts: [Verdict]) -> List<List<Explanation>> {
@@ -124,11 +135,12 @@ fn explanations_with(strain: i128, verdicts: [Verdict]) -> List<Explanation> {
 
 // Returns suspects that explain all the evidence between them, none of which could be left out. If
 // one is enough, it returns one.
-fn choose_faults(edit evidence: Evidence, all: [Suspect]) -> List<Suspect> {
+fn choose_faults(edit evidence: Evidence, all: [Suspect], tour: [Size]) -> List<Suspect> {
   // The leads come from a copy in which nothing is tried, so that they don't depend on the trials.
   var blamed = List<Suspect>(), rest = copy evidence
   while not rest.is_explained() {
-    best = best_lead(edit evidence, rest.leads(all))
+    leads = rest.leads(all)
+    best = all[best_lead(edit evidence, all, tour.filter(at => leads.has(at)))]
     rest.assume([best])
     evidence.assume([best])
     blamed.push(best)
@@ -143,25 +155,25 @@ fn choose_faults(edit evidence: Evidence, all: [Suspect]) -> List<Suspect> {
   blamed
 }
 
-// The lead that leaves the least in the clearest window. A tie goes by all the windows, and then to
-// the first. The most promising are tried first, until none of the rest could do better.
-fn best_lead(edit evidence: Evidence, leads: [Suspect]) -> Suspect {
+// Of the suspects at these positions, finds the one that leaves the least in the clearest window. A
+// tie goes by all the windows, and then to the lowest position.
+fn best_lead(edit evidence: Evidence, all: [Suspect], positions: [Size]) -> Size {
   window = evidence.clearest_window()
+  leads = positions.map(at => all[at])
   in_clearest = evidence.least_left_by_each(leads, window)
   in_all = evidence.least_left_by_each(leads, none)
-  var best = (unlimited, unlimited, 0)
-  for hope in List
-      .filled_by(leads.size, index => (in_clearest[index], in_all[index], index))
-      .sorted() {
-    if hope > best { break }
-    lead = leads[hope.2..=hope.2]
-    left = evidence.left_by(lead, window)
-    if (left, hope.1, hope.2) < best {
-      best = min(best, (left, evidence.left_by(lead, none), hope.2))
-    }
+  hopes = List.filled_by(leads.size, index => (in_clearest[index], in_all[index], positions[index]))
+
+  // The most promising goes first, since then few of the rest can hope to do better.
+  var best: (i128, i128, Size) = (unlimited, unlimited, 0)
+  for (least, least_in_all, at) in [hopes.min() else panic("a failed check has a lead")] + hopes {
+    if (least, least_in_all, at) >= best { continue }
+    left = evidence.left_by(all[at..=at], window)
+    if (left, least_in_all, at) >= best { continue }
+    best = min(best, (left, evidence.left_by(all[at..=at], none), at))
   }
 
-  leads[best.2]
+  best.2
 }
 
 fn all_but(blamed: [Suspect], index: Size) -> List<Suspect> {

@@ -16,9 +16,11 @@ test "the best lead is the one that trying them all would find" (seed: Int) {
 
   leads = random_suspects(edit rng, windows)
   clearest = evidence.clearest_window()
-  expected = leads.min_by(lead => {
+  expected = leads.find_min_by(lead => {
     (left_afresh(windows, lead, clearest), left_afresh(windows, lead, none))
   })
 
-  expect best_lead(edit evidence, leads) == expected
+  var positions = List<Size>.filled_by(leads.size, at => at)
+  rng.shuffle(edit positions)
+  expect best_lead(edit evidence, leads, positions) == expected
 }

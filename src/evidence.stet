@@ -99,13 +99,9 @@ pub fn Evidence.least_left_by_each(edit self, suspects: [Suspect], window: Size?
   totals
 }
 
-// The suspects that could relieve the worst imbalance. No other can explain the evidence by itself.
-// Which imbalance that is can depend on what has been tried.
-pub fn Evidence.leads(edit self, suspects: [Suspect]) -> List<Suspect> {
-  @lead_positions(suspects).list().map(index => suspects[index])
-}
-
-pub fn Evidence.lead_positions(edit self, suspects: [Suspect]) -> BitSet {
+// The positions of the suspects that could relieve the worst imbalance. No other can explain the
+// evidence by itself. Which imbalance that is can depend on what has been tried.
+pub fn Evidence.leads(edit self, suspects: [Suspect]) -> BitSet {
   @checks[@worst()].leads_with([], suspects) else panic("the worst check has failed")
 }
 

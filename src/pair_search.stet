@@ -14,7 +14,7 @@ pub fn fitting_pairs(edit evidence: Evidence, all: [Suspect], limit: Size) -> Li
   screen = evidence.screen()
   var fitting = List<(Size, Size)>(), breaches = List<BitSet>()
   var untried = BitSet().complement(all.size)
-  for first in evidence.lead_positions(all).list() {
+  for first in evidence.leads(all).list() {
     untried.remove(first)
 
     // Its partner has to account for each breach that it can't, so at least one of those is needed.

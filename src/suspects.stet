@@ -31,6 +31,14 @@ Cause is Shown {
   }
 }
 
+internal fn Cause.name(self) -> Str {
+  match self {
+    :leak(zone) | :unmetered_inflow(zone) => zone
+    :meter_reads_high(meter) | :meter_reads_low(meter) => meter
+    :gauge_drifts_down(store) | :gauge_drifts_up(store) => store
+  }
+}
+
 // The pairs of accounts between which more really passed than the books show, from the first to
 // the second. It's sorted, so that patterns can be compared. It doesn't say how much passed, since
 // a leak or a fault may come and go.

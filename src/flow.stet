@@ -30,7 +30,7 @@ pub type Flow {
 const unreached = -1
 
 // A search finds sinks, or can only go on by paying more, or has no way out at all.
-type Ending = sinks | toll | trapped
+type Ending = sinks(List<Size>) | toll | trapped
 
 data Search { depths: List<Int>, ending: Ending }
 
@@ -104,7 +104,7 @@ pub fn Flow.drain(edit self) {
     sources = @sources()
     Search { depths, ending } = @search(sources)
     match ending {
-      :sinks => @move_to_sinks(sources, depths)
+      :sinks(sinks) => @move_to_sinks(sources, @on_the_way_to(sinks, depths))
       :toll => for node, depth in depths {
         if depth != unreached { @heights[node] += 1 }
       }
@@ -166,13 +166,15 @@ fn Flow.sources(self) -> List<Size> {
   sources
 }
 
-// Searches breadth first. It stops once it has done twice the work that it took to find a sink, so
-// that a small change to a large network costs little.
+// Searches breadth first. It stops once it has found every sink, or has done twice the work that it
+// took to find one, so that a small change to a large network costs little.
 fn Flow.search(self, starts: [Size]) -> Search {
   var depths = List.filled(@excess.size, unreached), queue = copy starts
   for start in starts { depths[start] = 0 }
 
   var done = 0, limit: Size? = none, beyond_tolls = List<Size>()
+  var sinks = List<Size>()
+  sink_count = @excess.count(excess => excess < 0)
   while queue.get(done) is some(node) and done != limit {
     done += 1
     for exit in reverse @exits[node] {
@@ -184,13 +186,33 @@ fn Flow.search(self, starts: [Size]) -> Search {
 
       depths[exit.to] = depths[node] + 1
       queue.push(exit.to)
-      if limit is none and @excess[exit.to] < 0 { limit = 2 * queue.size }
+      if @excess[exit.to] >= 0 { continue }
+      sinks.push(exit.to)
+      limit = if sinks.size == sink_count { done } else { limit else (2 * queue.size) }
     }
   }
 
-  if limit is not none { return Search { depths, ending: :sinks } }
+  if limit is not none { return Search { depths, ending: :sinks(sinks) } }
   has_way_out = beyond_tolls.any(node => depths[node] == unreached)
   Search { depths, ending: if has_way_out { :toll } else { :trapped } }
+}
+
+// Keeps the depths of just the nodes on a shortest path to a sink. They're usually few, so this is
+// quicker than following each of the others to its dead end.
+fn Flow.on_the_way_to(self, sinks: [Size], depths: [Int]) -> List<Int> {
+  var kept = List.filled(depths.size, unreached), to_visit = copy sinks
+  for sink in sinks { kept[sink] = depths[sink] }
+  while to_visit.pop() is some(node) {
+    shallower = depths[node] - 1
+    if shallower == unreached { continue }
+    for Exit { to, arc } in @exits[node] {
+      if depths[to] != shallower or kept[to] != unreached or @rooms[opposite(arc)] == 0 { continue }
+      kept[to] = shallower
+      to_visit.push(to)
+    }
+  }
+
+  kept
 }
 
 fn Flow.is_cheapest(self, from: Size, exit: Exit) -> Bool {
@@ -200,6 +222,7 @@ fn Flow.is_cheapest(self, from: Size, exit: Exit) -> Bool {
 fn Flow.move_to_sinks(edit self, sources: [Size], depths: [Int]) {
   var untried: List<Size> = @exits.map(exits => exits.size), path = List<Exit>()
   for source in sources {
+    if depths[source] == unreached { continue }
     while @excess[source] > 0 and @find_path(source, depths, edit untried, edit path) {
       @move_along(source, path)
     }

@@ -71,7 +71,7 @@ pub fn diagnose(network: Network, windows: [Books]) -> Diagnosis {
   }
 
   pairs = if findings.size >= 2 {
-    list_pairs(windows, edit inquiry.evidence, edit inquiry.estimators, all)
+    list_pairs(windows, edit inquiry.evidence, edit inquiry.estimators, all, inquiry.tour)
   } else {
     Pairs.listed([])
   }

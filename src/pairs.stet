@@ -2,7 +2,7 @@
 
 import ./books { Books }
 import ./diagnosis { Explanation, keeps_together }
-import ./estimate { Estimators }
+import ./estimate { Estimate, Estimators }
 import ./evidence { Evidence }
 import ./pair_search { fitting_pairs }
 import ./suspects { Suspect }
@@ -20,12 +20,16 @@ pub data Pair {
 // Every pair that fits, unranked, unless listing them would take too long.
 pub type Pairs = listed(List<Pair>) | too_many
 
+// Half of a pair: the window that it's sized in, and the positions of its suspect and the other's.
+data Side { window: Size, suspect: Size, other: Size }
+
 // No one suspect may explain the evidence by itself.
 pub fn list_pairs(
   windows: [Books],
   edit evidence: Evidence,
   edit estimators: Estimators,
   all: [Suspect],
+  tour: [Size],
 ) -> Pairs {
   claim if result is :listed(pairs) {
     every pair in pairs {
@@ -42,14 +46,40 @@ pub fn list_pairs(
     (index, evidence.worst_in_each(windows.size))
   })
 
-  :listed(fitting.map(((first, second)) => {
+  sides = fitting.flat_map(((first, second)) => {
     window = window_for_both(left_by[second], left_by[first])
+    [Side { window, suspect: first, other: second }, Side { window, suspect: second, other: first }]
+  })
+
+  sizes = sizes_of(sides, edit estimators, all, tour)
+  :listed(List.filled_by(fitting.size, index => {
+    (first, second) = (sides[2 * index], sides[2 * index + 1])
     Pair {
-      intervals: windows[window].intervals,
-      first: explanations(edit estimators, window, all[first], all[second]),
-      second: explanations(edit estimators, window, all[second], all[first]),
+      intervals: windows[first.window].intervals,
+      first: explanations(all[first.suspect], sizes[first]),
+      second: explanations(all[second.suspect], sizes[second]),
     }
   }))
+}
+
+// Sizes all of one suspect's partners together, in the tour's order.
+fn sizes_of(
+  sides: [Side],
+  edit estimators: Estimators,
+  all: [Suspect],
+  tour: [Size],
+) -> Map<Side, Estimate> {
+  var stops = List.filled(tour.size, 0), sizes = Map<Side, Estimate>()
+  for stop, at in tour { stops[at] = stop }
+  in_order = sides.sorted_by(side => (stops[side.other], stops[side.suspect]))
+  for (window, other), group in in_order.group_by(side => (side.window, side.other)) {
+    partners = group.map(side => all[side.suspect])
+    for index, size in estimators.sizes(window, partners, all[other..=other]) {
+      sizes[group[index]] = size
+    }
+  }
+
+  sizes
 }
 
 // A pair takes up to about a microsecond for each transfer in the windows that don't add up, so
@@ -74,12 +104,6 @@ fn peak(amounts: [i128]) -> Size {
   amounts.find_max_by(amount => amount) else panic("there's a window")
 }
 
-fn explanations(
-  edit estimators: Estimators,
-  window: Size,
-  suspect: Suspect,
-  other: Suspect,
-) -> List<Explanation> {
-  size = estimators.sizes(window, [suspect], [other])[0]
+fn explanations(suspect: Suspect, size: Estimate) -> List<Explanation> {
   suspect.causes.map(cause => Explanation { cause, size })
 }

@@ -1,0 +1,55 @@
+// The order of a finding's causes.
+
+import flowbalance { Cause, Finding, Monitor, Network, Percent, Reading, Tolerance, outside }
+
+const exact = Tolerance {}
+
+// outside -in-> a, and from a to b and to c, which bo and co lead out of. Only the meters from a
+// have a tolerance, and this many side by side lead to each zone.
+fn fork(percent: Percent, to_b: Size = 1, to_c: Size = 1) -> Monitor {
+  var network = Network()
+  for name in ["a", "b", "c"] { network.add_junction(name) }
+  network.add_meter("in", outside, "a", exact)
+  for (zone, count) in [("b", to_b), ("c", to_c)] {
+    for at in 0..count {
+      network.add_meter("a{zone} {at}", "a", zone, Tolerance { percent })
+    }
+
+    network.add_meter("{zone}o", zone, outside, exact)
+  }
+
+  Monitor(network)
+}
+
+// Whatever the meters show going into b or c comes out again.
+fn record_fork(edit monitor: Monitor, supplied: Int, to_b: [Int], to_c: [Int]) {
+  var readings: List<(Text, Int)> = [("in", supplied), ("bo", to_b.sum()), ("co", to_c.sum())]
+  for at, amount in to_b { readings.push(("ab {at}", amount)) }
+  for at, amount in to_c { readings.push(("ac {at}", amount)) }
+  monitor.record(readings.map(((name, amount)) => (name[..], some(amount))))
+}
+
+const in_a: List<Cause> = [:leak("a"), :meter_reads_high("in")]
+const in_b: List<Cause> = [:leak("b"), :meter_reads_low("bo")]
+const in_c: List<Cause> = [:leak("c"), :meter_reads_low("co")]
+
+fn only_finding(monitor: Monitor) -> Finding {
+  [finding] = monitor.diagnose().findings else panic("there's one finding")
+  finding
+}
+
+fn groups(finding: Finding) -> List<List<Cause>> {
+  finding.ranking.map(group => group.map(explanation => explanation.cause))
+}
+
+fn is_of_exactly(finding: Finding, size: Int) -> Bool {
+  finding.ranking.join([]).all(each => "{each.size}" == "exactly {size}")
+}
+
+test "causes that need the same share of the same tolerance share a group, in any unit" {
+  factor = each(1, 10, 1000)
+  var monitor = fork(0.3333, to_c: 2)
+  record_fork(edit monitor, 4010 * factor, [2002 * factor], [1001 * factor, 1001 * factor])
+  finding = only_finding(monitor)
+  expect groups(finding) == [in_a, in_b + in_c] and is_of_exactly(finding, 6 * factor)
+}

@@ -10,13 +10,13 @@ import ./world { Interval, World, random_world, register_shares }
 // done that. The excess is in millionths of a unit.
 data Breach { window: Size, is_loss: Bool, excess: Int, culprits: Set<Cause> }
 
-// Each tolerance is divided by `strictness`.
+// Each imbalance is multiplied by `strictness`, which is exact where dividing a tolerance isn't.
 fn breaches_in(world: World, model: Model, window: Size, strictness: Int) -> List<Breach> {
   patterns = world.unseen_flows().map((cause, flow) => (cause, model.pattern(flow)))
   var breaches = List<Breach>()
   for group in subsets(model.pools()) {
     missing = model.net_inflow(group)
-    excess = missing.abs() * million - model.tolerance_around(group) / strictness
+    excess = missing.abs() * million * strictness - model.tolerance_around(group)
     if excess <= 0 { continue }
     is_loss = missing > 0
     culprits = patterns.filter(((_, pattern)) => {

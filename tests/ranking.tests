@@ -1,6 +1,8 @@
 // The order of a finding's causes.
 
-import flowbalance { Cause, Finding, Monitor, Network, Percent, Reading, Tolerance, outside }
+import flowbalance { Cause, Finding, Monitor, Network, Percent, Tolerance, outside }
+import random { Rng }
+import ./world { random_percent }
 
 const exact = Tolerance {}
 
@@ -52,4 +54,34 @@ test "causes that need the same share of the same tolerance share a group, in an
   record_fork(edit monitor, 4010 * factor, [2002 * factor], [1001 * factor, 1001 * factor])
   finding = only_finding(monitor)
   expect groups(finding) == [in_a, in_b + in_c] and is_of_exactly(finding, 6 * factor)
+}
+
+// Some amounts that add up to the total.
+fn split(edit rng: Rng, total: Int) -> List<Int> {
+  parts = List.filled_by(rng.below(4), _ => rng.below(total / 3))
+  parts + [total - parts.sum()]
+}
+
+test "a rank goes by the exact share of a tolerance, whatever the percentage and unit" (seed: Int) {
+  var rng = random.new(seed)
+  percent = random_percent(edit rng)
+  flow = 2000 + rng.below(100_000)
+  (to_b, to_c) = (split(edit rng, flow), split(edit rng, flow))
+
+  // Either branch has this much tolerance, in millionths, however many meters it's split among.
+  tolerance = flow * percent.units
+  for lost in [tolerance / 2_000_000, tolerance / 2_000_000 + 1, tolerance / 1_000_000] {
+    expected: List<List<Cause>> = if lost * 2_000_000 > tolerance {
+      [in_a, in_b + in_c]
+    } else {
+      [in_a + in_b + in_c]
+    }
+
+    for factor in [1, 2 + rng.below(1000)] {
+      var monitor = fork(percent, to_b.size, to_c.size)
+      supplied = (2 * flow + lost) * factor
+      record_fork(edit monitor, supplied, to_b.map(n => n * factor), to_c.map(n => n * factor))
+      expect groups(only_finding(monitor)) == expected
+    }
+  }
 }

@@ -58,9 +58,12 @@ pub fn random_world(edit rng: Rng, zone_count: Size, registers: F64) -> World {
 }
 
 fn random_tolerance(edit rng: Rng) -> Tolerance {
-  percents: List<Percent> = [0, 0, 0.5, 2]
-  Tolerance { units: [0, 1, 5, 20][rng.below(4)], percent: percents[rng.below(4)] }
+  percents: List<Percent> = [0, 0, 0.5, 2, random_percent(edit rng)]
+  Tolerance { units: [0, 1, 5, 20][rng.below(4)], percent: percents[rng.below(percents.size)] }
 }
+
+// From 0.1% to 2%, using all four places.
+pub fn random_percent(edit rng: Rng) -> Percent { Percent.units(1000 + rng.below(19_001)) }
 
 pub fn World.monitor(self, opening: Interval) -> Monitor {
   var network = Network()

@@ -19,6 +19,7 @@
 13. Given its final and starting readings, a swapped register gives the same answers as one that counted the same flow and was never swapped, within the limit on rollover.
 14. A swap that's refused changes nothing.
 15. A swap changes no answer until that register is next read.
+16. The unit that I choose changes no cause or ranking, whatever the percentages are.
 
 ## Other rules that a user would notice
 - Only whole numbers are taken, so a user with fractions picks a smaller unit.
@@ -26,9 +27,9 @@
 - While a meter at the edge is silent, the zones behind it are left out, and "the whole network" is the rest.
 - An unmetered inflow is a cause too, since otherwise good meters would be blamed for a zone that gains.
 - Zones and meters share one set of names, in which "outside" is taken. A meter can't have the same zone at both ends.
-- A percentage is from 0 to 100, with up to four places. Tolerances are added up and judged exactly, so the unit that you choose changes no cause or ranking. The `tolerance` that a balance shows is rounded down.
+- A percentage is from 0 to 100, with up to four places. Tolerances are added up and judged exactly. The `tolerance` that a balance shows is rounded down.
 - A store with no opening level is balanced from its first reading on. An ordinary meter can't be given an opening level.
-- Pools are listed in the order of their zones' names. Findings have the largest first.
+- Pools are listed in the order of their zones' names. Findings have the largest first, by the `likely` size of their first cause. That's rounded, so two of nearly the same size may change places in another unit.
 - A pool's `intervals` is the most that any one of its zones spent in it.
 - "High" and "low" go by a meter's own direction, so one that overstates a backward flow reads low.
 - A gauge that's always off by the same amount is never reported.

@@ -69,11 +69,6 @@ pub fn Books.balances(self, network: Network) -> Balances {
   Balances { intervals: @intervals, whole, pools, gaps: @gaps(network) }
 }
 
-pub fn Books.with_half_the_tolerance(self) -> Books {
-  transfers = @transfers.map(transfer => Transfer { ..transfer, tolerance: transfer.tolerance / 2 })
-  Books { ..self, transfers }
-}
-
 pub fn Books.imbalances_in_millionths(self) -> List<i128> {
   @account_balances().map(balance => balance.imbalance() * million)
 }

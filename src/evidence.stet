@@ -24,18 +24,18 @@ pub type Evidence { checks: List<Check> }
 
 pub fn Evidence.of(windows: [Books]) -> Evidence {
   var checks = List<Check>()
-  for window, books in windows { checks.append(failing_checks(books, window)) }
+  for window, books in windows { checks.append(failing_checks(books, window, 1)) }
   Evidence { checks }
 }
 
 // The evidence that one window would give if the instruments were twice as good as they're said to
-// be.
+// be. The imbalances are doubled, since half a tolerance needn't be a whole number of millionths.
 pub fn Evidence.strict(windows: [Books], window: Size) -> Evidence {
-  Evidence { checks: failing_checks(windows[window].with_half_the_tolerance(), window) }
+  Evidence { checks: failing_checks(windows[window], window, 2) }
 }
 
-fn failing_checks(books: Books, window: Size) -> List<Check> {
-  imbalances = books.imbalances_in_millionths()
+fn failing_checks(books: Books, window: Size, scale: Int) -> List<Check> {
+  imbalances = books.imbalances_in_millionths().map(imbalance => imbalance * scale)
   Side.all.filter_map(side => {
     var excess = imbalances.map(imbalance => if side is :loss { imbalance } else { -imbalance })
     excess[0] = -unlimited

@@ -85,3 +85,47 @@ test "a rank goes by the exact share of a tolerance, whatever the percentage and
     }
   }
 }
+
+// Each interval is what in, ab and ac read.
+fn fork_after(intervals: [(Int, Int, Int)]) -> Finding {
+  var monitor = fork(10)
+  for (supplied, ab, ac) in intervals { record_fork(edit monitor, supplied, [ab], [ac]) }
+  only_finding(monitor)
+}
+
+test "a cause ranks lower if it's far-fetched in a window that isn't the clearest" {
+  finding = fork_after([(2210, 2000, 200), (2690, 900, 1700)])
+  expect groups(finding) == [in_a, in_b, in_c]
+  expect finding.intervals == 2 and is_of_exactly(finding, 100)
+}
+
+test "an interval that isn't a window by itself makes no cause far-fetched" {
+  expect groups(fork_after([(2690, 900, 1700), (2210, 2000, 200)])) == [in_a + in_b, in_c]
+}
+
+test "exactly half a tolerance isn't far-fetched, and one unit more is" {
+  expect groups(fork_after([(2255, 2000, 200), (2645, 900, 1700)])) == [in_a + in_b, in_c]
+  expect groups(fork_after([(2254, 2000, 200), (2646, 900, 1700)])) == [in_a, in_b, in_c]
+}
+
+// outside -in-> a -ab-> b -out-> outside, where out is very loose. The zone a loses 100, and then
+// gains 8.
+fn loss_then_gain(supply: Tolerance, ab: Tolerance) -> List<List<Cause>> {
+  var network = Network()
+  for name in ["a", "b"] { network.add_junction(name) }
+  network.add_meter("in", outside, "a", supply)
+  network.add_meter("ab", "a", "b", ab)
+  network.add_meter("out", "b", outside, Tolerance { units: 500 })
+  var monitor = Monitor(network)
+  monitor.record([("in", 1000), ("ab", 900), ("out", 900)])
+  monitor.record([("in", 1000), ("ab", 1008), ("out", 1008)])
+  groups(only_finding(monitor))
+}
+
+test "a meter's own error doesn't make its fault far-fetched, even in the other direction" {
+  expect loss_then_gain(exact, Tolerance { units: 10 }) == [[:meter_reads_low("ab")], in_a]
+}
+
+test "a meter's fault stays with a leak that looks the same, though only the leak is far-fetched" {
+  expect loss_then_gain(Tolerance { units: 10 }, exact) == [in_a + [:meter_reads_low("ab")]]
+}

@@ -4,11 +4,11 @@
 import flowbalance { Cause, Diagnosis, Estimate, Explanation, Finding, Pair }
 import random { Rng }
 import ./model { Account, Model, million, windows }
-import ./world { Interval, World, random_world, register_shares }
+import ./world { Interval, World, meter_name, random_world, register_shares }
 
 // A group of accounts that lost or gained more than its tolerance, and the causes that could have
 // done that. The excess is in millionths of a unit.
-data Breach { window: Size, is_loss: Bool, excess: Int, culprits: Set<Cause> }
+data Breach { window: Size, group: List<Account>, is_loss: Bool, excess: Int, culprits: Set<Cause> }
 
 // Each imbalance is multiplied by `strictness`, which is exact where dividing a tolerance isn't.
 fn breaches_in(world: World, model: Model, window: Size, strictness: Int) -> List<Breach> {
@@ -25,6 +25,7 @@ fn breaches_in(world: World, model: Model, window: Size, strictness: Int) -> Lis
 
     breaches.push(Breach {
       window,
+      group,
       is_loss,
       excess,
       culprits: Set.of(culprits.map(each => each.0)),
@@ -48,17 +49,23 @@ fn worst(breaches: [Breach], is_loss: Bool) -> Int {
   breaches.filter(breach => breach.is_loss == is_loss).map(breach => breach.excess).max() else 0
 }
 
-data Case { world: World, windows: List<Model>, breaches: List<Breach> }
+// `strict` has the breaches that there would be if every tolerance were half as large.
+data Case { world: World, windows: List<Model>, breaches: List<Breach>, strict: List<Breach> }
 
 fn Case.new(world: World, history: [Interval]) -> Case {
   models = windows(world, history)
-  var breaches = List<Breach>()
-  for window, model in models { breaches += breaches_in(world, model, window, 1) }
-  Case { world, windows: models, breaches }
+  var breaches = List<Breach>(), strict = List<Breach>()
+  for window, model in models {
+    breaches += breaches_in(world, model, window, 1)
+    strict += breaches_in(world, model, window, 2)
+  }
+
+  Case { world, windows: models, breaches, strict }
 }
 
 // Whether a finding is just what the other causes leave: its window is the one with the worst
-// breach, and it has each cause that accounts for every breach, with its size, ranked by strain.
+// breach, and it has each cause that accounts for every breach, with its size. The far-fetched ones
+// come last, and otherwise they're ranked by the strict breaches that they leave in that window.
 fn Case.calls_for(self, finding: Finding, others: [Cause]) -> Bool {
   rest = unexplained_by(others, @breaches)
   clearest = rest.min_by(breach => (-breach.excess, breach.window)) else return false
@@ -71,15 +78,35 @@ fn Case.calls_for(self, finding: Finding, others: [Cause]) -> Bool {
     if not @has_tightest_range(explanation, others, clearest.window) { return false }
   }
 
-  strict = unexplained_by(others, breaches_in(@world, model, clearest.window, 2))
+  strict = unexplained_by(others, @strict)
   by_strain = fitting.group_by(cause => {
-    left = unexplained_by([cause], strict)
-    worst(left, true) + worst(left, false)
+    left = unexplained_by([cause], strict).filter(breach => breach.window == clearest.window)
+    is_far_fetched = fitting.any(each => @look_alike(each, cause) and @needs_another(each, strict))
+    (is_far_fetched, worst(left, true) + worst(left, false))
   })
 
   causes_of(finding).size == fitting.size
     and finding.ranking.map(group => Set.of(group.map(each => each.cause)))
       == by_strain.keys().sorted().map(strain => Set.of(by_strain[strain]))
+}
+
+// Whether some strict breach is left, though the cause's own meter has all its tolerance. A gauge
+// isn't let off, since it looks like a leak or an inflow, for which it's another instrument.
+fn Case.needs_another(self, cause: Cause, strict: [Breach]) -> Bool {
+  unexplained_by([cause], strict).any(breach => {
+    own = @windows[breach.window].totals.filter(total => {
+      name = meter_name(total.pipe else return false)
+      (cause == :meter_reads_high(name) or cause == :meter_reads_low(name))
+        and breach.group.has(total.from) != breach.group.has(total.to)
+    })
+
+    breach.excess > own.sum(total => total.tolerance)
+  })
+}
+
+fn Case.look_alike(self, a: Cause, b: Cause) -> Bool {
+  flows = @world.unseen_flows()
+  @windows.all(model => model.pattern(flows[a]) == model.pattern(flows[b]))
 }
 
 // A fault is at least its worst breach, and at most what can be missing from any group that it

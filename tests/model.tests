@@ -204,9 +204,13 @@ pub fn Model.pattern(self, flow: (Size, Size)) -> Set<(Account, Account)> {
   Set.of(List.filled_by(@intervals, at => @passage(flow, at + 1)).filter_map(each => each))
 }
 
-// A model of each window that README.md describes, with the shortest first.
+// A model of each window, with the shortest first.
 pub fn windows(world: World, history: [Interval]) -> List<Model> {
-  recorded = history.size - 1
+  window_starts(history.size - 1).map(start => Model(world, history[start..]))
+}
+
+// How many intervals come before each window that README.md describes.
+pub fn window_starts(recorded: Int) -> List<Int> {
   var starts = Set.of([0]), step = 1
   while step < recorded {
     var start = step
@@ -215,5 +219,5 @@ pub fn windows(world: World, history: [Interval]) -> List<Model> {
     step *= 2
   }
 
-  starts.keys().sorted().reversed().map(start => Model(world, history[start..]))
+  starts.keys().sorted().reversed()
 }

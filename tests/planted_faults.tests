@@ -85,6 +85,17 @@ test "a single fault gives at most one finding, which has the real cause and siz
   }
 }
 
+test "the real cause ranks first if no instrument is out by over half its tolerance" (seed: Int) {
+  var rng = random.new(seed)
+  registers = each(register_shares)
+  for silence in [0.0, 0.1, 0.4] {
+    Trial { world, faults, history, .. } = run_trial(edit rng, registers, 1, silence)
+    for finding in Trial.of(world.with_twice_the_tolerance(), faults, history).findings {
+      expect finding.ranking[0].any(each => each.cause == faults[0].cause)
+    }
+  }
+}
+
 // Each way of taking one cause from each side of a pair, both ways round, with the pair's
 // intervals.
 fn Trial.accounts(self) -> List<(Explanation, Explanation, Int)> {

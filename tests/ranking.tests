@@ -2,6 +2,7 @@
 
 import flowbalance { Cause, Finding, Monitor, Network, Percent, Tolerance, outside }
 import random { Rng }
+import ./model { window_starts }
 import ./world { random_percent }
 
 const exact = Tolerance {}
@@ -128,4 +129,22 @@ test "a meter's own error doesn't make its fault far-fetched, even in the other 
 
 test "a meter's fault stays with a leak that looks the same, though only the leak is far-fetched" {
   expect loss_then_gain(Tolerance { units: 10 }, exact) == [in_a + [:meter_reads_low("ab")]]
+}
+
+test "a leak ranks first just if it needs at most half a tolerance in every window" (seed: Int) {
+  var rng = random.new(seed)
+  intervals = List.filled_by(1 + rng.below(12), _ => {
+    (ab, ac) = (500 + rng.below(2000), 500 + rng.below(2000))
+    (ab + ac + 1 + rng.below(min(ab, ac) / 10), ab, ac)
+  })
+
+  // A leak in b has all that's lost pass ab unseen, and ab is good to a tenth of what it reads.
+  windows = window_starts(intervals.size).map(start => intervals[start..])
+  b_is_near =
+    windows.all(each => each.sum(((supplied, ab, ac)) => 20 * (supplied - ab - ac) - ab) <= 0)
+  c_is_near =
+    windows.all(each => each.sum(((supplied, ab, ac)) => 20 * (supplied - ab - ac) - ac) <= 0)
+  first = groups(fork_after(intervals))[0]
+  expect first.has(:leak("a"))
+  expect first.has(:leak("b")) == b_is_near and first.has(:leak("c")) == c_is_near
 }

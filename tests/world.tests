@@ -209,6 +209,18 @@ pub fn World.scaled(self, factor: Size) -> World {
   }
 }
 
+// The same network, with each instrument said to be only half as good.
+pub fn World.with_twice_the_tolerance(self) -> World {
+  World {
+    gauges: @gauges.map(gauge => doubled(try gauge)),
+    pipes: @pipes.map(pipe => Pipe { ..pipe, tolerance: doubled(pipe.tolerance) }),
+  }
+}
+
+fn doubled(tolerance: Tolerance) -> Tolerance {
+  Tolerance { units: 2 * tolerance.units, percent: tolerance.percent * 2 }
+}
+
 fn scaled_tolerance(tolerance: Tolerance, factor: Size) -> Tolerance {
   Tolerance { ..tolerance, units: tolerance.units * factor }
 }

@@ -1,7 +1,7 @@
 # Notes
 
 ## Open questions about the spec
-- What should a swap with no final reading count? The ticket allows one, and doesn't say. What the old register counted since its last reading is unknown, and rule 2 forbids taking it as zero. So the register is silent through that whole stretch, and counts on from the reading that ends it.
+- Where does a group rank if only some of its causes are far-fetched? A leak beside the edge looks just like the meter there reading wrong. If that meter has to be out by more than half its tolerance in the other direction, it's "another instrument" for the leak, but not for its own fault. Rule 17 would part the two, and rule 3 forbids that. So they stay together, and rank as the leak does.
 
 ## Rules that must always hold
 1. The zones' imbalances add up exactly to the imbalance of the whole network.
@@ -20,6 +20,7 @@
 14. A swap that's refused changes nothing.
 15. A swap changes no answer until that register is next read.
 16. The unit that I choose changes no cause or ranking, whatever the percentages are.
+17. A cause that needs another instrument to be out by more than half its tolerance, in any window, ranks below every cause that doesn't, unless rule 3 ties that one to a cause that does. Exactly half isn't more, and each finding assumes the other findings.
 
 ## Other rules that a user would notice
 - Only whole numbers are taken, so a user with fractions picks a smaller unit.

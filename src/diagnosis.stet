@@ -7,6 +7,7 @@ import ./flow { unlimited }
 import ./lookalikes { is_complete }
 import ./network { Network }
 import ./pairs { Pairs, list_pairs }
+import ./strain { Strain, Strains }
 import ./suspects { Cause, Suspect, suspects }
 import ./tour { tour_of }
 
@@ -31,9 +32,8 @@ pub data Finding {
 // listed unless there are two or more findings.
 pub data Diagnosis { findings: List<Finding>, pairs: Pairs, gaps: List<Gap> }
 
-// A suspect that fits. Its strain is how much would still be unexplained if every tolerance were
-// halved, so it's higher if it needs other instruments to be near their limits.
-data Verdict { causes: List<Cause>, size: Estimate, strain: i128 }
+// A suspect that fits.
+data Verdict { causes: List<Cause>, size: Estimate, strain: Strain }
 
 // What's kept from one finding to the next. The tour has the order in which to try the suspects.
 type Inquiry {
@@ -41,7 +41,7 @@ type Inquiry {
   tour: List<Size>,
   evidence: Evidence,
   estimators: Estimators,
-  strict: Map<Size, Evidence>,
+  strains: Strains,
 }
 
 // The windows have the shortest first, and the last covers every interval.
@@ -56,7 +56,7 @@ pub fn diagnose(network: Network, windows: [Books]) -> Diagnosis {
     tour: tour_of(network, all),
     evidence: Evidence.of(windows),
     estimators: Estimators(windows),
-    strict: Map(),
+    strains: Strains(network, windows),
   }
 
   blamed = choose_faults(edit inquiry.evidence, all, inquiry.tour)
@@ -89,9 +89,7 @@ fn Inquiry.examine(edit self, all: [Suspect], other_faults: [Suspect]) -> Findin
   fitting = positions.map(at => all[at])
   window = @evidence.clearest_window()
   sizes = @estimators.sizes(window, fitting, other_faults)
-  edit strict = @strict.get_or_insert_by(window, () => Evidence.strict(@windows, window))
-  strict.assume_only(other_faults)
-  strains = fitting.map(suspect => strict.left_by([suspect], window))
+  strains = @strains.of_each(window, fitting, other_faults)
   verdicts = List
     .filled_by(fitting.size, index => index)
     .sorted_by(index => positions[index])
@@ -117,7 +115,7 @@ fn rank(verdicts: [Verdict]) -> List<List<Explanation>> {
   strains.map(strain => explanations_with(strain, verdicts))
 }
 
-fn explanations_with(strain: i128, verdicts: [Verdict]) -> List<Explanation> {
+fn explanations_with(strain: Strain, verdicts: [Verdict]) -> List<Explanation> {
   claim every verdict in verdicts {
     if verdict.strain == strain { lists_all(result, verdict.causes) }
   }

@@ -7,7 +7,7 @@
 // ones around it.
 
 import bitset { BitSet }
-import ./books { Books }
+import ./books { Books, Transfer }
 import ./flow { Flow, Limits, unlimited }
 import ./suspects { Pattern, Suspect, backward }
 
@@ -70,6 +70,28 @@ pub fn Evidence.is_explained(self) -> Bool { @checks.all(check => check.unexplai
 pub fn Evidence.is_explained_by(edit self, faults: [Suspect]) -> Bool {
   for edit check in @checks {
     if check.left_by(faults) > 0 { return false }
+  }
+
+  true
+}
+
+// The same, if these transfers may each be out by their tolerance once more. In strict evidence,
+// that gives them back the other half.
+pub fn Evidence.is_explained_with_leeway(
+  edit self,
+  faults: [Suspect],
+  transfers: [Transfer],
+) -> Bool {
+  for edit check in @checks {
+    mark = check.flow.mark()
+    for Transfer { from, to, tolerance, .. } in transfers {
+      check.flow.open(from, to, tolerance)
+      check.flow.open(to, from, tolerance)
+    }
+
+    left = check.left_by(faults)
+    check.flow.close_since(mark)
+    if left > 0 { return false }
   }
 
   true

@@ -48,10 +48,12 @@ pub fn Flow.connect(edit self, a: Size, b: Size, room: i128) {
   @add_arc(b, a, room, 0)
 }
 
-// Allows any amount to move one way.
-pub fn Flow.open(edit self, from: Size, to: Size) { @add_way(from, to, unlimited, 0) }
+// Allows up to `room` to move one way.
+pub fn Flow.open(edit self, from: Size, to: Size, room: i128 = unlimited) {
+  @add_way(from, to, room, 0)
+}
 
-// Allows up to `room` to move one way, at a cost of 1 for each unit. After a `drain` with tolls, no
+// The same, at a cost of 1 for each unit. After a `drain` with tolls, no
 // arc may be added until they're closed, since what has moved might not have gone the cheapest way.
 pub fn Flow.open_with_toll(edit self, from: Size, to: Size, room: i128) {
   @add_way(from, to, room, 1)

@@ -1,0 +1,60 @@
+// Works out how near their limits a suspect needs the other instruments to be, which sets its rank.
+
+import ./books { Books, Transfer }
+import ./evidence { Evidence }
+import ./network { Network }
+import ./suspects { Cause, Suspect }
+
+// The lowest ranks first.
+pub data Strain {
+  // It needs another instrument to be out by more than half its tolerance, in some window.
+  is_far_fetched: Bool,
+  // What it would leave unexplained in the clearest window, if every tolerance were half as large.
+  left: i128,
+}
+
+pub Strain is Ordered
+
+// Each window's strict evidence is made when it's first needed, and then kept.
+pub type Strains { network: read Network, windows: [Books], strict: Map<Size, Evidence> }
+
+pub fn Strains.new(network: Network, windows: [Books]) -> Strains {
+  Strains { network, windows, strict: Map() }
+}
+
+// The strain of each of these suspects, if the other faults are real.
+pub fn Strains.of_each(
+  edit self,
+  clearest: Size,
+  suspects: [Suspect],
+  other_faults: [Suspect],
+) -> List<Strain> {
+  var strains = suspects.map(_ => Strain { is_far_fetched: false, left: 0 })
+  for window in [clearest]
+      + List<Size>.filled_by(@windows.size, at => at).filter(at => at != clearest) {
+    edit strict = @strict.get_or_insert_by(window, () => Evidence.strict(@windows, window))
+    strict.assume_only(other_faults)
+    for index, edit strain in strains {
+      if strain.is_far_fetched { continue }
+      suspect = suspects[index..=index]
+      left = strict.left_by(suspect, window)
+      if window == clearest { strain.left = left }
+
+      // Causes that look alike can't be parted, so they're all far-fetched if one is.
+      strain.is_far_fetched = left > 0 and suspects[index].causes.any(cause => {
+        own = own_transfers(cause, @network, @windows[window])
+        own.is_empty() or not strict.is_explained_with_leeway(suspect, own)
+      })
+    }
+  }
+
+  strains
+}
+
+// What a faulty meter measured. A gauge needs none, since it always looks like a leak or an inflow,
+// for which it's another instrument.
+fn own_transfers(cause: Cause, network: Network, books: Books) -> List<Transfer> {
+  if cause is not (:meter_reads_high(_) | :meter_reads_low(_)) { return [] }
+  meter = network.meters.find_where(meter => meter.name == cause.name())
+  books.transfers.filter(transfer => transfer.meter == meter)
+}

@@ -21,6 +21,8 @@
 15. A swap changes no answer until that register is next read.
 16. The unit that I choose changes no cause or ranking, whatever the percentages are.
 17. A cause that needs another instrument to be out by more than half its tolerance, in any window, ranks below every cause that doesn't, unless rule 3 ties that one to a cause that does. Exactly half isn't more, and each finding assumes the other findings.
+18. No cause or pair that fits is dropped to save time, and no size's range gets wider.
+19. After a swap with no final reading, the register is silent through that whole stretch, and counts on from the reading that ends it.
 
 ## Other rules that a user would notice
 - Only whole numbers are taken, so a user with fractions picks a smaller unit.

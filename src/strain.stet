@@ -22,7 +22,8 @@ pub fn Strains.new(network: Network, windows: [Books]) -> Strains {
   Strains { network, windows, strict: Map() }
 }
 
-// The strain of each of these suspects, if the other faults are real.
+// The strain of each of these suspects, if the other faults are real. One that has no rival is
+// given none, since it ranks first anyway.
 pub fn Strains.of_each(
   edit self,
   clearest: Size,
@@ -30,6 +31,8 @@ pub fn Strains.of_each(
   other_faults: [Suspect],
 ) -> List<Strain> {
   var strains = suspects.map(_ => Strain { is_far_fetched: false, left: 0 })
+  if suspects.size == 1 { return strains }
+
   for window in [clearest]
       + List<Size>.filled_by(@windows.size, at => at).filter(at => at != clearest) {
     edit strict = @strict.get_or_insert_by(window, () => Evidence.strict(@windows, window))

@@ -53,8 +53,8 @@ pub fn Flow.open(edit self, from: Size, to: Size, room: i128 = unlimited) {
   @add_way(from, to, room, 0)
 }
 
-// The same, at a cost of 1 for each unit. After a `drain` with tolls, no
-// arc may be added until they're closed, since what has moved might not have gone the cheapest way.
+// The same, at a cost of 1 for each unit. After a `drain` with tolls, no arc may be added until
+// they're closed, since what has moved might no longer have gone the cheapest way.
 pub fn Flow.open_with_toll(edit self, from: Size, to: Size, room: i128) {
   @add_way(from, to, room, 1)
 }
@@ -100,7 +100,8 @@ fn Flow.add_arc(edit self, from: Size, to: Size, room: i128, cost: i8) {
 
 fn opposite(arc: Size) -> Size { arc ^ 1 }
 
-// Moves as much of the excess as can be moved.
+// Moves as much of the excess as can be moved. Which sources keep the rest decides the leads that a
+// diagnosis follows, so moving amounts in another order would change some findings.
 pub fn Flow.drain(edit self) {
   loop {
     sources = @sources()
@@ -174,8 +175,7 @@ fn Flow.search(self, starts: [Size]) -> Search {
   var depths = List.filled(@excess.size, unreached), queue = copy starts
   for start in starts { depths[start] = 0 }
 
-  var done = 0, limit: Size? = none, beyond_tolls = List<Size>()
-  var sinks = List<Size>()
+  var done = 0, limit: Size? = none, beyond_tolls = List<Size>(), sinks = List<Size>()
   sink_count = @excess.count(excess => excess < 0)
   while queue.get(done) is some(node) and done != limit {
     done += 1
@@ -245,9 +245,11 @@ fn Flow.find_path(
   while @excess[node] >= 0 {
     deeper = depths[node] + 1
     exits = @exits[node][..untried[node]]
-    if exits.find_last_where(
-      exit => depths[exit.to] == deeper and @rooms[exit.arc] > 0 and @is_cheapest(node, exit)
-    ) is some(index) {
+    onward = exits.find_last_where(exit => {
+      depths[exit.to] == deeper and @rooms[exit.arc] > 0 and @is_cheapest(node, exit)
+    })
+
+    if onward is some(index) {
       untried[node] = index + 1
       path.push(exits[index])
       node = exits[index].to

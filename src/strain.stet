@@ -33,8 +33,9 @@ pub fn Strains.of_each(
   var strains = suspects.map(_ => Strain { is_far_fetched: false, left: 0 })
   if suspects.size == 1 { return strains }
 
-  for window in [clearest]
-      + List<Size>.filled_by(@windows.size, at => at).filter(at => at != clearest) {
+  // The clearest window goes first, since every suspect has to be tried in that one.
+  others = List<Size>.filled_by(@windows.size, at => at).filter(at => at != clearest)
+  for window in [clearest] + others {
     edit strict = @strict.get_or_insert_by(window, () => Evidence.strict(@windows, window))
     strict.assume_only(other_faults)
     for index, edit strain in strains {

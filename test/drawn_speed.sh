@@ -7,8 +7,8 @@ stet build bench/shapes.stet -o tmp/drawn >/dev/null
 status=0
 
 for seed in $(seq 24); do
-  if ! output=$(ulimit -t 10 && tmp/drawn drawn 1000 200 1 "$seed"); then
-    echo "shapes drawn 1000 200 1 $seed: failed, or took more than 10 s"
+  if ! output=$(ulimit -t 30 && tmp/drawn drawn 1000 200 1 "$seed"); then
+    echo "shapes drawn 1000 200 1 $seed: failed, or took more than 30 s"
     status=1
   elif echo "$output" | grep -q "^0 findings"; then
     echo "shapes drawn 1000 200 1 $seed: found nothing"

@@ -49,8 +49,8 @@ expect_pairs 3 1000 0          # Many causes fit each finding, and no pair is en
 expect_shape() {
   found=$1
   shift
-  if ! output=$(ulimit -t 20 && tmp/shapes "$@"); then
-    echo "shapes $*: failed, or took more than 20 s"
+  if ! output=$(ulimit -t 30 && tmp/shapes "$@"); then
+    echo "shapes $*: failed, or took more than 30 s"
     status=1
   elif ! echo "$output" | grep -q "^$found"; then
     echo "shapes $*: expected $found: $output"

@@ -125,8 +125,9 @@ Unchecked for 1 interval
 
 `diagnose()` has findings that between them explain what the tolerances can't. It judges totals over a few windows, described below, and not single readings.
 - **Having no findings means only that each window's totals are within the tolerances added up over that window.** Something may still be wrong: a fault that's smaller than the tolerances around it, one that silence hid or another cancelled out, or one that has ended. Say that a junction's two meters are each good to 1 unit, and it loses 50 in one interval. That's reported at once, but not after 24 more good intervals, when the tolerances add up to 50. So diagnose after each interval if you have to see every brief fault.
-- A finding's `ranking` has every cause that fits: a leak, an unmetered inflow, a meter that reads high or low, or a gauge that drifts. One ranks lower if it needs other instruments to be out by more than half their tolerance.
-- Causes that the readings can't tell apart share a group, so show the whole group.
+- A finding's `ranking` has every cause that fits: a leak, an unmetered inflow, a meter that reads high or low, or a gauge that drifts.
+- A cause is *far-fetched* if it needs another instrument to be out by more than half its tolerance, in any window. It ranks below every cause that isn't. Otherwise, causes go by how much they'd leave unexplained over the finding's `intervals` if every tolerance were halved.
+- Causes that the readings can't tell apart share a group, so show the whole group. If one of them is far-fetched, they all rank as if they were.
 - Each has a `size`, with `likely`, `at_least` and `at_most`. It's a total over the finding's `intervals`, which are the latest ones, and leaves out any in which silence hid the fault.
 - The findings are one set of faults, chosen greedily. Each one's causes and sizes assume one of the explanations in each of the others, and it doesn't say which.
 
@@ -162,37 +163,53 @@ Proved, for every call that finishes:
 
 Only tested, on random networks of up to six zones, with missing readings, and with none, some or all of their meters registers:
 - Every figure in `balances()` matches a slow model that keeps every reading, after each interval and each restart, with and without swaps.
-- The diagnosis matches a slow model that tries every group of pools in every window, with up to three faults. There's a finding just when some group doesn't add up. The findings explain everything between them, and each has just the causes that fit every window, in the right order.
+- The diagnosis matches a slow model that tries every group of pools in every window, with up to three faults. There's a finding just when some group doesn't add up. The findings explain everything between them, and each has just the causes that fit every window, in the right order, with the far-fetched ones last.
 - With two or more findings, the pairs are just those that the model finds by trying every two causes, each once. So pairs that would give the same readings are listed together.
 - Nothing is reported while nothing leaks and every instrument is within its tolerance, even at its very edge.
 - If there's a single fault, in one direction, and it's reported, then its real cause is listed. The part of it that silence didn't hide is from `at_least` to `at_most`.
+- If there's a single fault, and no instrument is otherwise out by more than half its tolerance, then the real cause is in the first group.
 - If there are two faults, each in one direction, and two or more findings, then the real pair is listed. The part of each that silence didn't hide is in its range.
 - If there are only leaks, however many, each finding lists a leak.
-- A size's range is no wider than the readings make it. For a meter that had different pools at both its ends at different times, that's only tested on examples.
-- The same causes are found and ranked, whatever unit the readings are in.
+- A size's range is no wider than its window's totals make it. For a meter that had different pools at both its ends at different times, that's only tested on examples.
+- The same causes are found and ranked, whatever unit the readings are in, with percentages that use all four places.
 - After a restart, the diagnosis is that of a new monitor with the same opening readings.
 - Given its final and starting readings, a swapped register gives the same answers as one that counted the same flow and was never swapped. With or without the final one, a swap changes no answer until the register is next read. The tests above of the diagnosis against its model, of good instruments and of one or two faults have swaps in about half their runs that have registers.
 - Missed register readings change no zone's imbalance, if nothing else is missing or swapped, and every register was read at the opening and in the latest interval.
 - A register that's always read and never swapped gives the same answers as an ordinary meter that's given the differences. Before its first reading and since its latest, it gives those of a silent one.
 
-Nothing is proved about the flow solver, the search for pairs, the tolerances or the sizes, or that a diagnosis finishes. Indexes and sums that aren't proved safe are checked at run time.
+Nothing is proved about the flow solver, the search for pairs, the tolerances, the sizes or the order of a ranking, or that a diagnosis finishes. Indexes and sums that aren't proved safe are checked at run time.
 
 ## Speed
 bench/main.stet times a grid of zones.
 
 | Zones | Intervals | Leaks | Readings missing | Recording one | Diagnosing | Memory |
 |-:|-:|-:|-:|-:|-:|-:|
-| 100 | 1,000 | 20 | 1% | 0.1 ms | 0.1 s | 13 MB |
-| 256 | 168 | 40 | 10% | 0.3 ms | 1.2 s | 46 MB |
-| 1,024 | 100 | 20 | 1% | 0.8 ms | 0.3 s | 34 MB |
-| 1,024 | 100 | 2,000 | 1% | 0.7 ms | 39 s | 48 MB |
-| 1,024 | 8,760 | 20 | 1% | 1.5 ms | 2.5 s | 210 MB |
-| 10,000 | 100 | 20 | 1% | 13 ms | 7 s | 340 MB |
+| 100 | 1,000 | 20 | 1% | 0.1 ms | 0.05 s | 7 MB |
+| 256 | 168 | 40 | 10% | 0.3 ms | 0.3 s | 27 MB |
+| 1,024 | 100 | 20 | 1% | 0.8 ms | 0.1 s | 28 MB |
+| 1,024 | 100 | 2,000 | 1% | 0.7 ms | 10 s | 31 MB |
+| 1,024 | 8,760 | 20 | 1% | 1.7 ms | 0.6 s | 130 MB |
+| 1,024 | 8,760 | 20 | 10% | 4.5 ms | 11 s | 1.1 GB |
+| 10,000 | 100 | 20 | 1% | 14 ms | 1.4 s | 230 MB |
 
-A diagnosis takes longer the more findings it has, and the more causes fit each of them. Tolerances that are too tight give a finding for nearly every zone, so they're as slow as the row with 2,000 leaks.
+bench/shapes.stet times three harder networks. The pipe has one leak, and the grid seeps all over. Both have precise meters only at the edge. The trunk main feeds each district directly, and a tenth of those leak.
 
-With registers for all their meters, those networks take about as long to record, and a third of the time or less to diagnose, since missed readings leave fewer pools. Swapping every register in every interval adds little to that.
+| Network | Intervals | Readings missing | Findings | Causes | Diagnosing | Memory |
+|-|-:|-:|-:|-:|-:|-:|
+| A pipe of 2,000 zones | 720 | 1% | 1 | 2,002 | 1.9 s | 48 MB |
+| A pipe of 10,000 zones | 720 | 1% | 1 | 10,002 | 41 s | 230 MB |
+| A trunk with 200 districts | 8,760 | 1% | 20 | 60 | 4.6 s | 980 MB |
+| A trunk with 500 districts | 8,760 | 1% | 50 | 150 | 29 s | 3.4 GB |
+| A grid of 40 by 40 | 24 | none | 8 | 11,323 | 3.5 s | 25 MB |
+| A grid of 48 by 48 | 24 | none | 11 | 22,148 | 10 s | 38 MB |
 
-While any register is waiting for its next reading, the intervals since its last are held back, up to 999 of them. Each `balances()` or `diagnose()` goes through those again, and the `record()` that ends the wait catches up on them all. With 999 held, a diagnosis took 1.1 s and 90 MB for 1,024 zones, and 21 s and 750 MB for 10,000.
+Three things make a diagnosis slow, and they multiply:
+- **Many causes.** Each one that fits is tried in every window, and sized, at a cost that grows with the network. Loose meters inside precise ones let a leak be almost anywhere, so a pipe that's five times as long takes about twenty times as long.
+- **Many findings.** Each is worked out assuming all the others. Tolerances that are too tight give a finding for nearly every zone, so they're as slow as the row with 2,000 leaks.
+- **Many different pools,** which also take most of the memory. Missing readings make them, and each has a total for every meter around it. A zone with hundreds of meters is in a new pool in most intervals, so the trunk with 200 districts has a million totals after a year. With no reading missing, it takes 0.01 s and 7 MB. Registers make fewer pools, and `restart()` forgets them.
 
-Looking for pairs adds little to those times, but each pair that fits takes time to list. So there's a limit, of 20 million divided by the number of totals in the windows that don't add up, and never less than 100. A window has a total for each meter and two for each store, and more if silence has put them between different pools at different times. A pair counts once, however many causes are on its sides. For instance, 200 meters that were read once allow 100,000 pairs, and 2,000 meters that are out in each of 8 windows allow 1,250. Listing nearly as many as the limit took from 5 to 25 s, and finding that there were too many took up to 12 s. bench/pairs.stet times both.
+With registers for all their meters, those networks take about as long to record, and half the time or less to diagnose, since missed readings leave fewer pools. Swapping every register in every interval adds little to that.
+
+While any register is waiting for its next reading, the intervals since its last are held back, up to 999 of them. Each `balances()` or `diagnose()` goes through those again, and the `record()` that ends the wait catches up on them all. With 999 held, a diagnosis took 1 s and 80 MB for 1,024 zones, and 17 s and 750 MB for 10,000.
+
+Looking for pairs adds little to those times, but each pair that fits takes time to list. So there's a limit, of 20 million divided by the number of totals in the windows that don't add up, and never less than 100. A window has a total for each meter and two for each store, and more if silence has put them between different pools at different times. A pair counts once, however many causes are on its sides. For instance, 200 meters that were read once allow 100,000 pairs, and 2,000 meters that are out in each of 8 windows allow 1,250. bench/pairs.stet took 1.1 s to list 44,100 pairs among 420 zones, which is near their limit, and 4 s to find that there were too many among 10,000.

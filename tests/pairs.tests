@@ -2,6 +2,7 @@
 
 import flowbalance { Cause, Explanation, Monitor, Network, Pair, Reading, Tolerance, outside }
 import ./samples { chain }
+import ./street { findings }
 
 const within_5 = Tolerance { units: 5 }
 
@@ -45,6 +46,26 @@ test "two meters that read equally low are listed with the leak and inflow that 
     "{loss_in_a}, about 40 (30 to 50); {gain_in_c}, about 40 (30 to 50)",
     "meter ab reading low, about 40 (30 to 50); meter bc reading low, about 40 (30 to 50)",
   ]
+}
+
+test "two loose meters that read low are the findings, and the only pair" {
+  var network = Network()
+  for name in ["a", "b", "c", "d"] { network.add_junction(name) }
+  network.add_meter("in", outside, "a", within_5)
+  for (from, to) in [("a", "b"), ("b", "c"), ("c", "d")] {
+    network.add_meter("{from}{to}", from, to, Tolerance { units: 20 })
+  }
+
+  network.add_meter("out", "d", outside, within_5)
+  var monitor = Monitor(network)
+  monitor.record([("in", 140), ("ab", 80), ("bc", 130), ("cd", 100), ("out", 150)])
+  expect findings(monitor) == [
+    "1: meter ab reading low, of about 65 (45 to 85)",
+    "1: meter cd reading low, of about 45 (25 to 65)",
+  ]
+
+  expect described(monitor)
+    == ["meter ab reading low, about 65 (45 to 85); meter cd reading low, about 45 (25 to 65)"]
 }
 
 test "a leak that's in no finding is in a pair" {

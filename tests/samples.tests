@@ -13,6 +13,21 @@ pub fn chain(tolerance: Tolerance) -> Network {
   network
 }
 
+// outside -in-> a -ab-> b -out-> outside
+pub fn row(ab: Tolerance = Tolerance {}, has_register: Bool = false) -> Network {
+  var network = Network()
+  for name in ["a", "b"] { network.add_junction(name) }
+  network.add_meter("in", outside, "a", Tolerance {})
+  if has_register {
+    network.add_register("ab", "a", "b", ab)
+  } else {
+    network.add_meter("ab", "a", "b", ab)
+  }
+
+  network.add_meter("out", "b", outside, Tolerance {})
+  network
+}
+
 // outside -fill-> tank -draw-> town -use-> outside
 pub fn tank_and_town(meters: Tolerance, gauge: Tolerance) -> Network {
   var network = Network()

@@ -8,7 +8,7 @@ import ./lookalikes { is_complete }
 import ./network { Network }
 import ./pairs { Pairs, list_pairs }
 import ./strain { Strain, Strains }
-import ./suspects { Cause, Suspect, suspects }
+import ./suspects { Cause, Suspect, SuspectId, suspects }
 import ./tour { tour_of }
 
 pub data Explanation { cause: Cause, size: Estimate }
@@ -54,12 +54,12 @@ pub fn diagnose(network: Network, windows: [Books]) -> Diagnosis {
   var inquiry = Inquiry {
     windows,
     tour: tour_of(network, all),
-    evidence: Evidence.of(windows),
-    estimators: Estimators(windows),
-    strains: Strains(network, windows),
+    evidence: Evidence.of(windows, all),
+    estimators: Estimators(windows, all),
+    strains: Strains(network, windows, all),
   }
 
-  blamed = choose_faults(edit inquiry.evidence, all, inquiry.tour)
+  blamed = choose_faults(edit inquiry.evidence, inquiry.tour)
   var findings = List.filled_by(blamed.size, index => inquiry.examine(all, all_but(blamed, index)))
   findings.sort_by(finding => -finding.ranking[0][0].size.likely)
 
@@ -80,24 +80,17 @@ pub fn diagnose(network: Network, windows: [Books]) -> Diagnosis {
 }
 
 // Finds every suspect that could explain what the other faults leave.
-fn Inquiry.examine(edit self, all: [Suspect], other_faults: [Suspect]) -> Finding {
+fn Inquiry.examine(edit self, all: [Suspect], other_faults: [SuspectId]) -> Finding {
   claim every group in result.ranking { keeps_together(group, all) }
 
   @evidence.assume_only(other_faults)
-  leads = @evidence.leads(all)
-  positions = @tour.filter(at => leads.has(at) and @evidence.is_explained_by(all[at..=at]))
-  fitting = positions.map(at => all[at])
+  leads = @evidence.leads()
+  fitting = @tour.filter(id => leads.has(id) and @evidence.is_explained_by([id]))
   window = @evidence.clearest_window()
   sizes = @estimators.sizes(window, fitting, other_faults)
   strains = @strains.of_each(window, fitting, other_faults)
-  verdicts = List
-    .filled_by(fitting.size, index => index)
-    .sorted_by(index => positions[index])
-    .map(index => Verdict {
-      causes: fitting[index].causes,
-      size: sizes[index],
-      strain: strains[index],
-    })
+  verdicts = fitting.sorted()
+    .map(id => Verdict { causes: all[id].causes, size: sizes[id], strain: strains[id] })
 
   Finding { intervals: @windows[window].intervals, ranking: rank(verdicts) }
 }
@@ -133,12 +126,12 @@ fn explanations_with(strain: Strain, verdicts: [Verdict]) -> List<Explanation> {
 
 // Returns suspects that explain all the evidence between them, none of which could be left out. If
 // one is enough, it returns one.
-fn choose_faults(edit evidence: Evidence, all: [Suspect], tour: [Size]) -> List<Suspect> {
+fn choose_faults(edit evidence: Evidence, tour: [SuspectId]) -> List<SuspectId> {
   // The leads come from a copy in which nothing is tried, so that they don't depend on the trials.
-  var blamed = List<Suspect>(), rest = copy evidence
+  var blamed = List<SuspectId>(), rest = copy evidence
   while not rest.is_explained() {
-    leads = rest.leads(all)
-    best = all[best_lead(edit evidence, all, tour.filter(at => leads.has(at)))]
+    leads = rest.leads()
+    best = best_lead(edit evidence, tour.filter(id => leads.has(id)))
     rest.assume([best])
     evidence.assume([best])
     blamed.push(best)
@@ -153,28 +146,35 @@ fn choose_faults(edit evidence: Evidence, all: [Suspect], tour: [Size]) -> List<
   blamed
 }
 
-// Of the suspects at these positions, finds the one that leaves the least in the clearest window. A
-// tie goes by all the windows, and then to the lowest position.
-fn best_lead(edit evidence: Evidence, all: [Suspect], positions: [Size]) -> Size {
-  window = evidence.clearest_window()
-  leads = positions.map(at => all[at])
-  in_clearest = evidence.least_left_by_each(leads, window)
-  in_all = evidence.least_left_by_each(leads, none)
-  hopes = List.filled_by(leads.size, index => (in_clearest[index], in_all[index], positions[index]))
+// What a lead leaves unexplained. The lowest is the best, and a tie goes by the next field.
+data Score { in_clearest: i128, in_all: i128, lead: SuspectId }
 
-  // The most promising goes first, since then few of the rest can hope to do better.
-  var best: (i128, i128, Size) = (unlimited, unlimited, 0)
-  for (least, least_in_all, at) in [hopes.min() else panic("a failed check has a lead")] + hopes {
-    if (least, least_in_all, at) >= best { continue }
-    left = evidence.left_by(all[at..=at], window)
-    if (left, least_in_all, at) >= best { continue }
-    best = min(best, (left, evidence.left_by(all[at..=at], none), at))
+Score is Ordered
+
+// Finds the lead with the best score. They're tried in the order that they're given.
+fn best_lead(edit evidence: Evidence, leads: [SuspectId]) -> SuspectId {
+  window = evidence.clearest_window()
+  screen = evidence.screen()
+  hopes = leads.map(lead => Score {
+    in_clearest: screen.least_left_by(lead, window),
+    in_all: screen.least_left_by(lead, none),
+    lead,
+  })
+
+  // No lead scores better than its hope. The most promising goes first, since then few of the rest
+  // have to be tried.
+  var best = Score { in_clearest: unlimited, in_all: unlimited, lead: 0 }
+  for hope in [hopes.min() else panic("a failed check has a lead")] + hopes {
+    if hope >= best { continue }
+    tried = Score { ..hope, in_clearest: evidence.left_by([hope.lead], window) }
+    if tried >= best { continue }
+    best = min(best, Score { ..tried, in_all: evidence.left_by([hope.lead], none) })
   }
 
-  best.2
+  best.lead
 }
 
-fn all_but(blamed: [Suspect], index: Size) -> List<Suspect> {
+fn all_but(blamed: [SuspectId], index: Size) -> List<SuspectId> {
   blamed[..index] + blamed[index + 1..]
 }
 

@@ -2,7 +2,7 @@
 
 import ./books { Books, million }
 import ./flow { Flow }
-import ./suspects { Pattern, Suspect, Way, backward }
+import ./suspects { Pattern, Suspect, SuspectId, Way, backward }
 
 // A total over a finding's or a pair's intervals, in the readings' unit. If the explanation is
 // right and nothing else is wrong, the real size is in this range. A finding's range assumes one of
@@ -27,25 +27,28 @@ Estimate is Shown {
 }
 
 // Each window's estimator is made when it's first needed, and then kept.
-pub type Estimators { windows: [Books], made: Map<Size, Estimator> }
+pub type Estimators { windows: [Books], suspects: [Suspect], made: Map<Size, Estimator> }
 
-pub fn Estimators.new(windows: [Books]) -> Estimators { Estimators { windows, made: Map() } }
+pub fn Estimators.new(windows: [Books], suspects: [Suspect]) -> Estimators {
+  Estimators { windows, suspects, made: Map() }
+}
 
 // The size in a window of each of these suspects, any of which explains all that the other faults
-// leave.
+// leave. They're tried in the order that they're given.
 pub fn Estimators.sizes(
   edit self,
   window: Size,
-  suspects: [Suspect],
-  other_faults: [Suspect],
-) -> List<Estimate> {
+  fitting: [SuspectId],
+  other_faults: [SuspectId],
+) -> Map<SuspectId, Estimate> {
   edit estimator = @made.get_or_insert_by(window, () => Estimator(@windows[window]))
-  estimator.assume_only(other_faults.flat_map(fault => fault.patterns[window]))
+  estimator.assume_only(other_faults.flat_map(id => @suspects[id].patterns[window]))
 
   // One fault's least is much like the next one's, and far from its own most.
-  leasts = suspects.map(suspect => estimator.least(suspect.patterns[window]))
-  mosts = suspects.map(suspect => estimator.most(suspect.patterns[window]))
-  List.filled_by(suspects.size, index => Estimate.of(leasts[index], mosts[index]))
+  leasts = fitting.map(id => (id, estimator.least(@suspects[id].patterns[window])))
+  Map.of(leasts, ((id, least)) => {
+    (id, Estimate.of(least, estimator.most(@suspects[id].patterns[window])))
+  })
 }
 
 // The range is rounded outward from millionths, since what really passed needn't be a whole number.

@@ -9,7 +9,7 @@
 import bitset { BitSet }
 import ./books { Books, Transfer }
 import ./flow { Flow, Limits, unlimited }
-import ./suspects { Pattern, Suspect, backward }
+import ./suspects { Pattern, Suspect, SuspectId, backward }
 
 // Losses and gains are checked separately. For gains, every sign and direction is reversed.
 type Side = loss | gain
@@ -20,18 +20,18 @@ type Check { window: Size, side: Side, flow: Flow, unexplained: i128 }
 
 // The checks that fail if nothing is assumed. Allowing for a suspect can only help, so the others
 // aren't kept.
-pub type Evidence { checks: List<Check> }
+pub type Evidence { pub readonly suspects: [Suspect], checks: List<Check> }
 
-pub fn Evidence.of(windows: [Books]) -> Evidence {
+pub fn Evidence.of(windows: [Books], suspects: [Suspect]) -> Evidence {
   var checks = List<Check>()
   for window, books in windows { checks.append(failing_checks(books, window, 1)) }
-  Evidence { checks }
+  Evidence { suspects, checks }
 }
 
 // The evidence that one window would give if the instruments were twice as good as they're said to
 // be. The imbalances are doubled, since half a tolerance needn't be a whole number of millionths.
-pub fn Evidence.strict(windows: [Books], window: Size) -> Evidence {
-  Evidence { checks: failing_checks(windows[window], window, 2) }
+pub fn Evidence.strict(windows: [Books], window: Size, suspects: [Suspect]) -> Evidence {
+  Evidence { suspects, checks: failing_checks(windows[window], window, 2) }
 }
 
 fn failing_checks(books: Books, window: Size, scale: Int) -> List<Check> {
@@ -49,17 +49,17 @@ fn failing_checks(books: Books, window: Size, scale: Int) -> List<Check> {
 }
 
 // Assumes that these suspects are at fault too, each by as much as helps.
-pub fn Evidence.assume(edit self, faults: [Suspect]) {
+pub fn Evidence.assume(edit self, faults: [SuspectId]) {
   for edit check in @checks {
-    if check.unexplained > 0 { check.unexplained = check.drain_with(faults) }
+    if check.unexplained > 0 { check.unexplained = check.drain_with(faults, @suspects) }
   }
 }
 
 // Assumes that just these suspects are at fault.
-pub fn Evidence.assume_only(edit self, faults: [Suspect]) {
+pub fn Evidence.assume_only(edit self, faults: [SuspectId]) {
   for edit check in @checks {
     check.flow.close_since(0)
-    check.unexplained = check.drain_with(faults)
+    check.unexplained = check.drain_with(faults, @suspects)
   }
 }
 
@@ -67,9 +67,9 @@ pub fn Evidence.is_explained(self) -> Bool { @checks.all(check => check.unexplai
 
 // Whether these faults would explain what the assumed ones leave. Most suspects fail in a short
 // window, which saves trying the long ones.
-pub fn Evidence.is_explained_by(edit self, faults: [Suspect]) -> Bool {
+pub fn Evidence.is_explained_by(edit self, faults: [SuspectId]) -> Bool {
   for edit check in @checks {
-    if check.left_by(faults) > 0 { return false }
+    if check.left_by(faults, @suspects) > 0 { return false }
   }
 
   true
@@ -79,7 +79,7 @@ pub fn Evidence.is_explained_by(edit self, faults: [Suspect]) -> Bool {
 // that gives them back the other half.
 pub fn Evidence.is_explained_with_leeway(
   edit self,
-  faults: [Suspect],
+  faults: [SuspectId],
   transfers: [Transfer],
 ) -> Bool {
   for edit check in @checks {
@@ -89,7 +89,7 @@ pub fn Evidence.is_explained_with_leeway(
       check.flow.open(to, from, tolerance)
     }
 
-    left = check.left_by(faults)
+    left = check.left_by(faults, @suspects)
     check.flow.close_since(mark)
     if left > 0 { return false }
   }
@@ -98,56 +98,54 @@ pub fn Evidence.is_explained_with_leeway(
 }
 
 // What would be unexplained with these faults too, in one window or else in them all.
-pub fn Evidence.left_by(edit self, faults: [Suspect], window: Size?) -> i128 {
+pub fn Evidence.left_by(edit self, faults: [SuspectId], window: Size?) -> i128 {
   var total = i128(0)
   for edit check in @checks {
-    if check.is_in(window) { total += check.left_by(faults) }
+    if check.is_in(window) { total += check.left_by(faults, @suspects) }
   }
 
   total
 }
 
-// For each suspect, a lower limit on that, which is much quicker to find.
-pub fn Evidence.least_left_by_each(edit self, suspects: [Suspect], window: Size?) -> List<i128> {
-  var totals = List.filled(suspects.size, i128(0))
-  for edit check in @checks {
-    if check.unexplained == 0 or not check.is_in(window) { continue }
-    limits = check.flow.limits()
-    for index, suspect in suspects {
-      totals[index] += check.unexplained - limits.most_freed_by(check.pattern_of(suspect))
-    }
-  }
-
-  totals
-}
-
-// The positions of the suspects that could relieve the worst imbalance. No other can explain the
-// evidence by itself. Which imbalance that is can depend on what has been tried.
-pub fn Evidence.leads(edit self, suspects: [Suspect]) -> BitSet {
-  @checks[@worst()].leads_with([], suspects) else panic("the worst check has failed")
+// The suspects that could relieve the worst imbalance. No other can explain the evidence by itself.
+// Which imbalance that is can depend on what has been tried.
+pub fn Evidence.leads(edit self) -> BitSet {
+  @checks[@worst()].leads_with([], @suspects) else panic("the worst check has failed")
 }
 
 // The leads in the first check that would still fail with these faults, or none if no check would.
-pub fn Evidence.objection_to(edit self, faults: [Suspect], suspects: [Suspect]) -> BitSet? {
+pub fn Evidence.objection_to(edit self, faults: [SuspectId]) -> BitSet? {
   for edit check in @checks {
-    if check.leads_with(faults, suspects) is some(leads) { return leads }
+    if check.leads_with(faults, @suspects) is some(leads) { return leads }
   }
 
   none
 }
 
-// Rules out two suspects that are too small for the evidence, without solving a flow.
-pub type Screen { checks: List<(Size, Side, Limits)> }
+// Rules out suspects that are too small for the evidence, without solving a flow.
+pub type Screen { suspects: [Suspect], checks: List<(Size, Side, Limits)> }
 
 pub fn Evidence.screen(edit self) -> Screen {
   var checks = List<(Size, Side, Limits)>()
-  for edit check in @checks { checks.push((check.window, check.side, check.flow.limits())) }
-  Screen { checks }
+  for edit check in @checks {
+    if check.unexplained > 0 { checks.push((check.window, check.side, check.flow.limits())) }
+  }
+
+  Screen { suspects: @suspects, checks }
 }
 
-pub fn Screen.passes(self, first: Suspect, second: Suspect) -> Bool {
+// A lower limit on what Evidence.left_by would give for this suspect.
+pub fn Screen.least_left_by(self, suspect: SuspectId, only: Size?) -> i128 {
+  @checks.sum(((window, side, limits)) => {
+    if only is not none and only != window { return 0 }
+    limits.stuck - limits.most_freed_by(side.ways(@suspects[suspect].patterns[window]))
+  })
+}
+
+pub fn Screen.passes(self, first: SuspectId, second: SuspectId) -> Bool {
   @checks.all(((window, side, limits)) => {
-    limits.could_free_all(side.ways(first.patterns[window] + second.patterns[window]))
+    ways = @suspects[first].patterns[window] + @suspects[second].patterns[window]
+    limits.could_free_all(side.ways(ways))
   })
 }
 
@@ -172,36 +170,36 @@ fn Evidence.worst(self) -> Size {
 
 fn Check.is_in(self, window: Size?) -> Bool { window is none or window == @window }
 
-fn Check.left_by(edit self, faults: [Suspect]) -> i128 {
+fn Check.left_by(edit self, faults: [SuspectId], suspects: [Suspect]) -> i128 {
   if @unexplained == 0 { return 0 }
   mark = @flow.mark()
-  left = @drain_with(faults)
+  left = @drain_with(faults, suspects)
   @flow.close_since(mark)
   left
 }
 
 // The suspects that could relieve what these faults would leave, or none if they'd leave nothing.
-fn Check.leads_with(edit self, faults: [Suspect], suspects: [Suspect]) -> BitSet? {
+fn Check.leads_with(edit self, faults: [SuspectId], suspects: [Suspect]) -> BitSet? {
   mark = @flow.mark()
-  _ = @drain_with(faults)
+  _ = @drain_with(faults, suspects)
   is_stuck = @flow.stuck_region()
   @flow.close_since(mark)
   if not is_stuck.has(true) { return none }
 
-  var positions = BitSet()
-  for index, suspect in suspects {
+  var leads = BitSet()
+  for id, suspect in suspects {
     if @pattern_of(suspect).any(((from, to)) => is_stuck[from] and not is_stuck[to]) {
-      positions.add(index)
+      leads.add(id)
     }
   }
 
-  positions
+  leads
 }
 
 // Opens these faults' ways, and returns what's still stuck.
-fn Check.drain_with(edit self, faults: [Suspect]) -> i128 {
+fn Check.drain_with(edit self, faults: [SuspectId], suspects: [Suspect]) -> i128 {
   for fault in faults {
-    for (from, to) in @pattern_of(fault) { @flow.open(from, to) }
+    for (from, to) in @pattern_of(suspects[fault]) { @flow.open(from, to) }
   }
 
   @flow.drain()

@@ -127,7 +127,7 @@ pub fn Flow.stuck_region(self) -> List<Bool> {
 }
 
 // The most of what's stuck that could be taken from each node, and that could be left at each.
-pub type Limits { stuck: i128, supply: List<i128>, outlet: List<i128> }
+pub type Limits { pub readonly stuck: i128, supply: List<i128>, outlet: List<i128> }
 
 // Drains a flow that has no tolls. Then a node that's reached by what's stuck can supply its own
 // excess and what its arcs can bring. Any other is an outlet for what it lacks and what its arcs

@@ -6,20 +6,20 @@
 
 import bitset { BitSet }
 import ./evidence { Evidence }
-import ./suspects { Suspect }
+import ./suspects { SuspectId }
 
-// Returns the positions of the suspects, in order, or none if more than `limit` pairs fit. No one
-// suspect may be enough by itself.
-pub fn fitting_pairs(edit evidence: Evidence, all: [Suspect], limit: Size) -> List<(Size, Size)>? {
+// Returns the pairs in order, or none if more than `limit` fit. No one suspect may be enough by
+// itself.
+pub fn fitting_pairs(edit evidence: Evidence, limit: Size) -> List<(SuspectId, SuspectId)>? {
   screen = evidence.screen()
-  var fitting = List<(Size, Size)>(), breaches = List<BitSet>()
-  var untried = BitSet().complement(all.size)
-  for first in evidence.leads(all).list() {
+  var fitting = List<(SuspectId, SuspectId)>(), breaches = List<BitSet>()
+  var untried = BitSet().complement(evidence.suspects.size)
+  for first in evidence.leads().list() {
     untried.remove(first)
 
     // Its partner has to account for each breach that it can't, so at least one of those is needed.
     if breaches.all(leads => leads.has(first)) {
-      breaches.push(evidence.objection_to([all[first]], all) else panic("one suspect isn't enough"))
+      breaches.push(evidence.objection_to([first]) else panic("one suspect isn't enough"))
     }
 
     var partners = copy untried
@@ -28,8 +28,8 @@ pub fn fitting_pairs(edit evidence: Evidence, all: [Suspect], limit: Size) -> Li
     }
 
     for second in partners.list() {
-      if not partners.has(second) or not screen.passes(all[first], all[second]) { continue }
-      if evidence.objection_to([all[first], all[second]], all) is some(leads) {
+      if not partners.has(second) or not screen.passes(first, second) { continue }
+      if evidence.objection_to([first, second]) is some(leads) {
         partners.retain_all(leads)
         breaches.push(leads)
       } else if fitting.size == limit {

@@ -38,11 +38,11 @@ pub fn list_pairs(
   }
 
   evidence.assume_only([])
-  fitting = fitting_pairs(edit evidence, all, most_pairs(windows, evidence)) else return :too_many
+  fitting = fitting_pairs(edit evidence, most_pairs(windows, evidence)) else return :too_many
 
   // What each suspect leaves for another to explain, in each window. Many pairs may share one.
   left_by = Map.of(Set.of(fitting.flat_map(pair => [pair.0, pair.1])).keys(), index => {
-    evidence.assume_only([all[index]])
+    evidence.assume_only([index])
     (index, evidence.worst_in_each(windows.size))
   })
 
@@ -51,7 +51,7 @@ pub fn list_pairs(
     [Side { window, suspect: first, other: second }, Side { window, suspect: second, other: first }]
   })
 
-  sizes = sizes_of(sides, edit estimators, all, tour)
+  sizes = sizes_of(sides, edit estimators, tour)
   :listed(List.filled_by(fitting.size, index => {
     (first, second) = (sides[2 * index], sides[2 * index + 1])
     Pair {
@@ -63,19 +63,14 @@ pub fn list_pairs(
 }
 
 // Sizes all of one suspect's partners together, in the tour's order.
-fn sizes_of(
-  sides: [Side],
-  edit estimators: Estimators,
-  all: [Suspect],
-  tour: [Size],
-) -> Map<Side, Estimate> {
+fn sizes_of(sides: [Side], edit estimators: Estimators, tour: [Size]) -> Map<Side, Estimate> {
   var stops = List.filled(tour.size, 0), sizes = Map<Side, Estimate>()
   for stop, at in tour { stops[at] = stop }
   in_order = sides.sorted_by(side => (stops[side.other], stops[side.suspect]))
   for (window, other), group in in_order.group_by(side => (side.window, side.other)) {
-    partners = group.map(side => all[side.suspect])
-    for index, size in estimators.sizes(window, partners, all[other..=other]) {
-      sizes[group[index]] = size
+    partners = group.map(side => side.suspect)
+    for suspect, size in estimators.sizes(window, partners, [other]) {
+      sizes[Side { window, suspect, other }] = size
     }
   }
 

@@ -6,7 +6,7 @@ fn books_of(count: Size, amount: Int) -> Books {
   Books { intervals: 1, pools: [Map(), Map()], transfers: List.filled(count, transfer) }
 }
 
-fn limit_for(windows: [Books]) -> Size { most_pairs(windows, Evidence.of(windows)) }
+fn limit_for(windows: [Books]) -> Size { most_pairs(windows, Evidence.of(windows, [])) }
 
 test "the limit on pairs goes by the windows that don't add up, and is never under 100" {
   expect limit_for([books_of(200, 1)]) == 100_000

@@ -3,7 +3,7 @@
 import ./books { Books, Transfer }
 import ./evidence { Evidence }
 import ./network { Network }
-import ./suspects { Cause, Suspect }
+import ./suspects { Cause, Suspect, SuspectId }
 
 // The lowest ranks first.
 pub data Strain {
@@ -15,11 +15,16 @@ pub data Strain {
 
 pub Strain is Ordered
 
-// Each window's strict evidence is made when it's first needed, and then kept.
-pub type Strains { network: read Network, windows: [Books], strict: Map<Size, Evidence> }
+// The strict evidence of each window is made when a finding first needs it, and then kept.
+pub type Strains {
+  network: read Network,
+  windows: [Books],
+  suspects: [Suspect],
+  strict: List<Evidence>,
+}
 
-pub fn Strains.new(network: Network, windows: [Books]) -> Strains {
-  Strains { network, windows, strict: Map() }
+pub fn Strains.new(network: Network, windows: [Books], suspects: [Suspect]) -> Strains {
+  Strains { network, windows, suspects, strict: [] }
 }
 
 // The strain of each of these suspects, if the other faults are real. One that has no rival is
@@ -27,27 +32,29 @@ pub fn Strains.new(network: Network, windows: [Books]) -> Strains {
 pub fn Strains.of_each(
   edit self,
   clearest: Size,
-  suspects: [Suspect],
-  other_faults: [Suspect],
-) -> List<Strain> {
-  var strains = suspects.map(_ => Strain { is_far_fetched: false, left: 0 })
-  if suspects.size == 1 { return strains }
+  fitting: [SuspectId],
+  other_faults: [SuspectId],
+) -> Map<SuspectId, Strain> {
+  var strains = Map.of(fitting, id => (id, Strain { is_far_fetched: false, left: 0 }))
+  if fitting.size == 1 { return strains }
+  if @strict.is_empty() {
+    @strict = List.filled_by(@windows.size, window => Evidence.strict(@windows, window, @suspects))
+  }
 
   // The clearest window goes first, since every suspect has to be tried in that one.
   others = List<Size>.filled_by(@windows.size, at => at).filter(at => at != clearest)
   for window in [clearest] + others {
-    edit strict = @strict.get_or_insert_by(window, () => Evidence.strict(@windows, window))
+    edit strict = @strict[window]
     strict.assume_only(other_faults)
-    for index, edit strain in strains {
+    for id, edit strain in strains {
       if strain.is_far_fetched { continue }
-      suspect = suspects[index..=index]
-      left = strict.left_by(suspect, window)
+      left = strict.left_by([id], window)
       if window == clearest { strain.left = left }
 
       // Causes that look alike can't be parted, so they're all far-fetched if one is.
-      strain.is_far_fetched = left > 0 and suspects[index].causes.any(cause => {
+      strain.is_far_fetched = left > 0 and @suspects[id].causes.any(cause => {
         own = own_transfers(cause, @network, @windows[window])
-        own.is_empty() or not strict.is_explained_with_leeway(suspect, own)
+        own.is_empty() or not strict.is_explained_with_leeway([id], own)
       })
     }
   }

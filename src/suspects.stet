@@ -49,6 +49,10 @@ pub type Way = (Size, Size)
 // them apart, so they're judged as one.
 pub data Suspect { causes: List<Cause>, patterns: List<Pattern> }
 
+// A suspect's position in the list of them all. Suspects are large, so this is what's passed
+// around.
+pub type SuspectId = Size
+
 // For one window, the ways out of each zone's accounts and the ways through each meter, by name.
 data Traces { escapes: Map<Text, Pattern>, passages: Map<Text, Pattern> }
 

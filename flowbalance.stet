@@ -7,6 +7,7 @@ import ./src/backlog { Backlog }
 import ./src/books
 import ./src/diagnosis
 import ./src/estimate
+import ./src/explanation
 import ./src/history { History }
 import ./src/ledger { Ledger }
 import ./src/network {
@@ -32,7 +33,7 @@ pub type PoolBalance = books.PoolBalance
 pub type Cause = suspects.Cause
 pub type Diagnosis = diagnosis.Diagnosis
 pub type Estimate = estimate.Estimate
-pub type Explanation = diagnosis.Explanation
+pub type Explanation = explanation.Explanation
 pub type Finding = diagnosis.Finding
 pub type Pair = pairs.Pair
 pub type Pairs = pairs.Pairs

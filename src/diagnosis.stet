@@ -1,21 +1,17 @@
 // Finds a small set of faults that accounts for the books, and what else each of them could be.
 
 import ./books { Books, Gap }
-import ./estimate { Estimate, Estimators }
+import ./estimate { Estimate }
 import ./evidence { Evidence }
+import ./explanation { Explanation, explanations, keeps_together, lists_all }
 import ./flow { unlimited }
+import ./inquiry { Inquiry }
 import ./lookalikes { is_complete }
 import ./network { Network }
 import ./pairs { Pairs, list_pairs }
-import ./strain { Strain, Strains }
+import ./strain { Strain }
 import ./suspects { Cause, Suspect, SuspectId, suspects }
-import ./tour { tour_of }
-
-pub data Explanation { cause: Cause, size: Estimate }
-
-Explanation is Shown {
-  fn text(self) -> Text { "{@cause}, of {@size}" }
-}
+import ./tour { Tour }
 
 // One thing that's wrong, and every cause that could explain it.
 pub data Finding {
@@ -35,15 +31,6 @@ pub data Diagnosis { findings: List<Finding>, pairs: Pairs, gaps: List<Gap> }
 // A suspect that fits.
 data Verdict { causes: List<Cause>, size: Estimate, strain: Strain }
 
-// What's kept from one finding to the next. The tour has the order in which to try the suspects.
-type Inquiry {
-  windows: [Books],
-  tour: List<Size>,
-  evidence: Evidence,
-  estimators: Estimators,
-  strains: Strains,
-}
-
 // The windows have the shortest first, and the last covers every interval.
 pub fn diagnose(network: Network, windows: [Books]) -> Diagnosis {
   claim keeps_lookalikes_together(result.findings, network, windows)
@@ -51,16 +38,9 @@ pub fn diagnose(network: Network, windows: [Books]) -> Diagnosis {
   claim if result.findings.size < 2 { result.pairs is :listed(listed) and listed.is_empty() }
 
   all = suspects(network, windows)
-  var inquiry = Inquiry {
-    windows,
-    tour: tour_of(network, all),
-    evidence: Evidence.of(windows, all),
-    estimators: Estimators(windows, all),
-    strains: Strains(network, windows, all),
-  }
-
+  var inquiry = Inquiry(network, windows, all)
   blamed = choose_faults(edit inquiry.evidence, inquiry.tour)
-  var findings = List.filled_by(blamed.size, index => inquiry.examine(all, all_but(blamed, index)))
+  var findings = List.filled_by(blamed.size, index => examine(edit inquiry, all_but(blamed, index)))
   findings.sort_by(finding => -finding.ranking[0][0].size.likely)
 
   // A group is made of whole suspects, and each of those has all its lookalikes.
@@ -70,29 +50,31 @@ pub fn diagnose(network: Network, windows: [Books]) -> Diagnosis {
     whole_suspects_are_complete(group, all, network, windows)
   }
 
-  pairs = if findings.size >= 2 {
-    list_pairs(windows, edit inquiry.evidence, edit inquiry.estimators, all, inquiry.tour)
-  } else {
-    Pairs.listed([])
-  }
-
+  pairs = if findings.size >= 2 { list_pairs(edit inquiry) } else { Pairs.listed([]) }
   Diagnosis { findings, pairs, gaps: windows[windows.size - 1].gaps(network) }
 }
 
 // Finds every suspect that could explain what the other faults leave.
-fn Inquiry.examine(edit self, all: [Suspect], other_faults: [SuspectId]) -> Finding {
-  claim every group in result.ranking { keeps_together(group, all) }
+fn examine(edit inquiry: Inquiry, other_faults: [SuspectId]) -> Finding {
+  claim every group in result.ranking { keeps_together(group, inquiry.suspects) }
 
-  @evidence.assume_only(other_faults)
-  leads = @evidence.leads()
-  fitting = @tour.filter(id => leads.has(id) and @evidence.is_explained_by([id]))
-  window = @evidence.clearest_window()
-  sizes = @estimators.sizes(window, fitting, other_faults)
-  strains = @strains.of_each(window, fitting, other_faults)
-  verdicts = fitting.sorted()
-    .map(id => Verdict { causes: all[id].causes, size: sizes[id], strain: strains[id] })
+  inquiry.evidence.assume_only(other_faults)
+  var fitting = inquiry.evidence.leads()
+  for lead in inquiry.tour.through(fitting) {
+    if not inquiry.evidence.is_explained_by([lead]) { fitting.remove(lead) }
+  }
 
-  Finding { intervals: @windows[window].intervals, ranking: rank(verdicts) }
+  window = inquiry.evidence.clearest_window()
+  in_turn = inquiry.tour.through(fitting)
+  sizes = inquiry.estimators.sizes(window, in_turn, other_faults)
+  strains = inquiry.strains.of_each(window, in_turn, other_faults)
+  verdicts = fitting.list().map(id => Verdict {
+    causes: inquiry.suspects[id].causes,
+    size: sizes[id],
+    strain: strains[id],
+  })
+
+  Finding { intervals: inquiry.windows[window].intervals, ranking: rank(verdicts) }
 }
 
 fn rank(verdicts: [Verdict]) -> List<List<Explanation>> {
@@ -121,17 +103,16 @@ fn explanations_with(strain: Strain, verdicts: [Verdict]) -> List<Explanation> {
 
   verdicts
     .filter(verdict => verdict.strain == strain)
-    .flat_map(verdict => verdict.causes.map(cause => Explanation { cause, size: verdict.size }))
+    .flat_map(verdict => explanations(verdict.causes, verdict.size))
 }
 
 // Returns suspects that explain all the evidence between them, none of which could be left out. If
 // one is enough, it returns one.
-fn choose_faults(edit evidence: Evidence, tour: [SuspectId]) -> List<SuspectId> {
+fn choose_faults(edit evidence: Evidence, tour: Tour) -> List<SuspectId> {
   // The leads come from a copy in which nothing is tried, so that they don't depend on the trials.
   var blamed = List<SuspectId>(), rest = copy evidence
   while not rest.is_explained() {
-    leads = rest.leads()
-    best = best_lead(edit evidence, tour.filter(id => leads.has(id)))
+    best = best_lead(edit evidence, tour.through(rest.leads()))
     rest.assume([best])
     evidence.assume([best])
     blamed.push(best)
@@ -199,21 +180,6 @@ pub spec fn pairs_keep_lookalikes_together(
   every pair in listed {
     is_complete(pair.first.map(each => each.cause), network, windows)
       and is_complete(pair.second.map(each => each.cause), network, windows)
-  }
-}
-
-// Each explanation in the group is there with all the other causes of its suspect.
-pub spec fn keeps_together(group: [Explanation], all: [Suspect]) -> Bool {
-  every explanation in group {
-    any suspect in all {
-      suspect.causes.has(explanation.cause) and lists_all(group, suspect.causes)
-    }
-  }
-}
-
-spec fn lists_all(group: [Explanation], causes: [Cause]) -> Bool {
-  every cause in causes {
-    any explanation in group { explanation.cause == cause }
   }
 }
 

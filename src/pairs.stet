@@ -1,11 +1,12 @@
 // Lists every pair of faults that accounts for the books.
 
 import ./books { Books }
-import ./diagnosis { Explanation, keeps_together }
-import ./estimate { Estimate, Estimators }
+import ./estimate { Estimate }
 import ./evidence { Evidence }
+import ./explanation { Explanation, explanations, keeps_together }
+import ./inquiry { Inquiry }
 import ./pair_search { fitting_pairs }
-import ./suspects { Suspect }
+import ./suspects { SuspectId }
 
 // Two faults that explain all the readings: any one of the first causes, with any one of the
 // second. The meters can't tell the causes on one side apart. Neither side is empty, and each size
@@ -20,57 +21,54 @@ pub data Pair {
 // Every pair that fits, unranked, unless listing them would take too long.
 pub type Pairs = listed(List<Pair>) | too_many
 
-// Half of a pair: the window that it's sized in, and the positions of its suspect and the other's.
-data Side { window: Size, suspect: Size, other: Size }
+// Half of a pair: a suspect, the one that it's paired with, and the window that both are sized in.
+data Half { suspect: SuspectId, partner: SuspectId, window: Size }
+
+fn Half.other(self) -> Half {
+  Half { suspect: @partner, partner: @suspect, window: @window }
+}
 
 // No one suspect may explain the evidence by itself.
-pub fn list_pairs(
-  windows: [Books],
-  edit evidence: Evidence,
-  edit estimators: Estimators,
-  all: [Suspect],
-  tour: [Size],
-) -> Pairs {
+pub fn list_pairs(edit inquiry: Inquiry) -> Pairs {
   claim if result is :listed(pairs) {
     every pair in pairs {
-      keeps_together(pair.first, all) and keeps_together(pair.second, all)
+      keeps_together(pair.first, inquiry.suspects) and keeps_together(pair.second, inquiry.suspects)
     }
   }
 
-  evidence.assume_only([])
-  fitting = fitting_pairs(edit evidence, most_pairs(windows, evidence)) else return :too_many
+  inquiry.evidence.assume_only([])
+  limit = most_pairs(inquiry.windows, inquiry.evidence)
+  fitting = fitting_pairs(edit inquiry.evidence, limit) else return :too_many
 
   // What each suspect leaves for another to explain, in each window. Many pairs may share one.
-  left_by = Map.of(Set.of(fitting.flat_map(pair => [pair.0, pair.1])).keys(), index => {
-    evidence.assume_only([index])
-    (index, evidence.worst_in_each(windows.size))
+  left_by = Map.of(Set.of(fitting.flat_map(pair => [pair.0, pair.1])).keys(), id => {
+    inquiry.evidence.assume_only([id])
+    (id, inquiry.evidence.worst_in_each(inquiry.windows.size))
   })
 
-  sides = fitting.flat_map(((first, second)) => {
-    window = window_for_both(left_by[second], left_by[first])
-    [Side { window, suspect: first, other: second }, Side { window, suspect: second, other: first }]
+  firsts = fitting.map(((suspect, partner)) => {
+    Half { suspect, partner, window: window_for_both(left_by[partner], left_by[suspect]) }
   })
 
-  sizes = sizes_of(sides, edit estimators, tour)
-  :listed(List.filled_by(fitting.size, index => {
-    (first, second) = (sides[2 * index], sides[2 * index + 1])
-    Pair {
-      intervals: windows[first.window].intervals,
-      first: explanations(all[first.suspect], sizes[first]),
-      second: explanations(all[second.suspect], sizes[second]),
-    }
+  sizes = sizes_of(firsts.flat_map(half => [half, half.other()]), edit inquiry)
+  :listed(firsts.map(half => Pair {
+    intervals: inquiry.windows[half.window].intervals,
+    first: explanations(inquiry.suspects[half.suspect].causes, sizes[half]),
+    second: explanations(inquiry.suspects[half.partner].causes, sizes[half.other()]),
   }))
 }
 
-// Sizes all of one suspect's partners together, in the tour's order.
-fn sizes_of(sides: [Side], edit estimators: Estimators, tour: [Size]) -> Map<Side, Estimate> {
-  var stops = List.filled(tour.size, 0), sizes = Map<Side, Estimate>()
-  for stop, at in tour { stops[at] = stop }
-  in_order = sides.sorted_by(side => (stops[side.other], stops[side.suspect]))
-  for (window, other), group in in_order.group_by(side => (side.window, side.other)) {
-    partners = group.map(side => side.suspect)
-    for suspect, size in estimators.sizes(window, partners, [other]) {
-      sizes[Side { window, suspect, other }] = size
+// The halves that have the same partner are sized together, in the tour's order.
+fn sizes_of(halves: [Half], edit inquiry: Inquiry) -> Map<Half, Estimate> {
+  in_turn = halves.sorted_by(half => {
+    (inquiry.tour.turn_of(half.partner), inquiry.tour.turn_of(half.suspect))
+  })
+
+  var sizes = Map<Half, Estimate>()
+  for (window, partner), group in in_turn.group_by(half => (half.window, half.partner)) {
+    suspects = group.map(half => half.suspect)
+    for suspect, size in inquiry.estimators.sizes(window, suspects, [partner]) {
+      sizes[Half { suspect, partner, window }] = size
     }
   }
 
@@ -97,8 +95,4 @@ fn window_for_both(first: [i128], second: [i128]) -> Size {
 
 fn peak(amounts: [i128]) -> Size {
   amounts.find_max_by(amount => amount) else panic("there's a window")
-}
-
-fn explanations(suspect: Suspect, size: Estimate) -> List<Explanation> {
-  suspect.causes.map(cause => Explanation { cause, size })
 }

@@ -3,15 +3,29 @@
 // Each trial starts from where the last one's flow ended. That leaves little to move if the two
 // suspects are neighbors, and a lot if they're at opposite ends of a long pipe.
 
+import bitset { BitSet }
 import ./network { Network }
-import ./suspects { Suspect }
+import ./suspects { Suspect, SuspectId }
 
-// The position of each suspect, in the order that a walk through the network meets them.
-pub fn tour_of(network: Network, all: [Suspect]) -> List<Size> {
+// Each suspect's turn, in the order that a walk through the network meets them.
+pub type Tour { turns: List<Size> }
+
+pub fn Tour.new(network: Network, suspects: [Suspect]) -> Tour {
   stops = walk(network)
-  var positions = List<Size>.filled_by(all.size, at => at)
-  positions.sort_by_int(at => stops[all[at].causes[0].name()])
-  positions
+  var ids = List<SuspectId>.filled_by(suspects.size, id => id)
+  ids.sort_by_int(id => stops[suspects[id].causes[0].name()])
+  var turns = List<Size>.filled(ids.size, 0)
+  for turn, id in ids { turns[id] = turn }
+  Tour { turns }
+}
+
+pub fn Tour.turn_of(self, suspect: SuspectId) -> Size { @turns[suspect] }
+
+// These suspects, in the order to try them in.
+pub fn Tour.through(self, suspects: BitSet) -> List<SuspectId> {
+  var ids = suspects.list()
+  ids.sort_by_int(id => @turn_of(id))
+  ids
 }
 
 // Numbers each zone and meter by name, depth first. No way from one zone to another leads through

@@ -10,6 +10,7 @@ test "a tour goes along a pipe, whatever order its zones were added in" {
   all = network.zones[1..].map(zone => Suspect { causes: [:leak(zone)], patterns: [] })
     + network.meters.map(meter => Suspect { causes: [:meter_reads_low(meter.name)], patterns: [] })
 
-  expect tour_of(network, all).map(at => all[at].causes[0].name()).join(" ")
+  in_turn = Tour(network, all).through(BitSet().complement(all.size))
+  expect in_turn.map(id => all[id].causes[0].name()).join(" ")
     == "d c-d d-outside c b-c b a-b a outside-a alone"
 }

@@ -1,21 +1,13 @@
 import flowbalance { Balance, Gap, Monitor, Tolerance }
-import ./samples { chain, tank_and_town }
-
-const exact = Tolerance {}
-
-// Each pool's zones and imbalance, as in "a=1 b+c=0".
-fn imbalances(monitor: Monitor) -> Text {
-  monitor.balances().pools
-    .map(pool => "{pool.zones.join("+")}={pool.balance.imbalance()}")
-    .join(" ")
-}
+import ./answers { summary }
+import ./samples { chain, exact, tank_and_town }
 
 test "imbalances accumulate in each zone" {
   var monitor = Monitor(chain(exact))
-  expect imbalances(monitor) == ""
+  expect summary(monitor) == ""
   monitor.record([("in", 100), ("ab", 99), ("bc", 90), ("out", 92)])
   monitor.record([("in", 50), ("ab", 50), ("bc", 45), ("out", 45)])
-  expect imbalances(monitor) == "a=1 b=14 c=-2"
+  expect summary(monitor) == "a 1 in 2, b 14 in 2, c -2 in 2"
   expect monitor.balances().whole.imbalance() == 13
 }
 
@@ -25,7 +17,7 @@ test "zones are pooled only while the meter between them is silent" {
   monitor.record([("in", 100), ("ab", none), ("bc", 93), ("out", 93)])
   monitor.record([("in", 100), ("out", 96)])
   monitor.record([("in", 100), ("ab", 99), ("bc", 99), ("out", 99)])
-  expect imbalances(monitor) == "a=2 a+b=7 a+b+c=4 b=0 c=0"
+  expect summary(monitor) == "a 2 in 2, a+b 7 in 1, a+b+c 4 in 1, b 0 in 2, c 0 in 3"
   expect monitor.balances().whole.imbalance() == 13
   expect monitor.balances().gaps == []
 }
@@ -33,13 +25,13 @@ test "zones are pooled only while the meter between them is silent" {
 test "a reading of zero isn't a missing one" {
   var monitor = Monitor(chain(exact))
   monitor.record([("in", 100), ("ab", 0), ("bc", 100), ("out", 100)])
-  expect imbalances(monitor) == "a=100 b=-100 c=0"
+  expect summary(monitor) == "a 100 in 1, b -100 in 1, c 0 in 1"
 }
 
 test "a silent meter at the edge leaves a gap, and the rest is still balanced" {
   var monitor = Monitor(chain(exact))
   monitor.record([("ab", 100), ("bc", 95), ("out", 95)])
-  expect imbalances(monitor) == "b=5 c=0"
+  expect summary(monitor) == "b 5 in 1, c 0 in 1, a gap of 1"
   expect monitor.balances().whole.imbalance() == 5
   expect monitor.balances().gaps == [Gap { zone: "a", intervals: 1 }]
 }
@@ -50,7 +42,7 @@ test "what a store keeps isn't missing, and its gauge's tolerance counts just tw
     monitor.record([("fill", 100), ("draw", 70), ("use", 70), ("tank", 500 + 29 * hour)])
   }
 
-  expect imbalances(monitor) == "tank=20 town=0"
+  expect summary(monitor) == "tank 20 in 20, town 0 in 20"
   expect monitor.balances().pools[0].balance.tolerance == 20
 }
 
@@ -58,18 +50,18 @@ test "a store with no opening level is balanced from its first reading on" {
   var monitor = Monitor(tank_and_town(exact, exact))
   monitor.record([("fill", 100), ("draw", 70), ("use", 70), ("tank", 500)])
   monitor.record([("fill", 100), ("draw", 70), ("use", 70), ("tank", 527)])
-  expect imbalances(monitor) == "tank=3 town=0"
+  expect summary(monitor) == "tank 3 in 1, town 0 in 2, tank gap of 1"
   expect monitor.balances().gaps == [Gap { zone: "tank", intervals: 1 }]
 }
 
 test "a store whose level is missing is balanced once its level is read again" {
   var monitor = Monitor(tank_and_town(exact, exact), [("tank", 500)])
   for _ in 0..6 { monitor.record([("fill", 100), ("draw", 70), ("use", 69)]) }
-  expect imbalances(monitor) == "town=6"
+  expect summary(monitor) == "town 6 in 6, tank gap of 6"
   expect monitor.balances().gaps == [Gap { zone: "tank", intervals: 6 }]
 
   monitor.record([("fill", 100), ("draw", 70), ("use", 69), ("tank", 700)])
-  expect imbalances(monitor) == "tank=10 town=7"
+  expect summary(monitor) == "tank 10 in 7, town 7 in 7"
   expect monitor.balances().gaps == []
 }
 
@@ -77,7 +69,7 @@ test "a zone that's pooled with a store waits for the store's level too" {
   var monitor = Monitor(tank_and_town(exact, exact), [("tank", 500)])
   monitor.record([("fill", 100), ("use", 69)])
   monitor.record([("fill", 100), ("draw", 70), ("use", 68), ("tank", 550)])
-  expect imbalances(monitor) == "tank+town=11 town=2"
+  expect summary(monitor) == "tank+town 11 in 2, town 2 in 1"
 }
 
 test "a store's wait for its level adds nothing to its tolerance" {
@@ -102,7 +94,7 @@ test "a restart while a store's level is missing doesn't take it for zero, or fo
   monitor.record([("fill", 100), ("draw", 70), ("use", 70)])
   monitor.restart()
   monitor.record([("fill", 100), ("draw", 70), ("use", 70), ("tank", 560)])
-  expect imbalances(monitor) == "town=0"
+  expect summary(monitor) == "town 0 in 1, tank gap of 1"
   expect monitor.balances().gaps == [Gap { zone: "tank", intervals: 1 }]
 }
 
@@ -130,11 +122,11 @@ test "totals stay exact beyond the range of a reading" {
     monitor.record([("in", Int.max_value()), ("out", Int.min_value())])
   }
 
-  expect imbalances(monitor) == "a+b+c=55340232221128654845"
+  expect summary(monitor) == "a+b+c 55340232221128654845 in 3"
 }
 
 test "an interval that's refused isn't recorded" {
   var monitor = Monitor(chain(exact))
   expect monitor.record([("in", 100), ("out", 90), ("uot", 90)]) fails :nothing_to_read("uot")
-  expect monitor.balances().intervals == 0 and imbalances(monitor) == ""
+  expect monitor.balances().intervals == 0 and summary(monitor) == ""
 }

@@ -1,28 +1,8 @@
+// Examples of findings, with their causes, sizes and windows.
+
 import flowbalance { Cause, Finding, Gap, Monitor, Network, Reading, Tolerance, outside }
-import ./samples { chain, tank_and_town }
-
-const exact = Tolerance {}
-const within_5 = Tolerance { units: 5 }
-
-// The causes in each finding.
-fn causes(monitor: Monitor) -> List<List<Cause>> {
-  monitor.diagnose().findings.map(finding => ranked_causes(finding).join([]))
-}
-
-fn ranked_causes(finding: Finding) -> List<List<Cause>> {
-  finding.ranking.map(group => group.map(explanation => explanation.cause))
-}
-
-// The size of each finding's first explanation.
-fn sizes(monitor: Monitor) -> List<Text> {
-  monitor.diagnose().findings.map(finding => "{finding.ranking[0][0].size}")
-}
-
-fn chain_after(first: Int?, ab: Int?, bc: Int?, last: Int?) -> Monitor {
-  var monitor = Monitor(chain(within_5))
-  monitor.record([("in", first), ("ab", ab), ("bc", bc), ("out", last)])
-  monitor
-}
+import ./answers { causes, findings, groups, only_finding, size_of, sizes }
+import ./samples { chain, chain_after, exact, row, tank_and_town, within_5 }
 
 test "a loss that the tolerances just cover isn't reported, and one more unit is" {
   expect causes(chain_after(105, 105, 95, 95)) == []
@@ -30,7 +10,7 @@ test "a loss that the tolerances just cover isn't reported, and one more unit is
 }
 
 // A street whose 1,000 homes use 10 each, and whose meters are all good to 2%.
-fn street_after(supplied: Int) -> Monitor {
+fn thousand_homes_after(supplied: Int) -> Monitor {
   homes = List.filled_by(1000, number => "home {number}")
   var network = Network(), readings: List<Reading> = [("main", supplied)]
   network.add_junction("street")
@@ -46,12 +26,12 @@ fn street_after(supplied: Int) -> Monitor {
 }
 
 test "many small readings don't hide a loss that's beyond their tolerances" {
-  expect sizes(street_after(11_200)) == ["about 1200 (776 to 1624)"]
-  expect street_after(11_200).balances().whole.tolerance == 424
+  expect sizes(thousand_homes_after(11_200)) == ["about 1200 (776 to 1624)"]
+  expect thousand_homes_after(11_200).balances().whole.tolerance == 424
 
   // The tolerances come to 408.16 and to 408.18.
-  expect sizes(street_after(10_408)) == []
-  expect sizes(street_after(10_409)) == ["about 409 (0 to 818)"]
+  expect sizes(thousand_homes_after(10_408)) == []
+  expect sizes(thousand_homes_after(10_409)) == ["about 409 (0 to 818)"]
 }
 
 test "a loss that turns up in the next zone is a meter, and not a leak" {
@@ -156,18 +136,9 @@ test "a size has no upper end if another fault could cancel it out" {
   expect sizes(monitor).has("at least 30")
 }
 
-// outside -in-> a -ab-> b -out-> outside, where only the middle meter has a tolerance.
+// The row, with stores for zones. Only the middle meter has a tolerance.
 fn two_stores() -> Monitor {
-  var network = Network()
-  for name in ["a", "b"] { network.add_store(name, exact) }
-  network.add_meter("in", outside, "a", exact)
-  network.add_meter("ab", "a", "b", within_5)
-  network.add_meter("out", "b", outside, exact)
-  Monitor(network, [("a", 0), ("b", 0)])
-}
-
-fn explained(monitor: Monitor) -> List<Text> {
-  monitor.diagnose().findings.flat_map(finding => finding.ranking.join([])).map(each => "{each}")
+  Monitor(row(ab: within_5, has_stores: true), [("a", 0), ("b", 0)])
 }
 
 test "a meter's error has an upper end, though the edge was silent on each side in turn" {
@@ -175,7 +146,7 @@ test "a meter's error has an upper end, though the edge was silent on each side 
   monitor.record([("in", 100), ("ab", 70), ("out", 100), ("a", 0), ("b", 0)])
   monitor.record([("in", 100), ("ab", 70), ("a", 0), ("b", 0)])
   monitor.record([("ab", 70), ("out", 100), ("a", 0), ("b", 0)])
-  expect explained(monitor) == ["meter ab reading low, of about 95 (50 to 140)"]
+  expect findings(monitor) == ["3: meter ab reading low, of about 95 (50 to 140)"]
 }
 
 test "a size has no upper end if silence lets the fault cancel itself out" {
@@ -188,40 +159,29 @@ test "a size has no upper end if silence lets the fault cancel itself out" {
   // and into in the fourth.
   monitor.record([("in", 100), ("out", 100), ("a", 0)])
   monitor.record([("ab", 100), ("out", 100), ("a", 0), ("b", 0)])
-  expect explained(monitor).has("meter ab reading low, of at least 30")
+  expect size_of(only_finding(monitor), :meter_reads_low("ab")) == "at least 30"
 }
 
 test "a size has an upper end, though a loose meter puts it far above the imbalance" {
-  var network = Network()
-  for name in ["a", "b"] { network.add_junction(name) }
-  network.add_meter("in", outside, "a", exact)
-  network.add_meter("ab", "a", "b", exact)
-  network.add_meter("out", "b", outside, Tolerance { units: 1000 })
-  var monitor = Monitor(network)
+  var monitor = Monitor(row(last: Tolerance { units: 1000 }))
   monitor.record([("in", 100), ("ab", 99), ("out", 99)])
   monitor.record([("in", 100), ("out", 100)])
-  expect explained(monitor).has("a leak in a, of about 501 (1 to 1001)")
+  expect size_of(only_finding(monitor), :leak("a")) == "about 501 (1 to 1001)"
 }
 
 // The meter between a and b is ten times as loose as the others.
 fn loose_middle_after(ab: Int) -> Finding {
-  var network = Network()
-  for name in ["a", "b"] { network.add_junction(name) }
-  network.add_meter("in", outside, "a", within_5)
-  network.add_meter("ab", "a", "b", Tolerance { units: 50 })
-  network.add_meter("out", "b", outside, within_5)
-  var monitor = Monitor(network)
+  var monitor = Monitor(row(within_5, Tolerance { units: 50 }, within_5))
   monitor.record([("in", 1000), ("ab", ab), ("out", 960)])
-  [finding] = monitor.diagnose().findings else panic("there's one finding")
-  finding
+  only_finding(monitor)
 }
 
 test "an explanation that needs another meter to be near its limit ranks lower" {
   in_a: List<Cause> = [:leak("a"), :meter_reads_high("in")]
   in_b: List<Cause> = [:leak("b"), :meter_reads_low("out")]
-  expect ranked_causes(loose_middle_after(960)) == [in_a, in_b]
-  expect ranked_causes(loose_middle_after(1000)) == [in_b, in_a]
-  expect ranked_causes(loose_middle_after(985)) == [in_a + in_b]
+  expect groups(loose_middle_after(960)) == [in_a, in_b]
+  expect groups(loose_middle_after(1000)) == [in_b, in_a]
+  expect groups(loose_middle_after(985)) == [in_a + in_b]
 }
 
 test "a loose meter hides neither a loss nor its size from the precise ones around it" {
@@ -232,7 +192,7 @@ test "a leak that began while a meter was silent is equally likely on either sid
   var monitor = Monitor(chain(within_5))
   monitor.record([("in", 101), ("ab", 100), ("bc", 99), ("out", 100)])
   monitor.record([("in", 100), ("ab", 100), ("out", 60)])
-  expect monitor.diagnose().findings.map(ranked_causes)
+  expect monitor.diagnose().findings.map(groups)
     == [[[:leak("b"), :leak("c"), :meter_reads_low("out")]]]
 }
 
@@ -327,7 +287,7 @@ test "a mended gauge's correction is reported if the restart isn't given its lev
   monitor.record([("fill", 70), ("draw", 70), ("use", 70), ("tank", 400)])
   monitor.restart()
   monitor.record(steady)
-  expect explained(monitor).has("the gauge of tank drifting up, of exactly 100")
+  expect size_of(only_finding(monitor), :gauge_drifts_up("tank")) == "exactly 100"
 
   monitor.restart()
   monitor.record(steady)
@@ -355,5 +315,5 @@ test "the largest readings are diagnosed exactly over many intervals, with meter
   }
 
   total = i128(most) * 300
-  expect explained(monitor) == ["a leak in b, of about {2 * total} ({total} to {3 * total})"]
+  expect findings(monitor) == ["300: a leak in b, of about {2 * total} ({total} to {3 * total})"]
 }

@@ -1,8 +1,9 @@
 // The limits that README.md warns of. Every instrument is exact unless a test says otherwise.
 
 import flowbalance { Gap, Monitor, Network, Tolerance }
-import ./samples { row }
-import ./street { exact, findings, record_all, street, summary }
+import ./answers { findings, is_of_exactly, only_finding, size_of, summary }
+import ./samples { exact, row }
+import ./street { record_all, street }
 
 // The findings if, in the last interval, the street loses or gains just this much.
 fn loss_of(size: Int) -> List<Text> {
@@ -33,8 +34,7 @@ test "a range goes by its own window, though the opening level would narrow it" 
 test "a missing reading at the edge can hide a leak that was already reported" {
   var monitor = Monitor(row(ab: Tolerance { units: 100 }))
   monitor.record([("in", 1040), ("ab", 1000), ("out", 1000)])
-  [finding] = monitor.diagnose().findings else panic("there's one finding")
-  expect finding.ranking.join([]).all(each => "{each.size}" == "exactly 40")
+  expect is_of_exactly(only_finding(monitor), 40)
 
   monitor.record([("in", 1040), ("ab", 1000), ("out", none)])
   expect findings(monitor) == []
@@ -100,9 +100,8 @@ fn read_in_turn(last_out: Int?) -> Monitor {
 }
 
 test "with registers that are read in turn, one missing reading can blank the whole history" {
-  [finding] = read_in_turn(900).diagnose().findings else panic("there's one finding")
-  expect finding.intervals == 100
-  expect finding.ranking.join([]).all(each => "{each.size}" == "exactly 10000")
+  finding = only_finding(read_in_turn(900))
+  expect finding.intervals == 100 and is_of_exactly(finding, 10_000)
 
   expect findings(read_in_turn(none)) == []
   expect summary(read_in_turn(none)) == "a gap of 100, b gap of 100"
@@ -112,9 +111,7 @@ test "a flow that reverses within a stretch gets too little tolerance" {
   var monitor = Monitor(street(Tolerance { percent: 2 }), [("homes", 0)])
   record_all(edit monitor, [(1000, none), (-1000, 10)])
   expect monitor.balances().pools.map(pool => pool.balance.tolerance) == [0]
-  [finding] = monitor.diagnose().findings else panic("there's one finding")
+  finding = only_finding(monitor)
   expect finding.intervals == 2
-  expect finding.ranking.join([]).any(each => {
-    "{each}" == "an unmetered inflow to street, of about 10 (9 to 11)"
-  })
+  expect size_of(finding, :unmetered_inflow("street")) == "about 10 (9 to 11)"
 }

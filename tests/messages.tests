@@ -1,7 +1,8 @@
 // What a user is told when a call is refused.
 
 import flowbalance { Monitor, Problem, outside }
-import ./street { exact, street }
+import ./samples { exact }
+import ./street { street }
 
 fn refusal(call: fn() fails Problem) -> Text {
   call() catch problem { return "{problem}" }

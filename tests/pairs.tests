@@ -1,10 +1,8 @@
 // Examples of two faults at once.
 
 import flowbalance { Cause, Explanation, Monitor, Network, Pair, Reading, Tolerance, outside }
-import ./samples { chain }
-import ./street { findings }
-
-const within_5 = Tolerance { units: 5 }
+import ./answers { findings }
+import ./samples { chain, chain_after, within_5 }
 
 fn pairs(monitor: Monitor) -> List<Pair> {
   :listed(found) = monitor.diagnose().pairs else panic("there aren't too many pairs")
@@ -19,12 +17,6 @@ fn side(explanations: [Explanation]) -> Text {
   size = explanations[0].size
   expect explanations.all(each => each.size == size)
   "{explanations.map(each => "{each.cause}").join(" or ")}, {size}"
-}
-
-fn chain_after(first: Int?, ab: Int?, bc: Int?, last: Int?) -> Monitor {
-  var monitor = Monitor(chain(within_5))
-  monitor.record([("in", first), ("ab", ab), ("bc", bc), ("out", last)])
-  monitor
 }
 
 const loss_in_a = "a leak in a or meter in reading high"

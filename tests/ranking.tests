@@ -2,10 +2,10 @@
 
 import flowbalance { Cause, Finding, Monitor, Network, Percent, Tolerance, outside }
 import random { Rng }
+import ./answers { groups, is_of_exactly, only_finding }
 import ./model { window_starts }
+import ./samples { exact, row }
 import ./world { random_percent }
-
-const exact = Tolerance {}
 
 // outside -in-> a, and from a to b and to c, which bo and co lead out of. Only the meters from a
 // have a tolerance, and this many side by side lead to each zone.
@@ -35,19 +35,6 @@ fn record_fork(edit monitor: Monitor, supplied: Int, to_b: [Int], to_c: [Int]) {
 const in_a: List<Cause> = [:leak("a"), :meter_reads_high("in")]
 const in_b: List<Cause> = [:leak("b"), :meter_reads_low("bo")]
 const in_c: List<Cause> = [:leak("c"), :meter_reads_low("co")]
-
-fn only_finding(monitor: Monitor) -> Finding {
-  [finding] = monitor.diagnose().findings else panic("there's one finding")
-  finding
-}
-
-fn groups(finding: Finding) -> List<List<Cause>> {
-  finding.ranking.map(group => group.map(explanation => explanation.cause))
-}
-
-fn is_of_exactly(finding: Finding, size: Int) -> Bool {
-  finding.ranking.join([]).all(each => "{each.size}" == "exactly {size}")
-}
 
 test "causes that need the same share of the same tolerance share a group, in any unit" {
   factor = each(1, 10, 1000)
@@ -109,15 +96,9 @@ test "exactly half a tolerance isn't far-fetched, and one unit more is" {
   expect groups(fork_after([(2254, 2000, 200), (2646, 900, 1700)])) == [in_a, in_b, in_c]
 }
 
-// outside -in-> a -ab-> b -out-> outside, where out is very loose. The zone a loses 100, and then
-// gains 8.
+// In the row, with a very loose meter out of b, the zone a loses 100, and then gains 8.
 fn loss_then_gain(supply: Tolerance, ab: Tolerance) -> List<List<Cause>> {
-  var network = Network()
-  for name in ["a", "b"] { network.add_junction(name) }
-  network.add_meter("in", outside, "a", supply)
-  network.add_meter("ab", "a", "b", ab)
-  network.add_meter("out", "b", outside, Tolerance { units: 500 })
-  var monitor = Monitor(network)
+  var monitor = Monitor(row(supply, ab, Tolerance { units: 500 }))
   monitor.record([("in", 1000), ("ab", 900), ("out", 900)])
   monitor.record([("in", 1000), ("ab", 1008), ("out", 1008)])
   groups(only_finding(monitor))

@@ -1,7 +1,9 @@
 // Meters that show a running total. Every instrument is exact unless a test says otherwise.
 
 import flowbalance { Balance, Monitor, Network, Reading, Tolerance, outside }
-import ./street { exact, findings, gap_of, record_all, street, street_after, summary }
+import ./answers { findings, only_finding, summary }
+import ./samples { exact, row }
+import ./street { gap_of, record_all, street, street_after }
 
 test "a register with no opening reading is silent until it's read" {
   var monitor = Monitor(street())
@@ -35,14 +37,9 @@ test "a zone that's cut off in one interval of a stretch is a gap for all of the
   expect street_after([(100, none), (none, none), (80, 5270)]).balances().gaps == gap_of(3)
 }
 
-// outside -in-> a -ab-> b -out-> outside, in which ab is a register that opens at 0.
+// The row, in which ab is a register that opens at 0.
 fn row_after(intervals: [(Int?, Int?, Int?)]) -> Monitor {
-  var network = Network()
-  for name in ["a", "b"] { network.add_junction(name) }
-  network.add_meter("in", outside, "a", exact)
-  network.add_register("ab", "a", "b", exact)
-  network.add_meter("out", "b", outside, exact)
-  var monitor = Monitor(network, [("ab", 0)])
+  var monitor = Monitor(row(has_register: true), [("ab", 0)])
   for (first, ab, last) in intervals { monitor.record([("in", first), ("ab", ab), ("out", last)]) }
   monitor
 }
@@ -149,7 +146,7 @@ test "a street of 200 homes is checked, though most intervals miss a reading" {
       expect summary(monitor)
         == if n == 168 { "street 8400 in 168" } else { "street 8400 in 168, street gap of 2" }
 
-      [finding] = monitor.diagnose().findings else panic("there's one finding")
+      finding = only_finding(monitor)
       expect finding.ranking[0].any(each => each.cause == :leak("street"))
     }
   }

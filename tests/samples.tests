@@ -1,6 +1,9 @@
 // Small networks that several tests use.
 
-import flowbalance { Network, Tolerance, outside }
+import flowbalance { Monitor, Network, Tolerance, outside }
+
+pub const exact = Tolerance {}
+pub const within_5 = Tolerance { units: 5 }
 
 // outside -in-> a -ab-> b -bc-> c -out-> outside
 pub fn chain(tolerance: Tolerance) -> Network {
@@ -13,18 +16,35 @@ pub fn chain(tolerance: Tolerance) -> Network {
   network
 }
 
-// outside -in-> a -ab-> b -out-> outside
-pub fn row(ab: Tolerance = Tolerance {}, has_register: Bool = false) -> Network {
+// The chain after one interval, with every meter good to 5 units.
+pub fn chain_after(first: Int?, ab: Int?, bc: Int?, last: Int?) -> Monitor {
+  var monitor = Monitor(chain(within_5))
+  monitor.record([("in", first), ("ab", ab), ("bc", bc), ("out", last)])
+  monitor
+}
+
+// outside -in-> a -ab-> b -out-> outside, with a tolerance for each meter. The zones may be stores
+// with exact gauges, and ab may be a register.
+pub fn row(
+  first: Tolerance = exact,
+  ab: Tolerance = exact,
+  last: Tolerance = exact,
+  has_stores: Bool = false,
+  has_register: Bool = false,
+) -> Network {
   var network = Network()
-  for name in ["a", "b"] { network.add_junction(name) }
-  network.add_meter("in", outside, "a", Tolerance {})
+  for name in ["a", "b"] {
+    if has_stores { network.add_store(name, exact) } else { network.add_junction(name) }
+  }
+
+  network.add_meter("in", outside, "a", first)
   if has_register {
     network.add_register("ab", "a", "b", ab)
   } else {
     network.add_meter("ab", "a", "b", ab)
   }
 
-  network.add_meter("out", "b", outside, Tolerance {})
+  network.add_meter("out", "b", outside, last)
   network
 }
 

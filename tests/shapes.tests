@@ -3,6 +3,7 @@
 import flowbalance { Cause, Explanation, Monitor }
 import random
 import /bench/layouts { Layout, grid, pipe, trunk }
+import ./answers { only_finding }
 
 // Each of these meters is missing in turn, for one interval.
 fn with_missing_in_turn(layout: Layout, names: [Text]) -> Monitor {
@@ -23,7 +24,7 @@ fn expect_group(group: [Explanation], causes: [Cause], at_least: Int, at_most: I
 test "a leak in a pipe with loose meters could be anywhere along it" {
   layout = pipe(40)
   monitor = with_missing_in_turn(layout, List.filled_by(39, at => "meter {at + 1}"))
-  [finding] = monitor.diagnose().findings else panic("there's one finding")
+  finding = only_finding(monitor)
   expect finding.intervals == 39 and finding.ranking.size == 1
 
   ends: List<Cause> = [:meter_reads_high("meter 0"), :meter_reads_low("meter 40")]
@@ -43,7 +44,7 @@ test "each district that leaks is found, though others were pooled with the trun
 test "seepage all over a small grid could be one leak anywhere, or any meter at the edge" {
   layout = grid(8)
   var rng = random.new(1)
-  [finding] = layout.watch(edit rng, 24, 0).diagnose().findings else panic("there's one finding")
+  finding = only_finding(layout.watch(edit rng, 24, 0))
   var causes = layout.zones.map(zone => Cause.leak(zone))
   for line in 0..8 {
     for way in ["across", "down"] {

@@ -1,8 +1,7 @@
-// A street with one register, and short ways to record its readings and to say what they show.
+// A street with one register, and short ways to record its readings.
 
-import flowbalance { Balances, Gap, Monitor, Network, Tolerance, outside }
-
-pub const exact = Tolerance {}
+import flowbalance { Gap, Monitor, Network, Tolerance, outside }
+import ./samples { exact }
 
 // outside -main-> street -homes-> outside, in which homes is a register.
 pub fn street(homes: Tolerance = exact, rollover: Int? = none) -> Network {
@@ -24,19 +23,4 @@ pub fn street_after(intervals: [(Int?, Int?)]) -> Monitor {
   monitor
 }
 
-// Each finding's intervals and explanations.
-pub fn findings(monitor: Monitor) -> List<Text> {
-  monitor.diagnose().findings.map(finding => {
-    "{finding.intervals}: {finding.ranking.join([]).map(each => "{each}").join("; ")}"
-  })
-}
-
 pub fn gap_of(intervals: Int) -> List<Gap> { [Gap { zone: "street", intervals }] }
-
-// Each pool's zones, imbalance and intervals, and then each gap.
-pub fn summary(monitor: Monitor) -> Text {
-  Balances { pools, gaps, .. } = monitor.balances()
-  balanced =
-    pools.map(pool => "{pool.zones.join("+")} {pool.balance.imbalance()} in {pool.intervals}")
-  (balanced + gaps.map(gap => "{gap.zone} gap of {gap.intervals}")).join(", ")
-}

@@ -1,7 +1,9 @@
 // Registers that are replaced. Every instrument is exact unless a test says otherwise.
 
 import flowbalance { Balance, Monitor, Problem, Tolerance, outside }
-import ./street { exact, findings, gap_of, record_all, street, street_after, summary }
+import ./answers { findings, summary }
+import ./samples { exact }
+import ./street { gap_of, record_all, street, street_after }
 
 fn street_balance(monitor: Monitor) -> Balance {
   [pool] = monitor.balances().pools else panic("there's one pool")

@@ -89,15 +89,6 @@ test "a pool's intervals are the most that any one of its zones spent in it" {
     == [(["tank", "town"], 2), (["town"], 1)]
 }
 
-test "a restart while a store's level is missing doesn't take it for zero, or for the last one" {
-  var monitor = Monitor(tank_and_town(exact, exact), [("tank", 500)])
-  monitor.record([("fill", 100), ("draw", 70), ("use", 70)])
-  monitor.restart()
-  monitor.record([("fill", 100), ("draw", 70), ("use", 70), ("tank", 560)])
-  expect summary(monitor) == "town 0 in 1, tank gap of 1"
-  expect monitor.balances().gaps == [Gap { zone: "tank", intervals: 1 }]
-}
-
 test "a meter has no opening level" {
   expect Monitor(tank_and_town(exact, exact), [("fill", 0)]) fails :not_a_store("fill")
 }

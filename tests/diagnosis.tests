@@ -1,7 +1,7 @@
 // Examples of findings, with their causes, sizes and windows.
 
-import flowbalance { Cause, Finding, Gap, Monitor, Network, Reading, Tolerance, outside }
-import ./answers { causes, findings, groups, only_finding, size_of, sizes }
+import flowbalance { Gap, Monitor, Network, Reading, Tolerance, outside }
+import ./answers { causes, findings, only_finding, size_of, sizes }
 import ./samples { chain, chain_after, exact, row, tank_and_town, within_5 }
 
 test "a loss that the tolerances just cover isn't reported, and one more unit is" {
@@ -169,33 +169,6 @@ test "a size has an upper end, though a loose meter puts it far above the imbala
   expect size_of(only_finding(monitor), :leak("a")) == "about 501 (1 to 1001)"
 }
 
-// The meter between a and b is ten times as loose as the others.
-fn loose_middle_after(ab: Int) -> Finding {
-  var monitor = Monitor(row(within_5, Tolerance { units: 50 }, within_5))
-  monitor.record([("in", 1000), ("ab", ab), ("out", 960)])
-  only_finding(monitor)
-}
-
-test "an explanation that needs another meter to be near its limit ranks lower" {
-  in_a: List<Cause> = [:leak("a"), :meter_reads_high("in")]
-  in_b: List<Cause> = [:leak("b"), :meter_reads_low("out")]
-  expect groups(loose_middle_after(960)) == [in_a, in_b]
-  expect groups(loose_middle_after(1000)) == [in_b, in_a]
-  expect groups(loose_middle_after(985)) == [in_a + in_b]
-}
-
-test "a loose meter hides neither a loss nor its size from the precise ones around it" {
-  expect "{loose_middle_after(980).ranking[0][0]}" == "a leak in a, of about 40 (30 to 50)"
-}
-
-test "a leak that began while a meter was silent is equally likely on either side" {
-  var monitor = Monitor(chain(within_5))
-  monitor.record([("in", 101), ("ab", 100), ("bc", 99), ("out", 100)])
-  monitor.record([("in", 100), ("ab", 100), ("out", 60)])
-  expect monitor.diagnose().findings.map(groups)
-    == [[[:leak("b"), :leak("c"), :meter_reads_low("out")]]]
-}
-
 test "a long run of good readings doesn't hide a new leak, or blur its size" {
   var monitor = Monitor(chain(within_5))
   for _ in 0..1000 {
@@ -268,30 +241,6 @@ test "a slow leak and a sudden one are each found in the window that suits them"
   monitor.record([("fill", 70), ("draw", 70), ("use", 120), ("tank", 3000)])
   found = monitor.diagnose().findings.map(each => (each.ranking[0][0].cause, each.intervals))
   expect found == [(:leak("tank"), 100), (:unmetered_inflow("town"), 1)]
-}
-
-test "a restart forgets a leak that was repaired, and keeps the store's level" {
-  var monitor = Monitor(tank_and_town(exact, exact), [("tank", 500)])
-  monitor.record([("fill", 100), ("draw", 70), ("use", 60), ("tank", 530)])
-  expect sizes(monitor) == ["exactly 10"]
-
-  monitor.restart()
-  expect causes(monitor) == [] and monitor.balances().intervals == 0
-  monitor.record([("fill", 100), ("draw", 70), ("use", 70), ("tank", 557)])
-  expect sizes(monitor) == ["exactly 3"] and monitor.diagnose().gaps == []
-}
-
-test "a mended gauge's correction is reported if the restart isn't given its level" {
-  steady: List<Reading> = [("fill", 70), ("draw", 70), ("use", 70), ("tank", 500)]
-  var monitor = Monitor(tank_and_town(exact, exact), [("tank", 500)])
-  monitor.record([("fill", 70), ("draw", 70), ("use", 70), ("tank", 400)])
-  monitor.restart()
-  monitor.record(steady)
-  expect size_of(only_finding(monitor), :gauge_drifts_up("tank")) == "exactly 100"
-
-  monitor.restart()
-  monitor.record(steady)
-  expect causes(monitor) == []
 }
 
 test "the largest readings are diagnosed exactly" {

@@ -4,7 +4,7 @@ import flowbalance { Cause, Finding, Monitor, Network, Percent, Tolerance, outsi
 import random { Rng }
 import ./answers { groups, is_of_exactly, only_finding }
 import ./model { window_starts }
-import ./samples { exact, row }
+import ./samples { chain, exact, row, within_5 }
 import ./world { random_percent }
 
 // outside -in-> a, and from a to b and to c, which bo and co lead out of. Only the meters from a
@@ -128,4 +128,30 @@ test "a leak ranks first just if it needs at most half a tolerance in every wind
   first = groups(fork_after(intervals))[0]
   expect first.has(:leak("a"))
   expect first.has(:leak("b")) == b_is_near and first.has(:leak("c")) == c_is_near
+}
+
+// The meter between a and b is ten times as loose as the others.
+fn loose_middle_after(ab: Int) -> Finding {
+  var monitor = Monitor(row(within_5, Tolerance { units: 50 }, within_5))
+  monitor.record([("in", 1000), ("ab", ab), ("out", 960)])
+  only_finding(monitor)
+}
+
+test "an explanation that needs another meter to be near its limit ranks lower" {
+  at_b: List<Cause> = [:leak("b"), :meter_reads_low("out")]
+  expect groups(loose_middle_after(960)) == [in_a, at_b]
+  expect groups(loose_middle_after(1000)) == [at_b, in_a]
+  expect groups(loose_middle_after(985)) == [in_a + at_b]
+}
+
+test "a loose meter hides neither a loss nor its size from the precise ones around it" {
+  expect "{loose_middle_after(980).ranking[0][0]}" == "a leak in a, of about 40 (30 to 50)"
+}
+
+test "a leak that began while a meter was silent is equally likely on either side" {
+  var monitor = Monitor(chain(within_5))
+  monitor.record([("in", 101), ("ab", 100), ("bc", 99), ("out", 100)])
+  monitor.record([("in", 100), ("ab", 100), ("out", 60)])
+  expect monitor.diagnose().findings.map(groups)
+    == [[[:leak("b"), :leak("c"), :meter_reads_low("out")]]]
 }

@@ -211,9 +211,7 @@ fn expect_agreement(
   fault_count: Size,
 ) {
   world = random_world(edit rng, zones, registers)
-  faults = List.filled_by(fault_count, _ => world.random_fault(edit rng, intervals))
-  var history = world.history(edit rng, intervals, silence, faults)
-  if rng.chance(0.5) { history = world.with_swaps(edit rng, history, silence) }
+  history = world.random_run(edit rng, intervals, silence, fault_count).history
   monitor = world.watch(history)
   Diagnosis { findings, pairs, gaps } = monitor.diagnose()
   case = Case(world, history)

@@ -3,7 +3,7 @@
 import flowbalance { Cause, Diagnosis, Explanation, Finding, Pair }
 import random { Rng }
 import ./model { Model, million, windows }
-import ./world { Fault, Interval, World, random_world, register_shares, zone_name }
+import ./world { Fault, Interval, Run, World, random_world, register_shares, zone_name }
 
 data Trial {
   world: World,
@@ -15,10 +15,7 @@ data Trial {
 
 fn run_trial(edit rng: Rng, registers: F64, fault_count: Size, silence: F64) -> Trial {
   world = random_world(edit rng, 1 + rng.below(6), registers)
-  intervals = 1 + rng.below(12)
-  faults = List.filled_by(fault_count, _ => world.random_fault(edit rng, intervals))
-  var history = world.history(edit rng, intervals, silence, faults)
-  if rng.chance(0.5) { history = world.with_swaps(edit rng, history, silence) }
+  Run { faults, history } = world.random_run(edit rng, 1 + rng.below(12), silence, fault_count)
   Trial.of(world, faults, history)
 }
 

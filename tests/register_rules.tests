@@ -33,8 +33,8 @@ fn expect_same_as_ordinary(world: World, history: [Interval]) {
 
 // Readings with up to three faults, in which the registers are always read and the rest may not be.
 fn with_registers_read(edit rng: Rng, world: World, intervals: Size) -> List<Interval> {
-  faults = List.filled_by(rng.below(4), _ => world.random_fault(edit rng, intervals))
-  var history = world.history(edit rng, intervals, 0.0, faults)
+  var history =
+    world.random_run(edit rng, intervals, 0.0, rng.below(4), allows_swaps: false).history
   silence = [0.0, 0.1, 0.3][rng.below(3)]
   for edit interval in history {
     for edit level in interval.levels {

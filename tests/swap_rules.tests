@@ -4,11 +4,10 @@ import flowbalance { Monitor }
 import random { Rng }
 import ./world { Interval, World, random_world }
 
-// Readings with up to three faults, some of which may be missing.
-fn random_history(edit rng: Rng, world: World) -> List<Interval> {
-  intervals = 1 + rng.below(12)
-  faults = List.filled_by(rng.below(4), _ => world.random_fault(edit rng, intervals))
-  world.history(edit rng, intervals, [0.0, 0.1, 0.4][rng.below(3)], faults)
+// Readings with up to three faults and no swaps, some of which may be missing.
+fn unswapped_history(edit rng: Rng, world: World) -> List<Interval> {
+  silence = [0.0, 0.1, 0.4][rng.below(3)]
+  world.random_run(edit rng, 1 + rng.below(12), silence, rng.below(4), allows_swaps: false).history
 }
 
 fn expect_same_answers(real: Monitor, ideal: Monitor) {
@@ -19,7 +18,7 @@ fn expect_same_answers(real: Monitor, ideal: Monitor) {
 test "given both readings, a swapped register answers as one that wasn't swapped" (seed: Int) {
   var rng = random.new(seed)
   world = random_world(edit rng, 1 + rng.below(5), each(0.5, 1.0))
-  history = random_history(edit rng, world)
+  history = unswapped_history(edit rng, world)
   swapped = world.with_swaps(edit rng, history, 0.0)
   var real = world.monitor(history[0]), ideal = copy real
   for at in 1..history.size {
@@ -38,7 +37,7 @@ test "given both readings, a swapped register answers as one that wasn't swapped
 test "a swap changes no answer until it's read, even with no final reading" (seed: Int) {
   var rng = random.new(seed)
   world = random_world(edit rng, 1 + rng.below(5), each(0.5, 1.0))
-  history = random_history(edit rng, world)
+  history = unswapped_history(edit rng, world)
   var real = world.watch(history[..1 + rng.below(history.size)]), ideal = copy real
   swaps = world.arbitrary_swaps(edit rng, 0.5)
   for swap in swaps { swap.report(edit real) }

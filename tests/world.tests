@@ -282,6 +282,24 @@ pub fn World.random_fault(self, edit rng: Rng, intervals: Size) -> Fault {
   Fault { cause: causes[rng.below(causes.size)], sizes }
 }
 
+// Some faults, and the readings that they give.
+pub data Run { faults: List<Fault>, history: List<Interval> }
+
+// Registers are swapped in about half the runs that allow it.
+pub fn World.random_run(
+  self,
+  edit rng: Rng,
+  intervals: Size,
+  silence: F64,
+  fault_count: Size,
+  allows_swaps: Bool = true,
+) -> Run {
+  faults = List.filled_by(fault_count, _ => @random_fault(edit rng, intervals))
+  var history = @history(edit rng, intervals, silence, faults)
+  if allows_swaps and rng.chance(0.5) { history = @with_swaps(edit rng, history, silence) }
+  Run { faults, history }
+}
+
 // The opening readings, and then each interval's readings. Apart from the faults, everything adds
 // up and every instrument is within its tolerance, though most of them stay at the very edge of it.
 pub fn World.history(

@@ -1,5 +1,6 @@
 // The accounts of a stretch of intervals, and the balances that follow from them.
 
+import ./flow { Flow }
 import ./network { Network }
 
 // A percentage of a reading is a whole number of millionths, so tolerances are kept and judged in
@@ -71,6 +72,13 @@ pub fn Books.balances(self, network: Network) -> Balances {
 
 pub fn Books.imbalances_in_millionths(self) -> List<i128> {
   @account_balances().map(balance => balance.imbalance() * million)
+}
+
+// A flow with a node for each account, in which each transfer can carry its tolerance either way.
+pub fn Books.flow(self, take excess: List<i128>) -> Flow {
+  var flow = Flow(excess)
+  for transfer in @transfers { flow.connect(transfer.from, transfer.to, transfer.tolerance) }
+  flow
 }
 
 // An imbalance is a whole number, so it's beyond a tolerance just when it's beyond its whole part.

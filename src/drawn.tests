@@ -2,9 +2,10 @@
 
 import random { Rng }
 import ./books { Books, Transfer, million }
+import ./flow { Way }
 import ./suspects { Suspect }
 
-fn random_way(edit rng: Rng, accounts: Size) -> (Size, Size) {
+fn random_way(edit rng: Rng, accounts: Size) -> Way {
   from = rng.below(accounts)
   (from, (from + 1 + rng.below(accounts - 1)) % accounts)
 }

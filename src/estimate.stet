@@ -1,8 +1,8 @@
 // Works out how large a fault would have to be, and how large it could be.
 
 import ./books { Books, million }
-import ./flow { Flow }
-import ./suspects { Pattern, Suspect, SuspectId, Way, backward }
+import ./flow { Flow, Way }
+import ./suspects { Pattern, Suspect, SuspectId, backward }
 
 // A total over a finding's or a pair's intervals, in the readings' unit. If the explanation is
 // right and nothing else is wrong, the real size is in this range. A finding's range assumes one of
@@ -70,9 +70,7 @@ fn Estimator.new(books: Books) -> Estimator {
     + imbalances.sum(imbalance => imbalance.abs())
     + books.transfers.sum(transfer => transfer.tolerance)
 
-  var flow = Flow(imbalances)
-  for transfer in books.transfers { flow.connect(transfer.from, transfer.to, transfer.tolerance) }
-  Estimator { flow, ceiling }
+  Estimator { flow: books.flow(imbalances), ceiling }
 }
 
 fn Estimator.assume_only(edit self, ways: [Way]) {

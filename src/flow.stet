@@ -7,6 +7,9 @@
 // More than any total of readings, even in millionths.
 pub const unlimited: i128 = 1 << 126
 
+// From one node to another.
+pub type Way = (Size, Size)
+
 // An arc that leaves a node, and where it leads.
 data Exit { to: Size, arc: Size }
 
@@ -20,7 +23,7 @@ pub type Flow {
   rooms: List<i128>,
   costs: List<i8>,
   // The ways that are open, in the order that they were opened. They have the last pairs of arcs.
-  ways: List<(Size, Size)>,
+  ways: List<Way>,
   // No arc that has room drops by more than its cost. So a path whose every arc drops by just its
   // cost is a cheapest one.
   heights: List<Int>,
@@ -152,13 +155,11 @@ pub fn Flow.limits(edit self) -> Limits {
 }
 
 // Whatever opening these ways would free has to get to one's start, and away from one's end.
-pub fn Limits.most_freed_by(self, ways: [(Size, Size)]) -> i128 {
+pub fn Limits.most_freed_by(self, ways: [Way]) -> i128 {
   starts = Set.of(ways.map(way => way.0)).keys()
   ends = Set.of(ways.map(way => way.1)).keys()
   min(@stuck, min(starts.sum(node => @supply[node]), ends.sum(node => @outlet[node])))
 }
-
-pub fn Limits.could_free_all(self, ways: [(Size, Size)]) -> Bool { @most_freed_by(ways) == @stuck }
 
 fn Flow.sources(self) -> List<Size> {
   var sources = List<Size>()

@@ -54,7 +54,7 @@ test "opening more ways never frees more than their limit" (
   flow.drain()
   limits = flow.limits()
   for count in 0..=ways.size {
-    opened: List<(Size, Size)> = ways[..count].map(((from, to)) => (from, to))
+    opened: List<Way> = ways[..count].map(((from, to)) => (from, to))
     var relieved = copy flow
     for (from, to) in opened { relieved.open(from, to) }
     relieved.drain()

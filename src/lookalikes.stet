@@ -2,8 +2,9 @@
 // none of the code that they judge.
 
 import ./books { Books, Pool, Transfer }
+import ./flow { Way }
 import ./network { Network }
-import ./suspects { Cause, Way }
+import ./suspects { Cause }
 
 // With each of its causes, the list has every other one that looks the same.
 pub spec fn is_complete(causes: [Cause], network: Network, windows: [Books]) -> Bool {

@@ -4,6 +4,7 @@
 part proofs/suspects
 
 import ./books { Books }
+import ./flow { Way }
 import ./lookalikes { escapes_by, is_complete, is_possible, look_alike, moves, passes_by }
 import ./network { Network }
 
@@ -43,14 +44,12 @@ internal fn Cause.name(self) -> Str {
 // the second. It's sorted, so that patterns can be compared. It doesn't say how much passed, since
 // a leak or a fault may come and go.
 pub type Pattern = List<Way>
-pub type Way = (Size, Size)
 
 // All the causes that leave the same pattern as each other in every window. No readings could tell
 // them apart, so they're judged as one.
 pub data Suspect { causes: List<Cause>, patterns: List<Pattern> }
 
-// A suspect's position in the list of them all. Suspects are large, so this is what's passed
-// around.
+// A suspect's position in the list of them all, which is cheap to pass around and to keep.
 pub type SuspectId = Size
 
 // For one window, the ways out of each zone's accounts and the ways through each meter, by name.

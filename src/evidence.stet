@@ -31,12 +31,6 @@ pub fn Evidence.of(windows: [Books], suspects: [Suspect]) -> Evidence {
   Evidence { suspects, checks }
 }
 
-// The evidence that one window would give if the instruments were twice as good as they're said to
-// be. The imbalances are doubled, since half a tolerance needn't be a whole number of millionths.
-pub fn Evidence.strict(windows: [Books], window: Size, suspects: [Suspect]) -> Evidence {
-  Evidence { suspects, checks: failing_checks(windows[window], window, suspects, 2) }
-}
-
 fn failing_checks(books: Books, window: Size, suspects: [Suspect], scale: Int) -> List<Check> {
   imbalances = books.imbalances_in_millionths().map(imbalance => imbalance * scale)
   Sign.all.filter_map(sign => {
@@ -72,28 +66,6 @@ pub fn Evidence.is_explained(self) -> Bool { @checks.all(check => check.unexplai
 pub fn Evidence.is_explained_by(edit self, faults: [SuspectId]) -> Bool {
   for edit check in @checks {
     if check.left_by(faults) > 0 { return false }
-  }
-
-  true
-}
-
-// The same, if these transfers may each be out by their tolerance once more. In strict evidence,
-// that gives them back the other half.
-pub fn Evidence.is_explained_with_leeway(
-  edit self,
-  faults: [SuspectId],
-  transfers: [Transfer],
-) -> Bool {
-  for edit check in @checks {
-    mark = check.flow.mark()
-    for Transfer { from, to, tolerance, .. } in transfers {
-      check.flow.open(from, to, tolerance)
-      check.flow.open(to, from, tolerance)
-    }
-
-    left = check.left_by(faults)
-    check.flow.close_since(mark)
-    if left > 0 { return false }
   }
 
   true
@@ -170,6 +142,43 @@ fn Evidence.worst(self) -> Size {
   require not @is_explained()
 
   @checks.find_max_by(check => check.unexplained) else panic("a check has failed")
+}
+
+// The evidence that one window would give if the instruments were twice as good as they're said to
+// be. The imbalances are doubled, since half a tolerance needn't be a whole number of millionths.
+pub type StrictEvidence { doubled: Evidence }
+
+pub fn StrictEvidence.of(windows: [Books], window: Size, suspects: [Suspect]) -> StrictEvidence {
+  checks = failing_checks(windows[window], window, suspects, 2)
+  StrictEvidence { doubled: Evidence { suspects, checks } }
+}
+
+pub fn StrictEvidence.assume_only(edit self, faults: [SuspectId]) { @doubled.assume_only(faults) }
+
+// Twice what each of these suspects would leave unexplained. They're tried in this order.
+pub fn StrictEvidence.left_by_each(edit self, suspects: [SuspectId]) -> Map<SuspectId, i128> {
+  Map.of(suspects, id => (id, @doubled.left_by([id], none)))
+}
+
+// Whether the suspect would leave nothing, if these transfers had all their tolerance back.
+pub fn StrictEvidence.is_explained_with_leeway(
+  edit self,
+  suspect: SuspectId,
+  transfers: [Transfer],
+) -> Bool {
+  for edit check in @doubled.checks {
+    mark = check.flow.mark()
+    for Transfer { from, to, tolerance, .. } in transfers {
+      check.flow.open(from, to, tolerance)
+      check.flow.open(to, from, tolerance)
+    }
+
+    left = check.left_by([suspect])
+    check.flow.close_since(mark)
+    if left > 0 { return false }
+  }
+
+  true
 }
 
 fn Check.left_by(edit self, faults: [SuspectId]) -> i128 {

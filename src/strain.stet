@@ -1,7 +1,7 @@
 // Works out how near their limits a suspect needs the other instruments to be, which sets its rank.
 
 import ./books { Books, Transfer }
-import ./evidence { Evidence }
+import ./evidence { StrictEvidence }
 import ./network { Network }
 import ./suspects { Cause, Suspect, SuspectId }
 
@@ -20,7 +20,7 @@ pub type Strains {
   network: read Network,
   windows: [Books],
   suspects: [Suspect],
-  strict: List<Evidence>,
+  strict: List<StrictEvidence>,
 }
 
 pub fn Strains.new(network: Network, windows: [Books], suspects: [Suspect]) -> Strains {
@@ -35,31 +35,55 @@ pub fn Strains.of_each(
   fitting: [SuspectId],
   other_faults: [SuspectId],
 ) -> Map<SuspectId, Strain> {
-  var strains = Map.of(fitting, id => (id, Strain { is_far_fetched: false, left: 0 }))
-  if fitting.size == 1 { return strains }
+  if fitting.size == 1 {
+    return Map.of(fitting, id => (id, Strain { is_far_fetched: false, left: 0 }))
+  }
+
+  @assume_only(other_faults)
+  left = @strict[clearest].left_by_each(fitting)
+  plausible = @plausible_in_all(clearest, left)
+  Map.of(fitting, id => (id, Strain { is_far_fetched: not plausible.has(id), left: left[id] }))
+}
+
+fn Strains.assume_only(edit self, faults: [SuspectId]) {
   if @strict.is_empty() {
-    @strict = List.filled_by(@windows.size, window => Evidence.strict(@windows, window, @suspects))
+    @strict = List.filled_by(@windows.size, at => StrictEvidence.of(@windows, at, @suspects))
   }
 
-  // The clearest window goes first, since every suspect has to be tried in that one.
-  others = List<Size>.filled_by(@windows.size, at => at).filter(at => at != clearest)
-  for window in [clearest] + others {
-    edit strict = @strict[window]
-    strict.assume_only(other_faults)
-    for id, edit strain in strains {
-      if strain.is_far_fetched { continue }
-      left = strict.left_by([id], window)
-      if window == clearest { strain.left = left }
+  for edit strict in @strict { strict.assume_only(faults) }
+}
 
-      // Causes that look alike can't be parted, so they're all far-fetched if one is.
-      strain.is_far_fetched = left > 0 and @suspects[id].causes.any(cause => {
-        own = own_transfers(cause, @network, @windows[window])
-        own.is_empty() or not strict.is_explained_with_leeway([id], own)
-      })
-    }
+// The suspects that aren't far-fetched in any window. What each leaves in the clearest is already
+// known, so that one goes first.
+fn Strains.plausible_in_all(
+  edit self,
+  clearest: Size,
+  left: Map<SuspectId, i128>,
+) -> Set<SuspectId> {
+  var plausible = @plausible_in(clearest, left)
+  for window in 0..@windows.size {
+    if window == clearest { continue }
+    left_there = @strict[window].left_by_each(plausible)
+    plausible = @plausible_in(window, left_there)
   }
 
-  strains
+  Set.of(plausible)
+}
+
+// The same for one window, given what each suspect leaves there.
+fn Strains.plausible_in(edit self, window: Size, left: Map<SuspectId, i128>) -> List<SuspectId> {
+  left.filter_map((id, amount) => {
+    if amount > 0 and @needs_another_instrument(id, window) { none } else { id }
+  })
+}
+
+// For a suspect that leaves something, whether that's more than its own meter could be out by.
+// Causes that look alike can't be parted, so they all need another instrument if one does.
+fn Strains.needs_another_instrument(edit self, suspect: SuspectId, window: Size) -> Bool {
+  @suspects[suspect].causes.any(cause => {
+    own = own_transfers(cause, @network, @windows[window])
+    own.is_empty() or not @strict[window].is_explained_with_leeway(suspect, own)
+  })
 }
 
 // What a faulty meter measured. A gauge needs none, since it always looks like a leak or an inflow,

@@ -10,11 +10,12 @@ import ./src/estimate
 import ./src/explanation
 import ./src/history { History }
 import ./src/ledger { Ledger }
-import ./src/network {
+import ./src/network
+import ./src/pairs
+import ./src/readings {
   Swap, are_amounts_given, are_levels_given, are_revised, arrange, arrange_opening, arrange_swap,
   cancel_swaps, is_swap_given, revise, uncanceled,
 }
-import ./src/pairs
 import ./src/suspects
 
 pub const outside: Str = network.outside

@@ -5,7 +5,8 @@
 // undo that when the reading comes, so it's only given an interval once that can't happen.
 
 import ./ledger { Interval, Stretch }
-import ./network { Kind, Network, Readings, Rollover, Swap }
+import ./network { Kind, Network, Rollover }
+import ./readings { Readings, Swap }
 
 // A register is silent through a longer stretch. Otherwise one that's never read again would hold
 // back every interval from then on. README.md gives this limit.

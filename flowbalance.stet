@@ -13,7 +13,7 @@ import ./src/ledger { Ledger }
 import ./src/network
 import ./src/pairs
 import ./src/readings {
-  Swap, are_amounts_given, are_levels_given, are_revised, arrange, arrange_opening, arrange_swap,
+  Swap, are_meters_given, are_levels_given, are_revised, arrange, arrange_opening, arrange_swap,
   cancel_swaps, is_swap_given, revise, uncanceled,
 }
 import ./src/suspects
@@ -51,7 +51,7 @@ pub fn Monitor.new(take watched: Network, opening_levels: [Reading] = []) -> Mon
   claim if succeeds {
     are_levels_given(result.history.levels, result.network, opening_levels)
       and are_levels_given(result.backlog.latest.levels, result.network, opening_levels)
-      and are_amounts_given(result.backlog.latest.amounts, result.network, opening_levels)
+      and are_meters_given(result.backlog.latest.meters, result.network, opening_levels)
   }
 
   opening = arrange_opening(watched, opening_levels)
@@ -67,14 +67,12 @@ pub fn Monitor.record(edit self, readings: [Reading]) fails Problem {
   // The backlog gets just the caller's readings, so one that's missing is still missing there.
   claim before Backlog.add(_, watched, arranged) {
     identical(watched, old @network)
-      and are_amounts_given(arranged.amounts, watched, readings)
+      and are_meters_given(arranged.meters, watched, readings)
       and are_levels_given(arranged.levels, watched, readings)
   }
 
   claim if succeeds { Backlog.add.calls.size == 1 }
-  claim if succeeds {
-    are_amounts_given(@backlog.latest.amounts, @network, readings)
-  }
+  claim if succeeds { are_meters_given(@backlog.latest.meters, @network, readings) }
 
   claim if succeeds { are_levels_given(@backlog.latest.levels, @network, readings) }
 

@@ -29,19 +29,19 @@ pub fn Backlog.new(network: Network, take opening: Readings) -> Backlog {
   claim result.latest == opening and result.intervals == []
   claim result.marks.size == network.meters.size
   claim every index, meter in network.meters {
-    if meter.kind is not :ordinary { is_marked(result.marks[index], none, opening.amounts[index]) }
+    if meter.kind is not :ordinary { is_marked(result.marks[index], none, opening.meters[index]) }
   }
 
   marks = List<Mark?>.filled_by(network.meters.size, index => {
     if network.meters[index].kind is :ordinary { return none }
-    Mark { total: try opening.amounts[index], missed: 0 }
+    Mark { total: try opening.meters[index], missed: 0 }
   })
 
   Backlog { intervals: [], latest: opening, marks }
 }
 
 pub fn Backlog.add(edit self, network: Network, readings: Readings) {
-  require readings.amounts.size == network.meters.size, @marks.size == network.meters.size
+  require readings.meters.size == network.meters.size, @marks.size == network.meters.size
   require every interval in @intervals { interval.stretches.size == network.meters.size }
 
   spec before = old @intervals
@@ -60,14 +60,14 @@ pub fn Backlog.add(edit self, network: Network, readings: Readings) {
         @intervals.size - at,
         meter.kind,
         (old @marks)[index],
-        readings.amounts[index],
+        readings.meters[index],
       )
     }
   }
 
   claim every index, meter in network.meters {
     if meter.kind is not :ordinary {
-      is_marked(@marks[index], (old @marks)[index], readings.amounts[index])
+      is_marked(@marks[index], (old @marks)[index], readings.meters[index])
     }
   }
 
@@ -87,12 +87,12 @@ pub fn Backlog.add(edit self, network: Network, readings: Readings) {
           pushed.size - at,
           network.meters[i].kind,
           (old @marks)[i],
-          readings.amounts[i],
+          readings.meters[i],
         )
       }
     }
 
-    reading = readings.amounts[index]
+    reading = readings.meters[index]
     ended = match meter.kind {
       :ordinary => reading.map(amount => Stretch { amount, intervals: 1 })
       :register(rollover) => read_register(edit @marks[index], reading, rollover)

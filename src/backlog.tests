@@ -9,13 +9,13 @@ fn street() -> Network {
   network
 }
 
-fn Backlog.released_by(edit self, amounts: [Int?]) -> Size {
-  @add(street(), Readings { amounts, levels: [] })
+fn Backlog.released_by(edit self, meters: [Int?]) -> Size {
+  @add(street(), Readings { meters, levels: [] })
   @release().size
 }
 
 test "an interval is only held while a register's next reading could change it" {
-  var backlog = Backlog(street(), Readings { amounts: [none, none, none], levels: [] })
+  var backlog = Backlog(street(), Readings { meters: [none, none, none], levels: [] })
   expect backlog.released_by([none, none, none]) == 1
   expect backlog.released_by([none, 10, 10]) == 1
   expect backlog.released_by([1, none, 20]) == 0
@@ -26,7 +26,7 @@ test "an interval is only held while a register's next reading could change it" 
 }
 
 test "a register that's never read again doesn't make the backlog grow" {
-  var backlog = Backlog(street(), Readings { amounts: [none, 0, 0], levels: [] })
+  var backlog = Backlog(street(), Readings { meters: [none, 0, 0], levels: [] })
   for _ in 0..999 { expect backlog.released_by([1, none, 0]) == 0 }
   expect backlog.released_by([1, none, 0]) == 1000
   expect backlog.released_by([1, none, 0]) == 1

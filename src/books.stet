@@ -1,4 +1,4 @@
-// The accounts of a stretch of intervals, and the balances that follow from them.
+// The accounts of one window of intervals, and the balances that follow from them.
 
 import ./flow { Flow }
 import ./network { Network }

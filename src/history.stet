@@ -19,13 +19,13 @@ pub fn History.new(take levels: List<Int?>) -> History {
   History { ledgers: [Ledger(levels)], levels }
 }
 
-pub fn History.record(edit self, network: Network, readings: Interval) {
+pub fn History.record(edit self, network: Network, interval: Interval) {
   claim Ledger.record.calls.size == @ledgers.size
   claim before Ledger.record(_, watched, given) {
-    identical(watched, network) and given == readings
+    identical(watched, network) and given == interval
   }
 
-  claim @levels == readings.levels
+  claim @levels == interval.levels
 
   recorded = @ledgers[0].intervals
   if recorded > 0 { @ledgers.push(Ledger(@levels)) }
@@ -33,8 +33,8 @@ pub fn History.record(edit self, network: Network, readings: Interval) {
     _ = @ledgers.remove(index)
   }
 
-  for edit ledger in @ledgers { ledger.record(network, readings) }
-  @levels = readings.levels
+  for edit ledger in @ledgers { ledger.record(network, interval) }
+  @levels = interval.levels
 }
 
 // Records each interval once, in order.

@@ -69,34 +69,34 @@ pub fn Ledger.new(levels: [Int?]) -> Ledger {
   Ledger { stocks: levels.map(level => Stock { place: outside, level }) }
 }
 
-pub fn Ledger.record(edit self, network: Network, readings: Interval) {
-  // The pools are formed from these readings, and from the levels that the last interval left.
+pub fn Ledger.record(edit self, network: Network, interval: Interval) {
+  // The pools are formed from this interval, and from the levels that the last interval left.
   claim Ledger.assign_places.calls.size == 1
   claim before Ledger.assign_places(ledger, watched, pooled) {
-    identical(watched, network) and pooled == readings and ledger.levels() == (old self).levels()
+    identical(watched, network) and pooled == interval and ledger.levels() == (old self).levels()
   }
 
-  claim @levels() == readings.levels
+  claim @levels() == interval.levels
 
   // A stretch covers just as many intervals as it has.
   claim every index in 0..network.meters.size {
-    @left_of(index) == max(covered(readings.stretches[index], (old self).left_of(index)) - 1, 0)
+    @left_of(index) == max(covered(interval.stretches[index], (old self).left_of(index)) - 1, 0)
   }
 
-  places = @assign_places(network, readings)
+  places = @assign_places(network, interval)
   moves = places[network.zones.size..]
   @tallies.move_held(moves)
 
-  @spans = spans_after(network, readings, @spans, places)
+  @spans = spans_after(network, interval, @spans, places)
 
   for index, meter in network.meters {
-    Stretch { amount, intervals } = readings.stretches[index] else continue
+    Stretch { amount, intervals } = interval.stretches[index] else continue
     route = Route { meter: index, from: places[meter.from], to: places[meter.to] }
     @tallies.post(route, Tally.of(amount, meter.tolerance, intervals))
   }
 
   for index, store in network.stores {
-    stock = Stock { place: places[store.zone], level: readings.levels[index] }
+    stock = Stock { place: places[store.zone], level: interval.levels[index] }
     opening = replace(edit @stocks[index], stock)
     level = opening.level else continue
     route = Route { meter: none, from: opening.place.moved(moves), to: stock.place }
@@ -131,9 +131,9 @@ pub fn Ledger.books(self, network: Network) -> Books {
 
 // Forms this interval's pools. Returns the place of each zone, and after those, the new place of
 // each pool that was waiting.
-fn Ledger.assign_places(edit self, network: Network, readings: Interval) -> List<Place> {
-  require readings.stretches.size == network.meters.size
-  require readings.levels.size == network.stores.size, @stocks.size == network.stores.size
+fn Ledger.assign_places(edit self, network: Network, interval: Interval) -> List<Place> {
+  require interval.stretches.size == network.meters.size
+  require interval.levels.size == network.stores.size, @stocks.size == network.stores.size
   require every stock in @stocks {
     if stock.place is :waiting(index) { index < @waiting.size }
   }
@@ -148,14 +148,14 @@ fn Ledger.assign_places(edit self, network: Network, readings: Interval) -> List
 
   // No balance needs a reading that's missing. A silent meter has both its ends in one place,
   claim every index, meter in network.meters {
-    if readings.stretches[index] is none and not (old @spans).has(index) {
+    if interval.stretches[index] is none and not (old @spans).has(index) {
       result[meter.from] == result[meter.to]
     }
   }
 
   // a store with no closing level isn't settled,
   claim every index, store in network.stores {
-    if readings.levels[index] is none {
+    if interval.levels[index] is none {
       result[store.zone] is :waiting(_) or result[store.zone] == outside
     }
   }
@@ -170,7 +170,7 @@ fn Ledger.assign_places(edit self, network: Network, readings: Interval) -> List
 
   // Likewise, neither end of a stretch is settled before its last interval,
   claim every index, meter in network.meters {
-    if covered(readings.stretches[index], (old self).left_of(index)) > 1 {
+    if covered(interval.stretches[index], (old self).left_of(index)) > 1 {
       is_unsettled(result[meter.from]) and is_unsettled(result[meter.to])
     }
   }
@@ -182,7 +182,7 @@ fn Ledger.assign_places(edit self, network: Network, readings: Interval) -> List
   }
 
   zone_count = network.zones.size
-  links = missing_links(network, readings, @stocks, @spans)
+  links = missing_links(network, interval, @stocks, @spans)
   labels = pool_labels(zone_count + @waiting.size, links)
 
   var pools = List<Pool>.filled(labels.size, Map())
@@ -190,7 +190,7 @@ fn Ledger.assign_places(edit self, network: Network, readings: Interval) -> List
   for index, pool in @waiting { add_intervals(edit pools[labels[zone_count + index]], pool) }
 
   var must_wait = List.filled(labels.size, false)
-  unfinished = unfinished_zones(network, readings, @spans)
+  unfinished = unfinished_zones(network, interval, @spans)
   for at, zone in unfinished {
     invariant every done in unfinished[..at] { done < labels.size and must_wait[labels[done]] }
 
@@ -221,15 +221,15 @@ spec fn is_unsettled(place: Place) -> Bool { place is :waiting(_) or place == ou
 // The two sides of each reading that's missing, with the waiting pools numbered after the zones.
 fn missing_links(
   network: Network,
-  readings: Interval,
+  interval: Interval,
   stocks: [Stock],
   spans: Map<Size, Span>,
 ) -> List<(Size, Size)> {
-  require readings.stretches.size == network.meters.size, stocks.size == network.stores.size
+  require interval.stretches.size == network.meters.size, stocks.size == network.stores.size
   require every index, _ in spans { index < network.meters.size }
 
   claim every index, meter in network.meters {
-    if readings.stretches[index] is none and not spans.has(index) {
+    if interval.stretches[index] is none and not spans.has(index) {
       result.has((meter.from, meter.to))
     }
   }
@@ -247,7 +247,7 @@ fn missing_links(
 
   var links = List<(Size, Size)>()
   for index, meter in network.meters {
-    if readings.stretches[index] is none and not spans.has(index) {
+    if interval.stretches[index] is none and not spans.has(index) {
       links.push((meter.from, meter.to))
     }
   }
@@ -266,27 +266,27 @@ fn missing_links(
 }
 
 // The zones that can't be balanced without the next interval.
-fn unfinished_zones(network: Network, readings: Interval, spans: Map<Size, Span>) -> List<Size> {
-  require readings.stretches.size == network.meters.size,
-    readings.levels.size == network.stores.size
+fn unfinished_zones(network: Network, interval: Interval, spans: Map<Size, Span>) -> List<Size> {
+  require interval.stretches.size == network.meters.size,
+    interval.levels.size == network.stores.size
 
   claim every index, store in network.stores {
-    if readings.levels[index] is none { result.has(store.zone) }
+    if interval.levels[index] is none { result.has(store.zone) }
   }
 
   claim every index, meter in network.meters {
-    if covered(readings.stretches[index], spans.get(index)?.left else 0) > 1 {
+    if covered(interval.stretches[index], spans.get(index)?.left else 0) > 1 {
       result.has(meter.from) and result.has(meter.to)
     }
   }
 
   var zones = List<Size>()
   for index, store in network.stores {
-    if readings.levels[index] is none { zones.push(store.zone) }
+    if interval.levels[index] is none { zones.push(store.zone) }
   }
 
   for index, meter in network.meters {
-    if intervals_to_come(index, readings, spans) > 0 { zones.extend([meter.from, meter.to]) }
+    if intervals_to_come(index, interval, spans) > 0 { zones.extend([meter.from, meter.to]) }
   }
 
   zones
@@ -295,15 +295,15 @@ fn unfinished_zones(network: Network, readings: Interval, spans: Map<Size, Span>
 // The stretches that go on after this interval, by their meters.
 fn spans_after(
   network: Network,
-  readings: Interval,
+  interval: Interval,
   spans: Map<Size, Span>,
   places: [Place],
 ) -> Map<Size, Span> {
-  require readings.stretches.size == network.meters.size
+  require interval.stretches.size == network.meters.size
 
   claim every index in 0..network.meters.size {
     (result.get(index)?.left else 0)
-      == max(covered(readings.stretches[index], spans.get(index)?.left else 0) - 1, 0)
+      == max(covered(interval.stretches[index], spans.get(index)?.left else 0) - 1, 0)
   }
 
   claim every index, span in result {
@@ -316,10 +316,10 @@ fn spans_after(
   for index, meter in network.meters {
     invariant every i in 0..network.meters.size {
       (going_on.get(i)?.left else 0)
-        == if i < index { intervals_to_come(i, readings, spans) } else { 0 }
+        == if i < index { intervals_to_come(i, interval, spans) } else { 0 }
     }
 
-    left = intervals_to_come(index, readings, spans)
+    left = intervals_to_come(index, interval, spans)
     if left > 0 {
       going_on[index] = Span { left, from: places[meter.from], to: places[meter.to] }
     }
@@ -329,8 +329,8 @@ fn spans_after(
 }
 
 // How many more intervals a meter's stretch has after this one.
-fn intervals_to_come(meter: Size, readings: Interval, spans: Map<Size, Span>) -> Size {
-  (readings.stretches[meter]?.intervals else spans.get(meter)?.left else 1) - 1
+fn intervals_to_come(meter: Size, interval: Interval, spans: Map<Size, Span>) -> Size {
+  (interval.stretches[meter]?.intervals else spans.get(meter)?.left else 1) - 1
 }
 
 // Labels each number with the smallest one that it's linked to, directly or through others. With

@@ -2,9 +2,9 @@
 
 import ./network { Meter, Network, Problem, Reading }
 
-// One interval's readings, in the order of the network's meters and stores. A register's amount is
-// its running total.
-pub data Readings { amounts: List<Int?>, levels: List<Int?> }
+// One interval's readings, in the order of the network's meters and stores. An ordinary meter reads
+// an amount, and a register reads its running total.
+pub data Readings { meters: List<Int?>, levels: List<Int?> }
 
 // A register's position among the meters, the old one's last total, and the new one's first.
 pub data Swap { meter: Size, final: Int?, starting: Int }
@@ -12,10 +12,10 @@ pub data Swap { meter: Size, final: Int?, starting: Int }
 // Puts named readings in the network's order. Whatever isn't named is missing.
 pub fn arrange(network: Network, named: [Reading]) -> Readings fails Problem {
   claim succeeds == network.can_read(named)
-  claim if succeeds { are_amounts_given(result.amounts, network, named) }
+  claim if succeeds { are_meters_given(result.meters, network, named) }
   claim if succeeds { are_levels_given(result.levels, network, named) }
 
-  var amounts = List<Int?>.filled(network.meters.size, none)
+  var meters = List<Int?>.filled(network.meters.size, none)
   var levels = List<Int?>.filled(network.stores.size, none)
   var seen = Set<Str>()
   for at, (name, value) in named {
@@ -24,7 +24,7 @@ pub fn arrange(network: Network, named: [Reading]) -> Readings fails Problem {
       seen.has(each) == named[..at].any(reading => reading.0 == each)
     }
 
-    invariant are_amounts_given(amounts, network, named[..at])
+    invariant are_meters_given(meters, network, named[..at])
     invariant are_levels_given(levels, network, named[..at])
 
     if seen.has(name) { fail :read_twice(name) }
@@ -32,14 +32,14 @@ pub fn arrange(network: Network, named: [Reading]) -> Readings fails Problem {
     match network.parts.get(name) {
       some(:meter(index)) => {
         if not can_show(network.meters[index], value) { fail :out_of_range(name) }
-        amounts[index] = value
+        meters[index] = value
       }
       some(:store(_, index)) => levels[index] = value
       else => fail :nothing_to_read(name)
     }
   }
 
-  Readings { amounts, levels }
+  Readings { meters, levels }
 }
 
 fn can_show(meter: Meter, value: Int?) -> Bool {
@@ -50,7 +50,7 @@ fn can_show(meter: Meter, value: Int?) -> Bool {
 // Arranges a list that should only have stores' levels and registers' totals.
 pub fn arrange_opening(network: Network, named: [Reading]) -> Readings fails Problem {
   claim succeeds == network.can_open_on(named)
-  claim if succeeds { are_amounts_given(result.amounts, network, named) }
+  claim if succeeds { are_meters_given(result.meters, network, named) }
   claim if succeeds { are_levels_given(result.levels, network, named) }
 
   for (name, _) in named {
@@ -70,11 +70,11 @@ pub fn revise(network: Network, earlier: Readings, named: [Reading]) -> Readings
   given = arrange_opening(network, named)
   names = Set.of(named.map(reading => reading.0))
   Readings {
-    amounts: List.filled_by(given.amounts.size, index => {
+    meters: List.filled_by(given.meters.size, index => {
       if names.has(network.meters[index].name) {
-        given.amounts[index]
+        given.meters[index]
       } else {
-        earlier.amounts[index]
+        earlier.meters[index]
       }
     }),
     levels: List.filled_by(given.levels.size, index => {
@@ -122,9 +122,9 @@ pub spec fn uncanceled(swaps: [Swap], network: Network, named: [Reading]) -> [Sw
   swaps.filter(swap => not named.any(reading => network.meters.get(swap.meter)?.name == reading.0))
 }
 
-pub spec fn are_amounts_given(amounts: [Int?], network: Network, named: [Reading]) -> Bool {
-  amounts.size == network.meters.size
-    and every index, meter in network.meters { is_given(amounts[index], meter.name, named) }
+pub spec fn are_meters_given(meters: [Int?], network: Network, named: [Reading]) -> Bool {
+  meters.size == network.meters.size
+    and every index, meter in network.meters { is_given(meters[index], meter.name, named) }
 }
 
 pub spec fn are_levels_given(levels: [Int?], network: Network, named: [Reading]) -> Bool {
@@ -140,10 +140,10 @@ pub spec fn are_revised(
   network: Network,
   named: [Reading],
 ) -> Bool {
-  revised.amounts.size == network.meters.size
+  revised.meters.size == network.meters.size
     and revised.levels.size == network.stores.size
     and (every index, meter in network.meters {
-      is_revised(revised.amounts[index], earlier.amounts, index, meter.name, named)
+      is_revised(revised.meters[index], earlier.meters, index, meter.name, named)
     })
     and every index, store in network.stores {
       is_revised(revised.levels[index], earlier.levels, index, network.zones[store.zone], named)

@@ -4,9 +4,9 @@
 // intervals of one zone, so a missing level pools those intervals in just the same way. So does an
 // amount that was measured over several intervals, for the zone at each of its ends.
 
-import graph { UnionFind }
 import ./books { Books, Pool, Transfer, million }
 import ./network { Network, Tolerance }
+import ./pooling { Labels, Link, Member, add_intervals }
 
 // What passed a meter in one or more intervals in a row.
 pub data Stretch { amount: i128, intervals: Size } where intervals > 0
@@ -21,6 +21,9 @@ pub data Interval { stretches: List<Stretch?>, levels: List<Int?> }
 type Place = settled(account: Size) | waiting(index: Size)
 
 const outside = Place.settled(0)
+
+// Where an interval puts each zone, and where it moves each pool that was waiting.
+data Places { zones: List<Place>, moves: List<Place> }
 
 // The way from one place to another, through a meter or else as a store's stock.
 data Route { meter: Size?, from: Place, to: Place }
@@ -84,22 +87,20 @@ pub fn Ledger.record(edit self, network: Network, interval: Interval) {
   }
 
   places = @assign_places(network, interval)
-  moves = places[network.zones.size..]
-  @tallies.move_held(moves)
-
-  @spans = spans_after(network, interval, @spans, places)
+  @tallies.move_held(places.moves)
+  @spans = spans_after(network, interval, @spans, places.zones)
 
   for index, meter in network.meters {
     Stretch { amount, intervals } = interval.stretches[index] else continue
-    route = Route { meter: index, from: places[meter.from], to: places[meter.to] }
+    route = Route { meter: index, from: places.zones[meter.from], to: places.zones[meter.to] }
     @tallies.post(route, Tally.of(amount, meter.tolerance, intervals))
   }
 
   for index, store in network.stores {
-    stock = Stock { place: places[store.zone], level: interval.levels[index] }
+    stock = Stock { place: places.zones[store.zone], level: interval.levels[index] }
     opening = replace(edit @stocks[index], stock)
     level = opening.level else continue
-    route = Route { meter: none, from: opening.place.moved(moves), to: stock.place }
+    route = Route { meter: none, from: opening.place.moved(places.moves), to: stock.place }
     @tallies.post(route, Tally.of(level, store.tolerance))
   }
 
@@ -129,9 +130,8 @@ pub fn Ledger.books(self, network: Network) -> Books {
   Books { intervals: @intervals, pools: @pools, transfers }
 }
 
-// Forms this interval's pools. Returns the place of each zone, and after those, the new place of
-// each pool that was waiting.
-fn Ledger.assign_places(edit self, network: Network, interval: Interval) -> List<Place> {
+// Forms this interval's pools, and settles those that needn't wait.
+fn Ledger.assign_places(edit self, network: Network, interval: Interval) -> Places {
   require interval.stretches.size == network.meters.size
   require interval.levels.size == network.stores.size, @stocks.size == network.stores.size
   require every stock in @stocks {
@@ -144,65 +144,73 @@ fn Ledger.assign_places(edit self, network: Network, interval: Interval) -> List
       and (if span.to is :waiting(pool) { pool < @waiting.size })
   }
 
-  claim result[0] == outside
+  claim result.zones[0] == outside
 
   // No balance needs a reading that's missing. A silent meter has both its ends in one place,
   claim every index, meter in network.meters {
     if interval.stretches[index] is none and not (old @spans).has(index) {
-      result[meter.from] == result[meter.to]
+      result.zones[meter.from] == result.zones[meter.to]
     }
   }
 
   // a store with no closing level isn't settled,
   claim every index, store in network.stores {
     if interval.levels[index] is none {
-      result[store.zone] is :waiting(_) or result[store.zone] == outside
+      result.zones[store.zone] is :waiting(_) or result.zones[store.zone] == outside
     }
   }
 
   // and one with no opening level stays with the pool that it was in.
   claim every index, stock in @stocks {
     if stock.level is none {
-      result[network.stores[index].zone]
-        == if stock.place is :waiting(pool) { result[network.zones.size + pool] } else { outside }
+      result.zones[network.stores[index].zone] == result.after(stock.place)
     }
   }
 
   // Likewise, neither end of a stretch is settled before its last interval,
   claim every index, meter in network.meters {
     if covered(interval.stretches[index], (old self).left_of(index)) > 1 {
-      is_unsettled(result[meter.from]) and is_unsettled(result[meter.to])
+      is_unsettled(result.zones[meter.from]) and is_unsettled(result.zones[meter.to])
     }
   }
 
   // and each stays with the pool that it was in.
   claim every index, span in @spans {
-    result[network.meters[index].from] == result[span.from.number(network.zones.size)]
-      and result[network.meters[index].to] == result[span.to.number(network.zones.size)]
+    result.zones[network.meters[index].from] == result.after(span.from)
+      and result.zones[network.meters[index].to] == result.after(span.to)
   }
 
-  zone_count = network.zones.size
   links = missing_links(network, interval, @stocks, @spans)
-  labels = pool_labels(zone_count + @waiting.size, links)
+  labels = Labels(network.zones.size, @waiting.size, links)
+  must_wait = labels.marking(unfinished_zones(network, interval, @spans))
+  places = @place_pools(labels.pools(@waiting), must_wait)
+  Places {
+    zones: labels.zones.map(label => places[label]),
+    moves: labels.waiting.map(label => places[label]),
+  }
+}
 
-  var pools = List<Pool>.filled(labels.size, Map())
-  for zone in 1..zone_count { pools[labels[zone]].increment(zone) }
-  for index, pool in @waiting { add_intervals(edit pools[labels[zone_count + index]], pool) }
+spec fn is_unsettled(place: Place) -> Bool { place is :waiting(_) or place == outside }
 
-  var must_wait = List.filled(labels.size, false)
-  unfinished = unfinished_zones(network, interval, @spans)
-  for at, zone in unfinished {
-    invariant every done in unfinished[..at] { done < labels.size and must_wait[labels[done]] }
+// Where the pool goes that an unfinished zone was in.
+spec fn Places.after(self, place: Place) -> Place {
+  if place is :waiting(pool) { @moves[pool] } else { outside }
+}
 
-    must_wait[labels[zone]] = true
+// Has each pool wait or settles it, and returns its place. The first is joined to the outside.
+fn Ledger.place_pools(edit self, pools: [Pool], must_wait: [Bool]) -> List<Place> {
+  require pools.size > 0, must_wait.size == pools.size
+
+  claim result.size == pools.size and result[0] == outside
+  claim every label, place in result {
+    if must_wait[label] { is_unsettled(place) }
   }
 
-  // Label 0 is skipped, since those zones are joined to the outside.
-  var places = List.filled(labels.size, outside)
+  var places = List.filled(pools.size, outside)
   @waiting.clear()
-  for label in 1..labels.size {
+  for label in 1..pools.size {
     invariant every i, place in places {
-      if must_wait[i] or i >= label { place is :waiting(_) or place == outside }
+      if must_wait[i] or i >= label { is_unsettled(place) }
     }
 
     if must_wait[label] {
@@ -213,53 +221,51 @@ fn Ledger.assign_places(edit self, network: Network, interval: Interval) -> List
     }
   }
 
-  labels.map(label => places[label])
+  places
 }
 
-spec fn is_unsettled(place: Place) -> Bool { place is :waiting(_) or place == outside }
-
-// The two sides of each reading that's missing, with the waiting pools numbered after the zones.
+// Links the two sides of each reading that's missing.
 fn missing_links(
   network: Network,
   interval: Interval,
   stocks: [Stock],
   spans: Map<Size, Span>,
-) -> List<(Size, Size)> {
+) -> List<Link> {
   require interval.stretches.size == network.meters.size, stocks.size == network.stores.size
   require every index, _ in spans { index < network.meters.size }
 
   claim every index, meter in network.meters {
     if interval.stretches[index] is none and not spans.has(index) {
-      result.has((meter.from, meter.to))
+      result.has((:zone(meter.from), meter.to))
     }
   }
 
   claim every index, stock in stocks {
     if stock.level is none {
-      result.has((stock.place.number(network.zones.size), network.stores[index].zone))
+      result.has((stock.place.member(), network.stores[index].zone))
     }
   }
 
   claim every index, span in spans {
-    result.has((span.from.number(network.zones.size), network.meters[index].from))
-      and result.has((span.to.number(network.zones.size), network.meters[index].to))
+    result.has((span.from.member(), network.meters[index].from))
+      and result.has((span.to.member(), network.meters[index].to))
   }
 
-  var links = List<(Size, Size)>()
+  var links = List<Link>()
   for index, meter in network.meters {
     if interval.stretches[index] is none and not spans.has(index) {
-      links.push((meter.from, meter.to))
+      links.push((:zone(meter.from), meter.to))
     }
   }
 
   for index, span in spans {
-    links.push((span.from.number(network.zones.size), network.meters[index].from))
-    links.push((span.to.number(network.zones.size), network.meters[index].to))
+    links.push((span.from.member(), network.meters[index].from))
+    links.push((span.to.member(), network.meters[index].to))
   }
 
   for index, stock in stocks {
     if stock.level is not none { continue }
-    links.push((stock.place.number(network.zones.size), network.stores[index].zone))
+    links.push((stock.place.member(), network.stores[index].zone))
   }
 
   links
@@ -333,26 +339,6 @@ fn intervals_to_come(meter: Size, interval: Interval, spans: Map<Size, Span>) ->
   (interval.stretches[meter]?.intervals else spans.get(meter)?.left else 1) - 1
 }
 
-// Labels each number with the smallest one that it's linked to, directly or through others. With
-// both sides of a missing reading in one pool, whatever it would have said cancels out.
-fn pool_labels(count: Size, links: [(Size, Size)]) -> List<Size> {
-  claim result.size == count
-  claim every link in links {
-    if link.0 < count and link.1 < count { result[link.0] == result[link.1] }
-  }
-
-  var sets = UnionFind()
-  for at, (a, b) in links {
-    invariant every link in links[..at] {
-      sets.smallest_in_set(link.0) == sets.smallest_in_set(link.1)
-    }
-
-    _ = sets.union(a, b)
-  }
-
-  sets.labels(count)
-}
-
 // Adds a pool's intervals to the account for its zones, and returns that account.
 fn Ledger.settle(edit self, pool: Pool) -> Size {
   account = @account_of.get_or_insert(pool.keys().sorted(), @pools.size)
@@ -361,13 +347,9 @@ fn Ledger.settle(edit self, pool: Pool) -> Size {
   account
 }
 
-fn add_intervals(edit total: Pool, pool: Pool) {
-  for zone, intervals in pool { total.get_or_insert(zone, 0) += intervals }
-}
-
-// The number, among those that are linked, of the place that an unfinished zone was in.
-fn Place.number(self, zone_count: Size) -> Size {
-  if self is :waiting(index) { zone_count + index } else { 0 }
+// What an unfinished zone that was in this place has to be pooled with. Zone 0 is the outside.
+fn Place.member(self) -> Member {
+  if self is :waiting(index) { :waiting(index) } else { :zone(0) }
 }
 
 // `moves` has the new place of each pool that was waiting.

@@ -1,4 +1,4 @@
-// Shapes of network that are hard to diagnose quickly, with what their meters read.
+// The networks that the benchmarks time, with what their meters read.
 
 import flowbalance { Monitor, Network, Reading, Tolerance, outside }
 import random { Rng }
@@ -9,11 +9,22 @@ pub data Meter { name: Text, from: Text, to: Text, tolerance: Tolerance, amount:
 pub data Layout { zones: List<Text>, meters: List<Meter>, noise: Int = 0 }
 
 // One leak, half way along a row of zones whose inner meters are too loose to say where.
-pub fn pipe(length: Size) -> Layout {
-  zones = List.filled_by(length, step => "zone {step}")
-  meters =
-    meters_along(zones, "meter ", 5, 500, step => if step <= length / 2 { 1000 } else { 900 })
-  Layout { zones, meters, noise: 2 }
+pub fn pipe(length: Size) -> Layout { Layout { ..leaking_pipe(length, ""), noise: 2 } }
+
+// Several of those, with no noise.
+pub fn mains(count: Size, length: Size) -> Layout {
+  pipes = List.filled_by(count, line => leaking_pipe(length, "{line},"))
+  Layout { zones: pipes.flat_map(each => each.zones), meters: pipes.flat_map(each => each.meters) }
+}
+
+fn leaking_pipe(length: Size, prefix: Str) -> Layout {
+  zones = List.filled_by(length, step => "zone {prefix}{step}")
+  (at_edge, inner) = (Tolerance { units: 5 }, Tolerance { units: 500 })
+  meters = meters_along(zones, "meter {prefix}", at_edge, inner, step => {
+    if step <= length / 2 { 1000 } else { 900 }
+  })
+
+  Layout { zones, meters }
 }
 
 // A trunk main that feeds each district directly. The first few of those leak.
@@ -34,32 +45,73 @@ pub fn trunk(districts: Size, leaks: Size) -> Layout {
 }
 
 // A square grid in which every zone loses 2, and only the meters at the edge are precise.
-pub fn grid(width: Size) -> Layout {
-  var zones = List<Text>(), meters = List<Meter>()
-  for line in 0..width {
-    row = List.filled_by(width, step => "zone {line},{step}")
-    column = List.filled_by(width, step => "zone {step},{line}")
-    zones += row
-    meters += meters_along(row, "across {line},", 1, 100, step => 1000 + 2 * (width - step))
-    meters += meters_along(column, "down {line},", 1, 100, _ => 1000)
+pub fn seeping_grid(width: Size) -> Layout {
+  (at_edge, inner) = (Tolerance { units: 1 }, Tolerance { units: 100 })
+  lines = grid_lines(width, at_edge, inner, (_, step) => 2 * (width - step))
+  Layout {
+    zones: lines.flat_map(line => line.zones),
+    meters: lines.flat_map(line => line.across + line.down),
   }
-
-  Layout { zones, meters }
 }
 
-// Meters from outside, through each zone in turn, to outside. The tolerances are in units.
+// A square grid that loses 400 at each of these rows and columns. Its meters are good to 2%.
+pub fn leaking_grid(width: Size, leaks: [(Int, Int)]) -> Layout {
+  tolerance = Tolerance { percent: 2 }
+  lines = grid_lines(width, tolerance, tolerance, (line, step) => {
+    400 * leaks.count(((row, column)) => row == line and column >= step)
+  })
+
+  var meters = List<Meter>()
+  for line in lines {
+    for step in 0..=width { meters.extend([line.across[step], line.down[step]]) }
+  }
+
+  Layout { zones: lines.flat_map(line => line.zones), meters, noise: 15 }
+}
+
+pub fn grid_zone(row: Int, column: Int) -> Text { "zone {row},{column}" }
+
+// A row of a grid's zones, its meters, and those of the column that has the same number.
+data Line { zones: List<Text>, across: List<Meter>, down: List<Meter> }
+
+// 1,000 runs along each row and down each column. A row also carries what's lost further along it,
+// which `lost_after` gives for the row's number and the meter's.
+fn grid_lines(
+  width: Size,
+  at_edge: Tolerance,
+  inner: Tolerance,
+  lost_after: fn(Int, Int) -> Int,
+) -> List<Line> {
+  List.filled_by(width, line => {
+    row = List.filled_by(width, step => grid_zone(line, step))
+    column = List.filled_by(width, step => grid_zone(step, line))
+    Line {
+      across: meters_along(
+        row,
+        "across {line},",
+        at_edge,
+        inner,
+        step => 1000 + lost_after(line, step),
+      ),
+      down: meters_along(column, "down {line},", at_edge, inner, _ => 1000),
+      zones: row,
+    }
+  })
+}
+
+// Meters from outside, through each zone in turn, to outside.
 fn meters_along(
   zones: [Text],
   prefix: Str,
-  at_edge: Size,
-  inner: Size,
+  at_edge: Tolerance,
+  inner: Tolerance,
   amount: fn(Int) -> Int,
 ) -> List<Meter> {
   List.filled_by(zones.size + 1, step => Meter {
     name: "{prefix}{step}",
     from: if step == 0 { outside } else { zones[step - 1] },
     to: if step == zones.size { outside } else { zones[step] },
-    tolerance: Tolerance { units: if 0 < step < zones.size { inner } else { at_edge } },
+    tolerance: if 0 < step < zones.size { inner } else { at_edge },
     amount: amount(step),
   })
 }
@@ -131,15 +183,23 @@ fn Shape.feeders(self, edit rng: Rng, zone: Size) -> List<Size> {
   }
 }
 
-pub fn Layout.monitor(self) -> Monitor {
-  var network = Network()
+// If the meters are registers, each opens at 0.
+pub fn Layout.monitor(self, has_registers: Bool = false) -> Monitor {
+  var network = Network(), opening = List<Reading>()
   for zone in @zones { network.add_junction(zone) }
   for meter in @meters {
-    network.add_meter(meter.name, meter.from, meter.to, meter.tolerance)
+    if has_registers {
+      network.add_register(meter.name, meter.from, meter.to, meter.tolerance)
+      opening.push((meter.name, 0))
+    } else {
+      network.add_meter(meter.name, meter.from, meter.to, meter.tolerance)
+    }
   }
 
-  Monitor(network)
+  Monitor(network, opening)
 }
+
+pub fn Layout.random_error(self, edit rng: Rng) -> Int { rng.below(2 * @noise + 1) - @noise }
 
 // A monitor that has recorded some intervals, with each reading missing at random.
 pub fn Layout.watch(self, edit rng: Rng, intervals: Size, percent_missing: Size) -> Monitor {
@@ -148,7 +208,7 @@ pub fn Layout.watch(self, edit rng: Rng, intervals: Size, percent_missing: Size)
     var readings = List<Reading>()
     for meter in @meters {
       if rng.below(100) < percent_missing { continue }
-      readings.push((meter.name, meter.amount + rng.below(2 * @noise + 1) - @noise))
+      readings.push((meter.name, meter.amount + @random_error(edit rng)))
     }
 
     monitor.record(readings)

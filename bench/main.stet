@@ -3,39 +3,9 @@
 // word `registers` after those, every meter is a register. With `stalled` too, one is never read,
 // and with `swapped`, each is swapped in every interval.
 
-import flowbalance { Monitor, Network, Reading, Tolerance, outside }
+import flowbalance { Reading }
 import random
-
-const leak_size = 400
-
-data Pipe { name: Text, from: Text, to: Text, amount: Int }
-
-fn zone_name(row: Int, column: Int) -> Text { "zone {row},{column}" }
-
-// Water runs along each row and down each column. A leak is fed by the pipes to its left.
-fn grid(width: Int, leaks: [(Int, Int)]) -> List<Pipe> {
-  var pipes = List<Pipe>()
-  for line in 0..width {
-    for step in 0..=width {
-      leaked = leak_size * leaks.count(((row, column)) => row == line and column >= step)
-      pipes.push(Pipe {
-        name: "across {line},{step}",
-        from: if step == 0 { outside } else { zone_name(line, step - 1) },
-        to: if step == width { outside } else { zone_name(line, step) },
-        amount: 1000 + leaked,
-      })
-
-      pipes.push(Pipe {
-        name: "down {line},{step}",
-        from: if step == 0 { outside } else { zone_name(step - 1, line) },
-        to: if step == width { outside } else { zone_name(step, line) },
-        amount: 1000,
-      })
-    }
-  }
-
-  pipes
-}
+import ./layouts { grid_zone, leaking_grid }
 
 fn main() -> u8 {
   numbers = Env.args().filter_map(arg => arg.to_int()).filter(n => n > 0)
@@ -49,30 +19,18 @@ fn main() -> u8 {
   is_swapped = Env.args().any(arg => arg == "swapped")
   var rng = random.new(1)
   leaks = List.filled_by(leak_count, _ => (rng.below(width), rng.below(width)))
-  pipes = grid(width, leaks)
-  var network = Network()
-  for zone in 0..width * width { network.add_junction(zone_name(zone / width, zone % width)) }
-  var opening = List<Reading>()
-  for pipe in pipes {
-    if has_registers {
-      network.add_register(pipe.name, pipe.from, pipe.to, Tolerance { percent: 2 })
-      opening.push((pipe.name, 0))
-    } else {
-      network.add_meter(pipe.name, pipe.from, pipe.to, Tolerance { percent: 2 })
-    }
-  }
-
-  var monitor = Monitor(network, opening), totals = pipes.map(_ => 0)
+  layout = leaking_grid(width, leaks)
+  var monitor = layout.monitor(has_registers), totals = layout.meters.map(_ => 0)
   started = Clock.monotonic()
   for _ in 0..intervals {
     var readings = List<Reading>()
-    for index, pipe in pipes {
+    for index, meter in layout.meters {
       is_missed = rng.chance(F64(percent_missing) / 100.0)
-      amount = pipe.amount + if is_missed { 0 } else { rng.below(31) - 15 }
-      if is_swapped { monitor.swap(pipe.name, replace(edit totals[index], 0), 0) }
+      amount = meter.amount + if is_missed { 0 } else { layout.random_error(edit rng) }
+      if is_swapped { monitor.swap(meter.name, replace(edit totals[index], 0), 0) }
       totals[index] += amount
-      if is_missed or (is_stalled and index == pipes.size / 2) { continue }
-      readings.push((pipe.name, if has_registers { totals[index] } else { amount }))
+      if is_missed or (is_stalled and index == layout.meters.size / 2) { continue }
+      readings.push((meter.name, if has_registers { totals[index] } else { amount }))
     }
 
     monitor.record(readings)
@@ -80,12 +38,12 @@ fn main() -> u8 {
 
   recorded = Clock.monotonic()
   findings = monitor.diagnose().findings
-  Console.print("{width * width} zones, {pipes.size} meters and {intervals} intervals")
+  Console.print("{width * width} zones, {layout.meters.size} meters and {intervals} intervals")
   Console.print("recording: {(recorded - started) / intervals} for each interval")
   Console.print("diagnosing: {Clock.monotonic() - recorded}")
 
   best = findings.flat_map(finding => finding.ranking[0].map(explanation => explanation.cause))
-  placed = leaks.count(((row, column)) => best.has(:leak(zone_name(row, column))))
+  placed = leaks.count(((row, column)) => best.has(:leak(grid_zone(row, column))))
   Console.print("{findings.size} findings, which rank {placed} of the {leak_count} leaks first")
   0
 }

@@ -2,7 +2,8 @@
 // meters are too loose to say where. The arguments are the number of mains, and the zones along
 // each.
 
-import flowbalance { Monitor, Network, Tolerance, outside }
+import random
+import ./layouts
 
 fn main() -> u8 {
   [mains, length] = Env.args().filter_map(arg => arg.to_int()).filter(n => n > 0) else {
@@ -10,23 +11,8 @@ fn main() -> u8 {
     return 2
   }
 
-  var network = Network(), readings = List<(Text, Int?)>()
-  for line in 0..mains {
-    for step in 0..length { network.add_junction("zone {line},{step}") }
-    for step in 0..=length {
-      name = "meter {line},{step}"
-      from: Text = if step == 0 { outside } else { "zone {line},{step - 1}" }
-      to: Text = if step == length { outside } else { "zone {line},{step}" }
-      network.add_meter(name, from, to, Tolerance {
-        units: if 0 < step < length { 500 } else { 5 },
-      })
-
-      readings.push((name, if step <= length / 2 { 1000 } else { 900 }))
-    }
-  }
-
-  var monitor = Monitor(network)
-  monitor.record(readings.map(((name, amount)) => (name[..], amount)))
+  var rng = random.new(1)
+  monitor = layouts.mains(mains, length).watch(edit rng, intervals: 1, percent_missing: 0)
   started = Clock.monotonic()
   diagnosis = monitor.diagnose()
   Console.print("diagnosing: {Clock.monotonic() - started}")

@@ -19,7 +19,7 @@ fn main() -> u8 {
   } else if args[0] == "trunk" {
     layouts.trunk(size, size / 10)
   } else if args[0] == "grid" {
-    layouts.grid(size)
+    layouts.seeping_grid(size)
   } else if args[0] == "drawn" {
     layouts.drawn(edit rng, size)
   } else {

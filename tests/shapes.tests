@@ -2,7 +2,7 @@
 
 import flowbalance { Cause, Explanation, Monitor }
 import random
-import /bench/layouts { Layout, grid, pipe, trunk }
+import /bench/layouts { Layout, pipe, seeping_grid, trunk }
 import ./answers { only_finding }
 
 // Each of these meters is missing in turn, for one interval.
@@ -42,7 +42,7 @@ test "each district that leaks is found, though others were pooled with the trun
 }
 
 test "seepage all over a small grid could be one leak anywhere, or any meter at the edge" {
-  layout = grid(8)
+  layout = seeping_grid(8)
   var rng = random.new(1)
   finding = only_finding(layout.watch(edit rng, 24, 0))
   var causes = layout.zones.map(zone => Cause.leak(zone))

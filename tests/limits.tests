@@ -1,4 +1,5 @@
-// The limits that README.md warns of. Every instrument is exact unless a test says otherwise.
+// The limits that README.md warns of, and its ways to avoid them. Every instrument is exact unless
+// a test says otherwise.
 
 import flowbalance { Gap, Monitor, Network, Tolerance }
 import ./answers { findings, is_of_exactly, only_finding, size_of, summary }
@@ -41,6 +42,13 @@ test "a missing reading at the edge can hide a leak that was already reported" {
   expect monitor.diagnose().gaps == [Gap { zone: "b", intervals: 1 }]
 }
 
+test "with a register at the edge, that leak is reported again once the register is read" {
+  var monitor = Monitor(row(ab: Tolerance { units: 100 }, register: "out"), [("out", 0)])
+  totals: List<Int?> = [1000, none, 3000]
+  for total in totals { monitor.record([("in", 1040), ("ab", 1000), ("out", total)]) }
+  expect is_of_exactly(only_finding(monitor), 120)
+}
+
 test "skipping a refused interval makes a false fault, unless it's recorded again" {
   var skipped = Monitor(street(rollover: 10_000), [("homes", 5000)])
   expect record_all(edit skipped, [(100, -1)]) fails :out_of_range("homes")
@@ -74,6 +82,14 @@ test "a swap that's reported late makes a false fault, though the totals come ri
   expect findings(monitor) == gain_of(5140) and summary(monitor) == "street 0 in 2"
 }
 
+test "a swap may be reported late if the register is left unread until then" {
+  var monitor = Monitor(street(), [("homes", 5100)])
+  record_all(edit monitor, [(100, none)])
+  monitor.swap("homes", 5140, 0)
+  record_all(edit monitor, [(100, 160)])
+  expect findings(monitor) == [] and summary(monitor) == "street 0 in 2"
+}
+
 test "a restart that gives a swap's starting reading drops what the old register counted" {
   var monitor = swapped_at_once()
   monitor.restart([("homes", 0)])
@@ -81,17 +97,17 @@ test "a restart that gives a swap's starting reading drops what the old register
   expect findings(monitor) == loss_of(40)
 }
 
-// Two registers lead from a to b, and are read in turn for 100 intervals. The meter out of b reads
-// 900, or this in the last interval.
-fn read_in_turn(last_out: Int?) -> Monitor {
-  var network = row(has_register: true)
+// Two registers lead from a to b, and are read in turn for 100 intervals, or both in one of those.
+// The meter out of b reads 900, or `last_out` in the last interval.
+fn read_in_turn(last_out: Int?, both_at: Int? = none) -> Monitor {
+  var network = row(register: "ab")
   network.add_register("bypass", "a", "b", exact)
   var monitor = Monitor(network, [("ab", 0), ("bypass", 0)])
   for n in 1..=100 {
-    register = if n % 2 == 1 { "ab" } else { "bypass" }
     monitor.record([
       ("in", 1000),
-      (register, 500 * n),
+      ("ab", if n % 2 == 1 or n == both_at { 500 * n } else { none }),
+      ("bypass", if n % 2 == 0 or n == both_at { 500 * n } else { none }),
       ("out", if n < 100 { 900 } else { last_out }),
     ])
   }
@@ -105,6 +121,11 @@ test "with registers that are read in turn, one missing reading can blank the wh
 
   expect findings(read_in_turn(none)) == []
   expect summary(read_in_turn(none)) == "a gap of 100, b gap of 100"
+}
+
+test "reading both registers in one interval keeps the history until then" {
+  expect summary(read_in_turn(none, both_at: 90))
+    == "a 0 in 90, b 9000 in 90, a gap of 10, b gap of 10"
 }
 
 test "a flow that reverses within a stretch gets too little tolerance" {

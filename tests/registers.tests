@@ -39,7 +39,7 @@ test "a zone that's cut off in one interval of a stretch is a gap for all of the
 
 // The row, in which ab is a register that opens at 0.
 fn row_after(intervals: [(Int?, Int?, Int?)]) -> Monitor {
-  var monitor = Monitor(row(has_register: true), [("ab", 0)])
+  var monitor = Monitor(row(register: "ab"), [("ab", 0)])
   for (first, ab, last) in intervals { monitor.record([("in", first), ("ab", ab), ("out", last)]) }
   monitor
 }

@@ -24,27 +24,28 @@ pub fn chain_after(first: Int?, ab: Int?, bc: Int?, last: Int?) -> Monitor {
 }
 
 // outside -in-> a -ab-> b -out-> outside, with a tolerance for each meter. The zones may be stores
-// with exact gauges, and ab may be a register.
+// with exact gauges, and one meter may be a register.
 pub fn row(
   first: Tolerance = exact,
   ab: Tolerance = exact,
   last: Tolerance = exact,
   has_stores: Bool = false,
-  has_register: Bool = false,
+  register: Str? = none,
 ) -> Network {
   var network = Network()
   for name in ["a", "b"] {
     if has_stores { network.add_store(name, exact) } else { network.add_junction(name) }
   }
 
-  network.add_meter("in", outside, "a", first)
-  if has_register {
-    network.add_register("ab", "a", "b", ab)
-  } else {
-    network.add_meter("ab", "a", "b", ab)
+  meters = [("in", outside, "a", first), ("ab", "a", "b", ab), ("out", "b", outside, last)]
+  for (name, from, to, tolerance) in meters {
+    if name == register {
+      network.add_register(name, from, to, tolerance)
+    } else {
+      network.add_meter(name, from, to, tolerance)
+    }
   }
 
-  network.add_meter("out", "b", outside, last)
   network
 }
 

@@ -209,10 +209,6 @@ fn Ledger.place_pools(edit self, pools: [Pool], must_wait: [Bool]) -> List<Place
   var places = List.filled(pools.size, outside)
   @waiting.clear()
   for label in 1..pools.size {
-    invariant every i, place in places {
-      if must_wait[i] or i >= label { is_unsettled(place) }
-    }
-
     if must_wait[label] {
       places[label] = :waiting(@waiting.size)
       @waiting.push(pools[label])

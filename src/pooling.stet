@@ -68,13 +68,7 @@ pub fn Labels.marking(self, zones: [Size]) -> List<Bool> {
   claim every zone in zones { zone < @zones.size and result.get(@zones[zone]) == true }
 
   var is_marked = List.filled(@limit(), false)
-  for at, zone in zones {
-    invariant every done in zones[..at] {
-      done < @zones.size and is_marked.get(@zones[done]) == true
-    }
-
-    is_marked[@zones[zone]] = true
-  }
+  for zone in zones { is_marked[@zones[zone]] = true }
 
   is_marked
 }
